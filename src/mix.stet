@@ -1,0 +1,149 @@
+// Chooses products and rates that meet a field's needs without going over its caps.
+import ./units { Figure, Need, Percent, PositiveFigure, Pounds, Rate, pounds }
+
+pub data Product {
+  name: Text,
+  target: Text,                  // The nutrient that the product is chosen for.
+  contents: Map<Text, Percent>,  // By nutrient.
+  bag_pounds: PositiveFigure,
+} where contents.get(target) is some(percent) and percent > 0
+
+// How one product's rate was worked out.
+pub data Dose {
+  product: Product,
+  lacking: Need,    // What was still needed of the product's target nutrient.
+  full_rate: Rate,  // The rate that covers `lacking`.
+  rate: Rate,       // The rate to spread, which a cap may cut to 0.
+  cut_by: Text?,    // The nutrient whose cap cut the rate.
+}
+
+// Returns the pounds of a nutrient in one pound of the product.
+pub fn Product.per_pound(self, nutrient: Str) -> Pounds {
+  claim result.units == label_units(self, nutrient)
+
+  percent = @contents.get(nutrient) else return 0
+  Pounds.units(percent.units)
+}
+
+pub fn Dose.supplies(self, nutrient: Str) -> Pounds { @product.per_pound(nutrient) * @rate }
+
+pub fn supplied(doses: [Dose], nutrient: Str) -> Pounds {
+  claim result.units == spread(doses, nutrient)
+
+  doses.sum(dose => dose.supplies(nutrient))
+}
+
+// What the doses put on an acre, in ten-thousandths of a pound, straight from the products' labels.
+pub spec fn spread(doses: [Dose], nutrient: Str) -> Int {
+  doses.sum(dose => dose.rate * label_units(dose.product, nutrient))
+}
+
+pub spec fn label_units(product: Product, nutrient: Str) -> Int {
+  if product.contents.get(nutrient) is some(percent) { percent.units } else { 0 }
+}
+
+pub spec fn is_within_caps(doses: [Dose], caps: Map<Text, Figure>) -> Bool {
+  every nutrient, cap in caps { spread(doses, nutrient) <= cap.units * 100 }
+}
+
+// The dose is for a need that the earlier ones left open, and a pound less wouldn't cover it.
+pub spec fn is_called_for(dose: Dose, earlier: [Dose], needs: Map<Text, Need>) -> Bool {
+  target = dose.product.target
+  need = needs.get(target) else return false
+  dose.lacking.units == need.units - spread(earlier, target)
+    and dose.lacking > 0
+    and (dose.rate - 1) * label_units(dose.product, target) < dose.lacking.units
+}
+
+// The dose covers what was lacking, or else it names a cap that its full rate would have broken.
+pub spec fn is_cut_only_by_cap(dose: Dose, earlier: [Dose], caps: Map<Text, Figure>) -> Bool {
+  nutrient = dose.cut_by
+    else return dose.rate * label_units(dose.product, dose.product.target) >= dose.lacking.units
+  cap = caps.get(nutrient) else return false
+  spread(earlier, nutrient) + dose.full_rate * label_units(dose.product, nutrient) > cap.units * 100
+    and (dose.full_rate - 1) * label_units(dose.product, dose.product.target) < dose.lacking.units
+}
+
+// The product's nutrient is fully supplied, or else the product was tried and a cap cut it.
+pub spec fn is_met_or_cut(product: Product, doses: [Dose], needs: Map<Text, Need>) -> Bool {
+  need = needs.get(product.target) else return true
+  spread(doses, product.target) >= need.units or any dose in doses {
+    dose.product.name == product.name and dose.cut_by is not none
+  }
+}
+
+// Returns a dose for each product whose nutrient was still lacking when its turn came. `products`
+// is in the adviser's order, and `needs` and `caps` are by nutrient.
+pub fn choose(products: [Product], needs: Map<Text, Need>, caps: Map<Text, Figure>) -> List<Dose> {
+  claim is_within_caps(result, caps)
+  claim every at, dose in result { is_called_for(dose, result[..at], needs) }
+  claim every at, dose in result { is_cut_only_by_cap(dose, result[..at], caps) }
+  claim every product in products { is_met_or_cut(product, result, needs) }
+
+  ordered = sizing_order(products)
+  var doses = List<Dose>()
+  for turn, product in ordered {
+    invariant is_within_caps(doses, caps)
+    invariant every at, dose in doses { is_called_for(dose, doses[..at], needs) }
+    invariant every at, dose in doses { is_cut_only_by_cap(dose, doses[..at], caps) }
+    invariant every tried in ordered[..turn] { is_met_or_cut(tried, doses, needs) }
+
+    need = needs.get(product.target) else continue
+    lacking = need - supplied(doses, product.target)
+    if lacking > 0 { doses.push(size_dose(product, lacking, doses, caps)) }
+  }
+
+  doses
+}
+
+// Moves each product that has only one nutrient to the end, so that it tops up what the blends
+// supply. Later products for the same nutrient move with it, which keeps the adviser's preference.
+fn sizing_order(products: [Product]) -> List<Product> {
+  claim every product in products {
+    any kept in result { identical(kept, product) }
+  }
+
+  var first = List<Product>(), last = List<Product>()
+  for product in products {
+    is_straight = product.contents.count((_, percent) => percent > 0) == 1
+    if is_straight or last.any(earlier => earlier.target == product.target) {
+      last.push(product)
+    } else {
+      first.push(product)
+    }
+  }
+
+  first + last
+}
+
+// A need rounds the rate up to a whole pound, and a cap rounds it down.
+fn size_dose(product: Product, lacking: Need, earlier: [Dose], caps: Map<Text, Figure>) -> Dose {
+  proved require lacking > 0 and is_within_caps(earlier, caps)
+  claim identical(result.product, product) and result.lacking == lacking
+  claim (result.rate - 1) * label_units(product, product.target) < lacking.units
+  claim is_cut_only_by_cap(result, earlier, caps)
+  claim every nutrient, cap in caps {
+    spread(earlier, nutrient) + result.rate * label_units(product, nutrient) <= cap.units * 100
+  }
+
+  full_rate = lacking.units.ceil_div(product.per_pound(product.target).units)
+  var rate = full_rate, cut_by: Text? = none
+  for nutrient, cap in caps {
+    per_pound = product.per_pound(nutrient)
+    room = pounds(cap) - supplied(earlier, nutrient)
+    if per_pound * rate > room {
+      rate = room.units / per_pound.units
+      cut_by = nutrient
+    }
+  }
+
+  if cut_by is not none and is_crumb(product, rate, earlier) { rate = 0 }
+
+  Dose { product, lacking, full_rate, rate, cut_by }
+}
+
+// Rounding down leaves a sliver of room under a cap. Nobody buys a second product to fill that.
+fn is_crumb(product: Product, rate: Rate, earlier: [Dose]) -> Bool {
+  product.per_pound(product.target) * rate < 1
+    and earlier.any(dose => dose.product.target == product.target and dose.rate > 0)
+}

@@ -1,0 +1,60 @@
+import ./samples { dap, potash, product, tsp, urea }
+
+fn rates(products: [Product], needs: [(Text, Need)], caps: [(Text, Figure)] = []) -> Text {
+  doses = choose(products, Map.of_pairs(needs), Map.of_pairs(caps))
+  doses
+    .map(dose => "{dose.product.name} {dose.rate}{dose.cut_by.map(cap => " (cap {cap})") else ""}")
+    .join(", ")
+}
+
+test "a rate is rounded up to a whole pound" {
+  expect rates([urea()], [("N", 46)]) == "Urea 100"
+  expect rates([urea()], [("N", 46.0001)]) == "Urea 101"
+}
+
+test "nothing is chosen for a need that's met" {
+  expect rates([urea(), potash()], [("N", 0), ("K", 60)]) == "Potash 100"
+  expect rates([dap(), urea()], [("N", 18), ("P", 46)]) == "DAP 100"
+}
+
+test "the nitrogen in a blend counts, wherever urea is listed" {
+  expect rates([dap(), urea()], [("N", 64), ("P", 46)]) == "DAP 100, Urea 100"
+  expect rates([urea(), dap()], [("N", 64), ("P", 46)]) == "DAP 100, Urea 100"
+  expect rates([urea(), dap()], [("N", 64), ("P", 46)], [("N", 64)]) == "DAP 100, Urea 100"
+}
+
+test "the first product for a nutrient is preferred" {
+  expect rates([dap(), tsp()], [("P", 90)]) == "DAP 196"
+  expect rates([tsp(), dap()], [("P", 90)]) == "TSP 200"
+}
+
+test "a cap rounds the rate down" {
+  expect rates([urea()], [("N", 150)], [("N", 100)]) == "Urea 217 (cap N)"
+  expect rates([urea()], [("N", 150)], [("N", 150)]) == "Urea 326 (cap N)"
+  expect rates([urea()], [("N", 150)], [("N", 0)]) == "Urea 0 (cap N)"
+}
+
+test "the next product takes over when another nutrient's cap cuts a blend" {
+  expect rates([dap(), tsp()], [("P", 91)], [("N", 18)]) == "DAP 100 (cap N), TSP 100"
+  expect rates([dap(), tsp()], [("P", 90)], [("N", 0)]) == "DAP 0 (cap N), TSP 200"
+}
+
+test "the tightest cap wins, in either order" {
+  expect rates([dap()], [("P", 92)], [("N", 18), ("P", 23)]) == "DAP 50 (cap P)"
+  expect rates([dap()], [("P", 92)], [("P", 23), ("N", 18)]) == "DAP 50 (cap P)"
+}
+
+test "a second product doesn't fill the sliver that rounding leaves under a cap" {
+  weak = product("Weak", [("N", 10)])
+  expect rates([urea(), weak], [("N", 150)], [("N", 46.4)]) == "Urea 100 (cap N), Weak 0 (cap N)"
+}
+
+test "a small rate of the only product is kept" {
+  boron = product("Borate", [("B", 20)])
+  expect rates([boron], [("B", 1)], [("B", 0.5)]) == "Borate 2 (cap B)"
+}
+
+test "the largest need fits, with the weakest product" {
+  weakest = product("Trace", [("P", 0.01), ("N", 100)])
+  expect rates([weakest, urea()], [("P", 100_000), ("N", 100_000)]) == "Trace 1000000000"
+}
