@@ -1,0 +1,58 @@
+// The county's advice tables: how much of each nutrient a crop should get.
+import ./units { Figure }
+
+// A crop has one Advice for each of the county's nutrients.
+pub data Crop { name: Text, advice: List<Advice> }
+pub data Advice { nutrient: Text, rule: Rule }
+
+// A rate is either the same on every soil, or depends on one reading of the soil test.
+pub type Rule = flat(rate: Figure) | by_soil(reading: Text, bands: Bands)
+
+// A band runs from its own `from` up to the next one's, so a table can have no gap or overlap.
+pub data Band { from: Figure, rate: Figure }
+pub type Bands = List<Band> where it.any(band => band.from == 0)
+
+// A rate from the tables, with the place where it was found. `below` is none in the top band.
+pub data Lookup { rate: Figure, soil: SoilBand? }
+pub data SoilBand { reading: Text, level: Figure, from: Figure, below: Figure? }
+
+// Returns the band that a soil level is in. The bands may be in any order.
+pub fn band_for(bands: Bands, level: Figure) -> Band {
+  claim bands.has(result) and result.from <= level
+  claim every band in bands { band.from <= result.from or band.from > level }
+
+  bands.filter(band => band.from <= level).max_by(band => band.from)
+    else panic("a band starts at 0")
+}
+
+pub fn Rule.look_up(self, readings: Map<Text, Figure>) -> Lookup {
+  require if self is :by_soil(reading, _) { readings.has(reading) }
+  claim match self {
+    :flat(rate) => result.rate == rate
+    :by_soil(reading, bands) => result.rate == band_for(bands, readings[reading]).rate
+  }
+
+  match self {
+    :flat(rate) => Lookup { rate, soil: none }
+    :by_soil(reading, bands) => {
+      level = readings[reading]
+      band = band_for(bands, level)
+      below = bands.map(other => other.from).filter(from => from > level).min()
+      Lookup { rate: band.rate, soil: SoilBand { reading, level, from: band.from, below } }
+    }
+  }
+}
+
+// Returns the soil readings that the crop's tables use, once each.
+pub fn Crop.readings(self) -> List<Text> {
+  claim every advice in @advice {
+    if advice.rule is :by_soil(reading, _) { result.has(reading) }
+  }
+
+  var readings = List<Text>()
+  for advice in @advice {
+    if advice.rule is :by_soil(reading, _) { _ = readings.push_unique(reading) }
+  }
+
+  readings
+}
