@@ -18,19 +18,28 @@ pub data SoilBand { reading: Text, level: Figure, from: Figure, below: Figure? }
 
 // Returns the band that a soil level is in. The bands may be in any order.
 pub fn band_for(bands: Bands, level: Figure) -> Band {
-  claim bands.has(result) and result.from <= level
-  claim every band in bands { band.from <= result.from or band.from > level }
+  claim bands.has(result) and is_band_of(level, result, bands)
 
   bands.filter(band => band.from <= level).max_by(band => band.from)
     else panic("a band starts at 0")
 }
 
+// The rate is the flat one, or else that of the highest band that the soil's level reaches.
+pub spec fn is_advised(rule: Rule, readings: Map<Text, Figure>, rate: Figure) -> Bool {
+  match rule {
+    :flat(flat) => rate == flat
+    :by_soil(reading, bands) => readings.get(reading) is some(level)
+      and any band in bands { band.rate == rate and is_band_of(level, band, bands) }
+  }
+}
+
+spec fn is_band_of(level: Figure, band: Band, bands: [Band]) -> Bool {
+  band.from <= level and every other in bands { other.from <= band.from or other.from > level }
+}
+
 pub fn Rule.look_up(self, readings: Map<Text, Figure>) -> Lookup {
   require if self is :by_soil(reading, _) { readings.has(reading) }
-  claim match self {
-    :flat(rate) => result.rate == rate
-    :by_soil(reading, bands) => result.rate == band_for(bands, readings[reading]).rate
-  }
+  claim is_advised(self, readings, result.rate)
 
   match self {
     :flat(rate) => Lookup { rate, soil: none }
@@ -47,6 +56,10 @@ pub fn Rule.look_up(self, readings: Map<Text, Figure>) -> Lookup {
 pub fn Crop.readings(self) -> List<Text> {
   claim every advice in @advice {
     if advice.rule is :by_soil(reading, _) { result.has(reading) }
+  }
+
+  claim every name in result {
+    any advice in @advice { advice.rule is :by_soil(reading, _) and reading == name }
   }
 
   var readings = List<Text>()

@@ -1,8 +1,11 @@
 // Values that the tests of several modules share.
 import time { Date }
 import ./advice { Advice, Band, Crop }
+import ./credits { Source }
 import ./mix { Product }
-import ./units { Percent }
+import ./plan { Field, Season }
+import ./soil { SoilTest }
+import ./units { Figure, Percent }
 
 // The first of `contents` is the nutrient that the product is for.
 pub fn product(name: Str, contents: [(Text, Percent)]) -> Product {
@@ -30,4 +33,25 @@ pub fn corn() -> Crop {
       Advice { nutrient: "P", rule: :by_soil("P", bands) },
     ],
   }
+}
+
+fn nitrogen(pounds: Figure) -> Map<Text, Figure> { Map.of_pairs([("N", pounds)]) }
+
+pub fn manure() -> Source {
+  by_years_ago = Map.of_pairs([(0, nitrogen(3)), (1, nitrogen(1.25))])
+  Source { name: "Manure", unit: "ton", by_years_ago }
+}
+
+pub fn soybeans() -> Source {
+  Source { name: "Soybeans", unit: "crop", by_years_ago: Map.of_pairs([(1, nitrogen(40))]) }
+}
+
+pub fn spring() -> Season {
+  Season { date: day("2027-03-15"), test_valid_months: 36, products: [dap(), urea()] }
+}
+
+// Ten acres of corn that are advised 160 lb of N and 46 lb of P.
+pub fn north() -> Field {
+  soil = SoilTest { sampled: day("2026-10-01"), readings: Map.of_pairs([("P", 20)]) }
+  Field { name: "North", acres: 10, crop: corn(), soil, caps: Map(), credits: [] }
 }

@@ -1,0 +1,85 @@
+// Works out one field's recommendation: advice, less credits, met by products under its caps.
+import time { Date }
+import ./advice { Advice, Crop, Lookup, is_advised }
+import ./credits { Credit, credited, left_in_soil }
+import ./mix { Dose, Product, is_within_caps, spread, supplied }
+import ./soil { Months, SoilTest, TestProblem, is_current }
+import ./units { Figure, Need, PositiveFigure, Pounds, pounds }
+
+pub data Field {
+  name: Text,
+  acres: PositiveFigure,
+  crop: Crop,
+  soil: SoilTest,
+  caps: Map<Text, Figure>,  // The most fertilizer allowed, in pounds of each nutrient per acre.
+  credits: List<Credit>,
+}
+
+// What's the same for every field in a run.
+pub data Season { date: Date, test_valid_months: Months, products: List<Product> }
+
+// The arithmetic for one nutrient, in pounds per acre.
+pub data Balance {
+  nutrient: Text,
+  advice: Lookup,
+  credit: Pounds,
+  need: Need,
+  supplied: Pounds,
+  shortfall: Pounds,
+}
+
+pub type Outcome = needs_test(TestProblem) | rates(balances: List<Balance>, doses: List<Dose>)
+
+spec fn has_usable_test(field: Field, season: Season) -> Bool {
+  is_current(field.soil, season.date, season.test_valid_months)
+    and every advice in field.crop.advice {
+      if advice.rule is :by_soil(reading, _) { field.soil.readings.has(reading) }
+    }
+}
+
+spec fn is_need_right(balance: Balance, advice: Advice, field: Field) -> Bool {
+  balance.nutrient == advice.nutrient
+    and is_advised(advice.rule, field.soil.readings, balance.advice.rate)
+    and balance.credit.units == left_in_soil(field.credits, balance.nutrient)
+    and balance.need.units == max(balance.advice.rate.units * 100 - balance.credit.units, 0)
+}
+
+spec fn is_shortfall_right(balance: Balance, doses: [Dose]) -> Bool {
+  balance.supplied.units == spread(doses, balance.nutrient)
+    and balance.shortfall.units == max(balance.need.units - balance.supplied.units, 0)
+}
+
+pub fn work_out(field: Field, season: Season) -> Outcome {
+  claim (result is :rates(_, _)) == has_usable_test(field, season)
+  claim if result is :rates(_, doses) { is_within_caps(doses, field.caps) }
+  claim if result is :rates(balances, doses) {
+    balances.size == field.crop.advice.size and every at, balance in balances {
+      is_need_right(balance, field.crop.advice[at], field) and is_shortfall_right(balance, doses)
+    }
+  }
+
+  if field.soil.problem(season.date, season.test_valid_months, field.crop.readings())
+      is some(problem) {
+    return :needs_test(problem)
+  }
+
+  unfertilized = field.crop.advice.map(advice => balance_before_fertilizer(advice, field))
+  needs = Map.of(unfertilized, balance => (balance.nutrient, balance.need))
+  doses = mix.choose(season.products, needs, field.caps)
+  balances = unfertilized.map(balance => balance.with_doses(doses))
+  :rates(balances, doses)
+}
+
+fn balance_before_fertilizer(advice: Advice, field: Field) -> Balance {
+  claim is_need_right(result, advice, field)
+
+  lookup = advice.rule.look_up(field.soil.readings)
+  credit = credited(field.credits, advice.nutrient)
+  need = max(pounds(lookup.rate) - credit, 0)
+  Balance { nutrient: advice.nutrient, advice: lookup, credit, need, supplied: 0, shortfall: need }
+}
+
+fn Balance.with_doses(self, doses: [Dose]) -> Balance {
+  total = supplied(doses, @nutrient)
+  Balance { ..self, supplied: total, shortfall: max(@need - total, 0) }
+}
