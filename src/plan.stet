@@ -4,7 +4,7 @@ import ./advice { Advice, Crop, Lookup, is_advised }
 import ./credits { Credit, credited, left_in_soil }
 import ./mix { Dose, Product, is_within_caps, spread, supplied }
 import ./soil { Months, SoilTest, TestProblem, is_current }
-import ./units { Figure, Need, PositiveFigure, Pounds, pounds }
+import ./units { Figure, Hundredths, Need, PositiveFigure, Pounds, pounds }
 
 pub data Field {
   name: Text,
@@ -82,4 +82,31 @@ fn balance_before_fertilizer(advice: Advice, field: Field) -> Balance {
 fn Balance.with_doses(self, doses: [Dose]) -> Balance {
   total = supplied(doses, @nutrient)
   Balance { ..self, supplied: total, shortfall: max(@need - total, 0) }
+}
+
+pub data Plan { field: Field, outcome: Outcome }
+
+pub fn Plan.new(take field: Field, season: Season) -> Plan {
+  outcome = work_out(field, season)
+  Plan { field, outcome }
+}
+
+// Returns the pounds per acre of a product that the plan says to spread.
+pub fn Plan.rate_of(self, product: Str) -> Int {
+  claim result == planned_rate(self, product) and result >= 0
+
+  :rates(_, doses) = @outcome else return 0
+  doses.sum(dose => if dose.product.name == product { dose.rate } else { 0 })
+}
+
+pub spec fn planned_rate(plan: Plan, product: Str) -> Int {
+  :rates(_, doses) = plan.outcome else return 0
+  doses.sum(dose => if dose.product.name == product { dose.rate } else { 0 })
+}
+
+// Returns the pounds of a product that the whole field takes.
+pub fn Plan.pounds_of(self, product: Str) -> Hundredths {
+  claim result.units == @field.acres.units * planned_rate(self, product) and result >= 0
+
+  @field.acres * @rate_of(product)
 }

@@ -1,0 +1,38 @@
+import ./advice { Advice, Crop }
+import ./plan { Field, Season }
+import ./samples { north, product, spring }
+import ./soil { SoilTest }
+import ./units { PositiveFigure }
+
+// Each acre takes 100 lb of DAP and 309 lb of urea.
+fn plan_for(acres: PositiveFigure) -> Plan { Plan(Field { ..north(), acres }, spring()) }
+
+fn order_for(plans: [Plan]) -> Text {
+  combine(plans, spring().products)
+    .map(line => "{line.product.name} {line.pounds} in {line.bags}, {line.left_over()} left")
+    .join("; ")
+}
+
+test "bags are rounded up once for the farm, and not for each field" {
+  expect order_for([plan_for(0.1), plan_for(0.1), plan_for(0.1)])
+    == "DAP 30.00 in 1, 20.00 left; Urea 92.70 in 2, 7.30 left"
+}
+
+test "an exact number of bags isn't rounded up" {
+  expect order_for([plan_for(20), plan_for(30)])
+    == "DAP 5000.00 in 100, 0.00 left; Urea 15450.00 in 309, 0.00 left"
+}
+
+test "a field that needs a soil test adds nothing" {
+  untested = Plan(Field { ..north(), soil: SoilTest { sampled: none, readings: Map() } }, spring())
+  expect order_for([untested]) == ""
+  expect order_for([untested, plan_for(1)]) == order_for([plan_for(1)])
+}
+
+test "an order that's too large to add up fails" {
+  season = Season { ..spring(), products: [product("Trace", [("N", 0.01)])] }
+  crop = Crop { name: "Corn", advice: [Advice { nutrient: "N", rule: :flat(100_000) }] }
+  largest = Plan(Field { ..north(), acres: 100_000, crop }, season)
+  expect combine(List.filled(922, largest), season.products)[0].bags == 1_844_000_000_000_000
+  expect combine(List.filled(923, largest), season.products) fails TooLarge { .. }
+}
