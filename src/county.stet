@@ -1,0 +1,177 @@
+// Reads the county's own tables: its settings, products, advice and credits.
+import unicode { name_key }
+import ./advice { Advice, Band, Bands, Crop, Rule }
+import ./credits { Source }
+import ./mix { Product }
+import ./soil { Months }
+import ./spreadsheet { Invalid, Row, Table, find_name, is_one_line }
+import ./units { Figure, Percent }
+
+// Every nutrient and reading is spelled one way throughout, however the tables spell it.
+pub data County {
+  name: Text,
+  test_valid_months: Months,
+  nutrients: List<Text>,
+  readings: List<Text>,        // The soil readings that the advice depends on.
+  products: List<Product>,     // In the adviser's order of preference.
+  crops: Map<Text, Crop>,      // By `name_key`.
+  sources: Map<Text, Source>,  // By `name_key`.
+}
+
+pub fn read(settings: [u8], products: [u8], advice: [u8], credits: [u8]) -> County {
+  (name, test_valid_months) = read_settings(settings)
+  (nutrients, preferred) = read_products(products)
+  (readings, crops) = read_advice(advice, nutrients)
+  sources = read_credits(credits, nutrients)
+  County { name, test_valid_months, nutrients, readings, products: preferred, crops, sources }
+}
+
+fn read_settings(bytes: [u8]) -> (Text, Months) {
+  columns: List<Text> = ["county", "test_valid_months"]
+  table = Table.parse("county.csv", bytes, columns)
+  table.allow_only(columns)
+
+  var rows = List<(Text, Months)>()
+  table.each_row(row => {
+    rows.push((row.text("county"), row.whole_number("test_valid_months", 1, 1200)))
+  })
+
+  if rows.size != 1 { table.refuse(["there should be one row below the headings"]) }
+  rows[0]
+}
+
+// The columns of products.csv, apart from the fixed ones, are what names the county's nutrients.
+fn read_products(bytes: [u8]) -> (List<Text>, List<Product>) {
+  fixed: List<Text> = ["product", "for", "bag_lb"]
+  table = Table.parse("products.csv", bytes, fixed)
+  nutrients = table.columns.filter(column => find_name(fixed, column) is none)
+  if nutrients.is_empty() { table.refuse(["add a column for each nutrient, such as N"]) }
+  if not nutrients.all(nutrient => is_one_line(nutrient)) {
+    table.refuse(["a heading has a line break or a control character"])
+  }
+
+  var products = List<Product>(), seen = Set<Text>()
+  table.each_row(row => {
+    product = read_product(row, nutrients)
+    if not seen.add(name_key(product.name)) {
+      fail Invalid { message: "{product.name} is listed twice" }
+    }
+
+    products.push(product)
+  })
+
+  (nutrients, products)
+}
+
+fn read_product(row: Row, nutrients: [Text]) -> Product {
+  name = row.text("product")
+  target = read_nutrient(row, "for", nutrients)
+  var contents = Map<Text, Percent>()
+  for nutrient in nutrients {
+    if row.has(nutrient) { contents[nutrient] = row.percent(nutrient) }
+  }
+
+  if not (contents.get(target) is some(percent) and percent > 0) {
+    fail Invalid { message: "{name} is for {target}, but has none in it" }
+  }
+
+  Product { name, target, contents, bag_pounds: row.positive_figure("bag_lb") }
+}
+
+fn read_nutrient(row: Row, column: Str, nutrients: [Text]) -> Text {
+  expected = "a nutrient in products.csv ({nutrients.join(", ")})"
+  row.value(column, expected, cell => find_name(nutrients, cell))
+}
+
+// The rows of advice.csv for one crop and nutrient. A flat rate has no reading, and one band.
+data AdviceRows { reading: Text?, bands: List<Band> }
+data CropRows { name: Text, by_nutrient: Map<Text, AdviceRows> }
+
+fn read_advice(bytes: [u8], nutrients: [Text]) -> (List<Text>, Map<Text, Crop>) {
+  columns: List<Text> = ["crop", "nutrient", "soil", "from", "rate"]
+  table = Table.parse("advice.csv", bytes, columns)
+  table.allow_only(columns)
+
+  var readings = List<Text>(), by_crop = Map<Text, CropRows>()
+  table.each_row(row => {
+    name = row.text("crop")
+    nutrient = read_nutrient(row, "nutrient", nutrients)
+    (reading, band) = read_band(row, edit readings)
+    edit crop = by_crop.get_or_insert(name_key(name), CropRows { name, by_nutrient: Map() })
+    edit rows = crop.by_nutrient.get_or_insert(nutrient, AdviceRows { reading, bands: [] })
+    if rows.reading != reading {
+      fail Invalid { message: "soil differs from an earlier row for {nutrient} on {name}" }
+    }
+
+    if rows.bands.any(earlier => earlier.from == band.from) {
+      fail Invalid { message: "an earlier row already gives this rate of {nutrient} on {name}" }
+    }
+
+    rows.bands.push(band)
+  })
+
+  var crops = Map<Text, Crop>(), gaps = List<Text>()
+  for key, crop in by_crop {
+    var advice = List<Advice>()
+    for nutrient in nutrients {
+      rule = crop.rule_for(nutrient) catch e {
+        gaps.push(e.message)
+        continue
+      }
+
+      advice.push(Advice { nutrient, rule })
+    }
+
+    crops[key] = Crop { name: crop.name, advice }
+  }
+
+  table.refuse(gaps)
+  (readings, crops)
+}
+
+// Adds the row's reading to `readings` if it's new.
+fn read_band(row: Row, edit readings: List<Text>) -> (Text?, Band) {
+  rate = row.figure("rate")
+  if not row.has("soil") and not row.has("from") { return (none, Band { from: 0, rate }) }
+
+  typed = row.text("soil")
+  reading = find_name(readings, typed) else typed
+  _ = readings.push_unique(reading)
+  (reading, Band { from: row.figure("from"), rate })
+}
+
+// A gap in the advice is refused, since taking it as 0 would be a guess.
+fn CropRows.rule_for(self, nutrient: Str) -> Rule {
+  rows = @by_nutrient.get(nutrient) else fail Invalid {
+    message: "{@name} has no row for {nutrient}. If it needs none, give it a rate of 0",
+  }
+
+  bands = Bands.of(rows.bands)
+    else fail Invalid { message: "{@name} needs a row for {nutrient} that starts from 0" }
+  if rows.reading is some(reading) { :by_soil(reading, bands) } else { :flat(bands[0].rate) }
+}
+
+fn read_credits(bytes: [u8], nutrients: [Text]) -> Map<Text, Source> {
+  fixed: List<Text> = ["source", "unit", "years_ago"]
+  table = Table.parse("credits.csv", bytes, fixed)
+  table.allow_only(fixed + nutrients)
+
+  var sources = Map<Text, Source>()
+  table.each_row(row => {
+    name = row.text("source")
+    unit = row.text("unit")
+    years_ago = row.whole_number("years_ago", 0, 9999)
+    edit source = sources.get_or_insert(name_key(name), Source { name, unit, by_years_ago: Map() })
+    if name_key(source.unit) != name_key(unit) {
+      fail Invalid { message: "unit differs from an earlier row for {name}" }
+    }
+
+    if source.by_years_ago.has(years_ago) {
+      fail Invalid { message: "{name} already has a row with years_ago {years_ago}" }
+    }
+
+    source.by_years_ago[years_ago] = row.figures("", nutrients)
+  })
+
+  sources
+}

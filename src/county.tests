@@ -1,0 +1,77 @@
+const settings_csv = "county,test_valid_months\nPine,36\n"
+const products_csv = "product,for,bag_lb,N,P\nDAP,p,50,18,46\nUrea,N,50,46,\n"
+
+const advice_csv =
+  "crop,nutrient,soil,from,rate\nCorn,n,,,160\nCorn,P,Bray,16,0\ncorn,P,BRAY,0,90\n"
+
+const credits_csv = "source,unit,years_ago,n\nManure,ton,0,3\nmanure,Ton,1,1.25\n"
+
+// Returns the mistakes in the county's tables, after a row is added to some of them.
+fn mistakes(setting: Str = "", product: Str = "", band: Str = "", credit: Str = "") -> Text {
+  _ = read(
+    settings_csv + setting,
+    products_csv + product,
+    advice_csv + band,
+    credits_csv + credit,
+  ) catch e {
+    return e.messages.join("\n")
+  }
+
+  ""
+}
+
+test "names match whatever their case" {
+  county = read(settings_csv, products_csv, advice_csv, credits_csv)
+  expect (county.name, county.test_valid_months) == ("Pine", 36)
+  expect county.nutrients == ["N", "P"] and county.readings == ["Bray"]
+  expect county.products.map(product => "{product.name} {product.target}") == ["DAP P", "Urea N"]
+  expect county.crops["corn"].advice == [
+    Advice { nutrient: "N", rule: :flat(160) },
+    Advice {
+      nutrient: "P",
+      rule: :by_soil("Bray", [Band { from: 16, rate: 0 }, Band { from: 0, rate: 90 }]),
+    },
+  ]
+  expect county.sources["manure"].by_years_ago[1]["N"] == 1.25
+}
+
+test "the county has one row of settings" {
+  expect mistakes(setting: "Oak,12") == "county.csv: there should be one row below the headings"
+  expect mistakes(setting: "Oak,0")
+    == `county.csv, row 3: test_valid_months is "0", but should be a whole number from 1 to 1200`
+}
+
+test "a product has to be usable" {
+  expect mistakes(product: "urea,N,50,46,") == "products.csv, row 4: urea is listed twice"
+  expect mistakes(product: "Sand,N,50,0,")
+    == "products.csv, row 4: Sand is for N, but has none in it"
+  expect mistakes(product: "Potash,K,50,,")
+    == `products.csv, row 4: for is "K", but should be a nutrient in products.csv (N, P)`
+  expect mistakes(product: "X,N,50,101,")
+    .contains(`N is "101", but should be a number from 0 to 100,`)
+  expect mistakes(product: "X,N,0,10,").contains(`bag_lb is "0", but should be a number from 0.01`)
+}
+
+test "advice can't be ambiguous" {
+  expect mistakes(band: "Corn,P,Bray,16,40")
+    == "advice.csv, row 5: an earlier row already gives this rate of P on Corn"
+  expect mistakes(band: "Corn,N,,,150")
+    == "advice.csv, row 5: an earlier row already gives this rate of N on Corn"
+  expect mistakes(band: "Corn,P,Olsen,30,0")
+    == "advice.csv, row 5: soil differs from an earlier row for P on Corn"
+  expect mistakes(band: "Oats,P,,30,0") == "advice.csv, row 5: soil is blank"
+}
+
+test "advice can't have a gap" {
+  expect mistakes(band: "Oats,P,Bray,5,40").lines() == [
+    "advice.csv: Oats has no row for N. If it needs none, give it a rate of 0",
+    "advice.csv: Oats needs a row for P that starts from 0",
+  ]
+}
+
+test "credits can't be ambiguous" {
+  expect mistakes(credit: "Manure,ton,1,2")
+    == "credits.csv, row 4: Manure already has a row with years_ago 1"
+  expect mistakes(credit: "Manure,gallon,2,2")
+    == "credits.csv, row 4: unit differs from an earlier row for Manure"
+}

@@ -1,0 +1,148 @@
+// Reads CSV files as a spreadsheet saves them, and words each mistake for the person who typed it.
+import csv
+import time { Date }
+import unicode { name_key }
+import ./units { Figure, Hundredths, Percent, PositiveFigure }
+
+// What's wrong with one row.
+pub data Invalid { message: Text }
+
+// All that's wrong with one file. Each message names the file, and the row if there is one.
+pub data Mistakes { messages: List<Text> }
+
+// `columns` leaves out "notes", which any file may have.
+pub type Table { file: Text, pub readonly columns: List<Text>, rows: List<Row> }
+
+// `number` is the one that a spreadsheet shows beside the row. Blank cells aren't kept.
+pub type Row { pub readonly number: Int, cells: Map<Text, Text> }
+
+pub fn Table.parse(file: Str, bytes: [u8], required: [Text]) -> Table {
+  text = bytes.utf8() else fail Mistakes { messages: ["{file}: save this file as CSV UTF-8"] }
+  table = read_rows(file, text) catch e {
+    fail Mistakes { messages: ["{file}, line {e.line}: {e.kind.message()}"] }
+  }
+
+  absent = required.filter(name => find_name(table.columns, name) is none)
+  table.refuse(absent.map(name => "there is no \"{name}\" column"))
+  table
+}
+
+fn read_rows(file: Str, text: Str) -> Table {
+  var reader = csv.named_reader(text, ',')
+  columns = reader.names.map(name => Text(unicode.trim(name))).filter(name => is_read(name))
+  reader.rename_columns(name => name_key(name))
+
+  var rows = List<Row>()
+  while reader.next() {
+    var cells = Map<Text, Text>()
+    for at, cell in reader.row {
+      value = unicode.trim(cell)
+      if not value.is_empty() and reader.names[at] != "notes" { cells[reader.names[at]] = value }
+    }
+
+    if not cells.is_empty() { rows.push(Row { number: reader.row_number, cells }) }
+  }
+
+  Table { file, columns, rows }
+}
+
+fn is_read(column: Str) -> Bool { not column.is_empty() and name_key(column) != "notes" }
+
+// Returns the one of `names` that `typed` stands for, whatever its case.
+pub fn find_name(names: [Text], typed: Str) -> Text? {
+  key = name_key(typed)
+  names.first_where(name => name_key(name) == key)
+}
+
+// Fails if there are any messages, which are about the file as a whole.
+pub fn Table.refuse(self, messages: [Text]) {
+  if not messages.is_empty() {
+    fail Mistakes { messages: messages.map(message => "{@file}: {message}") }
+  }
+}
+
+// An unknown column is never skipped, since it could be a misspelled cap.
+pub fn Table.allow_only(self, known: [Text]) {
+  unknown = @columns.filter(name => find_name(known, name) is none)
+  @refuse(unknown.map(name => "the column \"{name}\" isn't one of {known.join(", ")}, notes"))
+}
+
+// Goes on after an invalid row, so that one run reports them all.
+pub fn Table.each_row(self, read_row: fn(Row) fails Invalid) {
+  var messages = List<Text>()
+  for row in @rows {
+    if row.has("") {
+      messages.push("{@file}, row {row.number}: a cell is in a column that has no heading")
+      continue
+    }
+
+    read_row(row) catch e { messages.push("{@file}, row {row.number}: {e.message}") }
+  }
+
+  if not messages.is_empty() { fail Mistakes { messages } }
+}
+
+pub fn Row.has(self, column: Str) -> Bool { @cells.has(name_key(column)) }
+
+pub fn Row.text(self, column: Str) -> Text {
+  cell = @cells.get(name_key(column)) else fail Invalid { message: "{column} is blank" }
+  if not is_one_line(cell) {
+    fail Invalid { message: "{column} has a line break or a control character" }
+  }
+
+  cell
+}
+
+pub fn is_one_line(text: Str) -> Bool {
+  text.char_list().all(c => c >= ' ' and not c.is_unsafe_to_print())
+}
+
+// Returns what `parse` makes of a cell. `expected` says what the cell should have held.
+pub fn Row.value<T: Owned>(self, column: Str, expected: Str, parse: fn(Str) -> T?) -> T {
+  cell = @text(column)
+  parse(cell) else fail Invalid { message: "{column} is \"{cell}\", but should be {expected}" }
+}
+
+pub fn Row.figure(self, column: Str) -> Figure {
+  @value(
+    column,
+    "a number from 0 to 100000, with up to 2 decimals",
+    cell => Figure.of(try Hundredths.read(cell)),
+  )
+}
+
+pub fn Row.positive_figure(self, column: Str) -> PositiveFigure {
+  expected = "a number from 0.01 to 100000, with up to 2 decimals"
+  @value(column, expected, cell => PositiveFigure.of(try Hundredths.read(cell)))
+}
+
+pub fn Row.percent(self, column: Str) -> Percent {
+  @value(
+    column,
+    "a number from 0 to 100, with up to 2 decimals",
+    cell => Percent.of(try Hundredths.read(cell)),
+  )
+}
+
+pub fn Row.whole_number(self, column: Str, low: Int, high: Int) -> Int {
+  @value(column, "a whole number from {low} to {high}", cell => {
+    number = try cell.to_int()
+    if low <= number <= high { number } else { none }
+  })
+}
+
+pub fn Row.date(self, column: Str) -> Date {
+  @value(column, "a date such as 2026-10-31", cell => Date.parse(cell))
+}
+
+// Returns the figures in the columns that are named `prefix` and then one of `names`, by name.
+// A blank cell has no entry, which isn't the same as a 0.
+pub fn Row.figures(self, prefix: Str, names: [Text]) -> Map<Text, Figure> {
+  var figures = Map<Text, Figure>()
+  for name in names {
+    column = "{prefix}{name}"
+    if @has(column) { figures[name] = @figure(column) }
+  }
+
+  figures
+}

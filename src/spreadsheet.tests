@@ -1,0 +1,48 @@
+// Returns each row's number, name and acres, or else the mistakes.
+fn read_acres(bytes: [u8]) -> List<Text> {
+  var found = List<Text>()
+  {
+    table = Table.parse("f.csv", bytes, ["name", "acres"])
+    table.allow_only(["name", "acres"])
+    table.each_row(row => found.push("{row.number} {row.text("name")} {row.figure("acres")}"))
+  } catch e {
+    return e.messages
+  }
+
+  found
+}
+
+test "a spreadsheet's marks, spaces, blank rows and notes are accepted" {
+  text = "\u{feff} Name ,ACRES,Notes,\r\n\"Hill, east\", 1.5 ,\"two\nlines\",\r\n,,,\r\nLow,2,,\r\n"
+  expect read_acres(text) == ["2 Hill, east 1.50", "4 Low 2.00"]
+}
+
+test "every invalid row is reported" {
+  expect read_acres("name,acres,\n,1,\nok,1,\n\"a\nb\",1,\nc,1,stray\n") == [
+    "f.csv, row 2: name is blank",
+    "f.csv, row 4: name has a line break or a control character",
+    "f.csv, row 5: a cell is in a column that has no heading",
+  ]
+}
+
+test "a number is never rounded or guessed" {
+  cell = each("-1", "1.005", "100000.01", "1,5", "ten", "9e99")
+  expect read_acres("name,acres\na,\"{cell}\"\n") == [
+    "f.csv, row 2: acres is \"{cell}\", but should be a number from 0 to 100000, with up to 2 decimals",
+  ]
+}
+
+test "the columns have to be the expected ones" {
+  expect read_acres("name\n") == ["f.csv: there is no \"acres\" column"]
+  expect read_acres("name,acres,acre\n")
+    == ["f.csv: the column \"acre\" isn't one of name, acres, notes"]
+  expect read_acres("").size == 2
+}
+
+test "a damaged file is refused" {
+  expect read_acres([0xff]) == ["f.csv: save this file as CSV UTF-8"]
+  expect read_acres("name,acres\n\"a,1\n") == ["f.csv, line 2: a quote isn't closed"]
+  expect read_acres("name,acres\na\n")
+    == ["f.csv, line 2: a row has a different number of cells than the header"]
+  expect read_acres("name,acres,Acres\n") == ["f.csv, line 1: two columns have the same name"]
+}
