@@ -1,0 +1,69 @@
+const headings = "farm,field,acres,crop,test_date,soil_P,cap_N"
+const hill = "Ash,Hill,10,Corn,2026-10-01,12,"
+
+fn pine_county() -> County {
+  county.read(
+    "county,test_valid_months\nPine,36",
+    "product,for,bag_lb,N\nUrea,N,50,46",
+    "crop,nutrient,soil,from,rate\nCorn,N,P,0,160",
+    "source,unit,years_ago,N\nManure,ton,0,3\nBeans,crop,1,40",
+  )
+}
+
+fn read_rows(fields: Str, history: Str = "", columns: Str = headings) -> List<Farm> {
+  read("{columns}\n{fields}", "farm,field,year,source,amount\n{history}", pine_county(), 2027)
+}
+
+fn mistakes(fields: Str, history: Str = "", columns: Str = headings) -> Text {
+  _ = read_rows(fields, history, columns) catch e { return e.messages.join("\n") }
+  ""
+}
+
+test "fields are grouped by farm, wherever their rows are" {
+  farms = read_rows("{hill}\nOak,Hill,5,corn,,,\nASH,Low,2,Corn,,,")
+  expect farms.map(farm => (farm.name, farm.fields.keys().join(" ")))
+    == [("Ash", "hill low"), ("Oak", "hill")]
+}
+
+test "a blank cap or reading isn't a 0" {
+  fields = read_rows("Ash,A,1,Corn,,,\nAsh,B,1,Corn,,0,0")[0].fields
+  expect fields["a"].caps.is_empty() and fields["a"].soil.readings.is_empty()
+  expect fields["b"].caps["N"] == 0 and fields["b"].soil.readings["P"] == 0
+}
+
+test "history goes to its own farm's field, and may have two entries in a year" {
+  farms = read_rows("{hill}\nOak,Hill,5,Corn,,,", "oak,HILL,2027,manure,2\nOak,Hill,2027,Manure,5")
+  expect farms[0].fields["hill"].credits.is_empty()
+  expect credits.credited(farms[1].fields["hill"].credits, "N") == 21
+}
+
+test "a misspelled cap is refused and not skipped" {
+  expect mistakes(hill, columns: "farm,field,acres,crop,test_date,soil_P,cap N")
+    .starts_with(`fields.csv: the column "cap N" isn't one of`)
+}
+
+test "mistakes in the fields" {
+  expect mistakes("") == "fields.csv: there are no fields"
+  expect mistakes("{hill}\nash,hill,1,Corn,,,\nAsh,B,1,Rye,,,\nAsh,C,1,Corn,3/4/26,,").lines() == [
+    "fields.csv, row 3: ash has two fields named hill",
+    `fields.csv, row 4: crop is "Rye", but should be a crop in advice.csv`,
+    `fields.csv, row 5: test_date is "3/4/26", but should be a date such as 2026-10-31`,
+  ]
+}
+
+test "a history row is never dropped" {
+  (row, message) = each(
+    ("Elm,Hill,2026,Beans,1", "fields.csv has no farm named Elm"),
+    ("Ash,Hil,2026,Beans,1", "Ash has no field named Hil in fields.csv"),
+    ("Ash,Hill,26,Beans,1", `year is "26", but should be a whole number from 1000 to 9999`),
+    ("Ash,Hill,2028,Beans,1", "2028 is after the crop year, 2027"),
+    ("Ash,Hill,2026,Peas,1", `source is "Peas", but should be a source in credits.csv`),
+    ("Ash,Hill,2027,Beans,1", "credits.csv has no row for Beans with years_ago 0"),
+    ("Ash,Hill,2027,Manure,", "amount is blank"),
+    (
+      "Ash,Hill,2027,Manure,40000",
+      "the credit is over 100000 lb/acre. Is the amount counted by the ton?",
+    ),
+  )
+  expect mistakes(hill, row) == "history.csv, row 2: {message}"
+}
