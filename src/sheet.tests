@@ -1,0 +1,99 @@
+import ./samples { day, manure, north, spring, urea }
+
+fn sheet_for(field: Field, season: Season = spring()) -> Text {
+  write(Plan(field, season), "Ash Farm", "Pine County", season)
+}
+
+test "a sheet shows all of its arithmetic" {
+  history = [manure().credit(2026, 12.5, 2027), manure().credit(2020, 9, 2027)]
+  field = Field {
+    ..north(),
+    caps: Map.of_pairs([("N", 100)]),
+    credits: history.filter_map(credit => credit),
+  }
+
+  expect sheet_for(field) == """
+    FERTILIZER SHEET: North
+    ============================================================================
+    Farm       Ash Farm
+    Acres      10
+    Crop       Corn, 2027
+    Soil test  2026-10-01 (P 20)
+    Prepared   2027-03-15, from the tables of Pine County
+
+    WHAT TO SPREAD
+      Product  lb/acre  lb for the field
+      DAP          100             1,000
+      Urea         178             1,780
+
+    SHORTFALL
+      N is 44.495 lb/acre short, because of the cap on N.
+
+    NUTRIENTS, IN LB/ACRE
+                               N     P
+      County advice (1)      160    46
+      Less credits (2)    15.625     0
+      Need               144.375    46
+      Cap on fertilizer      100  none
+      Supplied (3)         99.88    46
+      Shortfall           44.495     0
+      Above the need           0     0
+
+    1. COUNTY ADVICE
+      N: 160 lb/acre on any soil
+      P: 46 lb/acre for soil P of 20, in the band 16 to under 31
+
+    2. CREDITS
+      Manure, 2026
+        N: 12.5 ton x 1.25 lb = 15.625 lb/acre
+      Manure, 2020, faded out
+
+    3. PRODUCTS
+      DAP, for the 46 lb/acre of P still needed
+        Rate: 46 / 46% = 100 lb/acre
+        Supplies P: 100 x 46% = 46 lb/acre
+        Supplies N: 100 x 18% = 18 lb/acre
+      Urea, for the 126.375 lb/acre of N still needed
+        Rate: 126.375 / 46% = 275 lb/acre, rounded up
+        Room under the N cap: 100 - 18 already supplied = 82 lb/acre
+        Cut to: 82 / 46% = 178 lb/acre, rounded down
+        Supplies N: 178 x 46% = 81.88 lb/acre
+
+    ----------------------------------------------------------------------------
+    Written by fertilizer-sheets. The next run replaces this file.
+
+    """
+}
+
+test "a request for a soil test has no rate" {
+  expect sheet_for(north(), Season { ..spring(), date: day("2030-01-01") }) == """
+    SOIL TEST REQUEST: North
+    ============================================================================
+    Farm       Ash Farm
+    Acres      10
+    Crop       Corn, 2030
+    Soil test  2026-10-01 (P 20)
+    Prepared   2030-01-01, from the tables of Pine County
+
+    PLEASE HAVE THIS FIELD'S SOIL TESTED
+      No rate is given, because the soil test of 2026-10-01 is over 36 months
+      old.
+      Ask the lab for: P.
+      Send the results to your adviser. Until then, this field isn't in the
+      farm's order.
+
+    ----------------------------------------------------------------------------
+    Written by fertilizer-sheets. The next run replaces this file.
+
+    """
+}
+
+test "a shortfall names its cause" {
+  no_nitrogen = sheet_for(Field { ..north(), caps: Map.of_pairs([("N", 0)]) })
+  expect no_nitrogen.contains("WHAT TO SPREAD\n  Nothing.\n")
+  expect no_nitrogen.contains("P is 46 lb/acre short, because of the cap on N.")
+  expect no_nitrogen.contains("That's too little, so this product isn't used.")
+  expect sheet_for(north(), Season { ..spring(), products: [urea()] })
+    .contains("P is 46 lb/acre short, because no product is listed for it.")
+  expect not sheet_for(north()).contains("SHORTFALL")
+}
