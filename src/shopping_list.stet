@@ -1,0 +1,87 @@
+// Writes a farm's order: first the bags to buy, and then how they add up from its fields.
+import ./order { Line }
+import ./page { Page }
+import ./plan { Plan, Season }
+import ./sheet
+import ./units { show }
+
+pub fn write(plans: [Plan], farm: Str, county: Str, season: Season) -> Text {
+  lines = order.combine(plans, season.products)
+  var list = Page("FERTILIZER ORDER: {farm}", [
+    ["Fields", plans.size.with_commas()],
+    ["Prepared", "{season.date}, from the tables of {county}"],
+  ])
+
+  add_bags(edit list, lines)
+  notes = warnings(plans, season)
+  if not notes.is_empty() { list.heading("PLEASE NOTE") }
+  for note in notes { list.say(note) }
+  for line in lines { add_shares(edit list, line, plans) }
+
+  list.finish()
+}
+
+// Returns a sentence for each field that's left out of the order, and for each shortfall.
+pub fn warnings(plans: [Plan], season: Season) -> List<Text> {
+  var sentences = List<Text>()
+  for plan in plans {
+    name = plan.field.name
+    match plan.outcome {
+      :needs_test(problem) => {
+        sentences.push(
+          "{name}: not in the order, because {sheet.describe_problem(problem, season)}."
+        )
+      }
+      :rates(balances, doses) => for shortfall in sheet.describe_shortfalls(balances, doses) {
+        sentences.push("{name}: {shortfall}.")
+      }
+    }
+  }
+
+  sentences
+}
+
+fn add_bags(edit list: Page, lines: [Line]) {
+  list.heading("WHAT TO BUY")
+  if lines.is_empty() {
+    list.say("Nothing.")
+    return
+  }
+
+  var rows: List<List<Text>> = [["Product", "Bags", "lb a bag", "lb needed", "lb left over"]]
+  for line in lines {
+    rows.push([
+      line.product.name,
+      line.bags.with_commas(),
+      show(line.product.bag_pounds),
+      show(line.pounds),
+      show(line.left_over()),
+    ])
+  }
+
+  list.table(rows)
+  list.say("Spread only the rates on each field's sheet, and keep what is left over.")
+}
+
+fn add_shares(edit list: Page, line: Line, plans: [Plan]) {
+  product = line.product.name
+  var rows: List<List<Text>> = [["Field", "Acres", "x lb/acre", "= lb"]]
+  for plan in plans {
+    rate = plan.rate_of(product)
+    if rate == 0 { continue }
+    rows.push([
+      plan.field.name,
+      show(plan.field.acres),
+      rate.with_commas(),
+      show(plan.pounds_of(product)),
+    ])
+  }
+
+  rows.push(["Total", "", "", show(line.pounds)])
+
+  list.heading("{product}, by field")
+  list.table(rows)
+  rounding = if line.left_over() > 0 { ", rounded up" } else { "" }
+  bags = "{line.bags.with_commas()} {if line.bags == 1 { "bag" } else { "bags" }}"
+  list.say("{show(line.pounds)} lb / {show(line.product.bag_pounds)} lb a bag = {bags}{rounding}")
+}
