@@ -1,0 +1,119 @@
+// These tests run the real main on a simulated machine, with the example's tables in the folder in.
+import server/scenarios {
+  CommandResult, check_all_or_nothing, check_concurrent, read_file, remove_file, run_command,
+  write_file,
+}
+
+const example = embed "../example/"
+
+const this_spring = "in out --date 2027-03-15"
+const much_later = "in out --date 2031-03-15"
+
+fn with_example(scene: fn()) {
+  scenarios.run(main, autostart: false, () => {
+    for (name, bytes) in example { write_file("in/{name}", bytes) }
+    scene()
+  })
+}
+
+fn text_of(path: Str) -> Text { read_file(path) else panic("the file should be there") }
+
+fn edit_table(name: Str, from: Str, to: Str) {
+  write_file("in/{name}", text_of("in/{name}").replace(from, to))
+}
+
+test "the example gives a sheet for each field and an order for each farm" with scenarios {
+  with_example(() => {
+    expect run_command(this_spring) == CommandResult {
+      stdout: """
+        Alder Creek: 2 sheets, 1 soil test request
+          Creek Bottom: N is 40.28 lb/acre short, because of the cap on N.
+          Back Hill: not in the order, because the soil test of 2021-04-02 is over 36 months old.
+        Novak Brothers: 1 sheet, 1 soil test request
+          Rented East: not in the order, because there is no soil test on file.
+
+        """,
+    }
+
+    expect text_of("out/alder-creek/field-north-40.txt")
+      .contains("Less credits (2)   83.5     36    72")
+    expect text_of("out/alder-creek/field-back-hill.txt").starts_with("SOIL TEST REQUEST")
+    expect text_of("out/alder-creek/order.txt").contains("9,256.5 lb / 50 lb a bag = 186 bags")
+    expect text_of("out/novak-brothers/order.txt").contains("7,686 lb / 50 lb a bag = 154 bags")
+  })
+}
+
+test "a second run leaves no sheet of the first" with scenarios {
+  with_example(() => {
+    expect run_command(this_spring).exit_code == 0
+    write_file("out/alder-creek/.DS_Store", "")
+    edit_table("fields.csv", "Creek Bottom", "Meadow")
+    expect run_command(this_spring).exit_code == 0
+    expect read_file("out/alder-creek/field-creek-bottom.txt") is none
+    expect read_file("out/alder-creek/field-meadow.txt") is not none
+  })
+}
+
+test "someone else's file is never replaced" with scenarios {
+  name = each("letter.txt", "alder-creek/order.txt", "alder-creek/maps/soil.png")
+  with_example(() => {
+    expect run_command(this_spring).exit_code == 0
+    write_file("out/{name}", "mine")
+    expect run_command(much_later) == CommandResult {
+      exit_code: 3,
+      stderr: "fertilizer-sheets: the output folder holds {name}, which this program didn't write. Move it, or name another folder.\n",
+    }
+
+    expect text_of("out/{name}") == "mine"
+  })
+}
+
+test "the tables can't be the output" with scenarios {
+  with_example(() => {
+    expect run_command("in in --date 2027-03-15").exit_code == 3
+    expect read_file("in/fields.csv") is not none
+  })
+}
+
+test "a mistake in the tables writes nothing" with scenarios {
+  with_example(() => {
+    edit_table("fields.csv", "Soybeans", "Soy")
+    expect run_command(this_spring) == CommandResult {
+      exit_code: 1,
+      stderr: """
+        fertilizer-sheets: no sheets were written
+        fields.csv, row 4: crop is "Soy", but should be a crop in advice.csv
+        fields.csv, row 5: crop is "Soy", but should be a crop in advice.csv
+
+        """,
+    }
+
+    expect read_file("out/alder-creek/order.txt") is none
+  })
+}
+
+test "a missing history isn't taken for an empty one" with scenarios {
+  with_example(() => {
+    remove_file("in/history.csv")
+    expect run_command(this_spring) == CommandResult {
+      exit_code: 2,
+      stderr: "fertilizer-sheets: in/history.csv: no such file or folder\n",
+    }
+  })
+}
+
+test "whatever fails, the sheets are all old or all new" with scenarios {
+  with_example(() => {
+    expect run_command(this_spring).exit_code == 0
+    check_all_or_nothing(much_later)
+  })
+}
+
+test "two runs at once don't mix their sheets" with scenarios {
+  with_example(() => {
+    expect run_command("in out --date 2028-03-15").exit_code == 0
+
+    // A run refuses to replace the folder while another is replacing it.
+    check_concurrent(this_spring, much_later, busy: ["it's busy"])
+  })
+}
