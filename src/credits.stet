@@ -22,6 +22,9 @@ pub type Year = Int where 0 <= it <= 9999
 // Returns none for a year that the table should cover and doesn't, since any credit for it would be
 // a guess. A year that's older than all of the table's has faded out.
 pub fn Source.credit(self, year: Year, amount: Figure, crop_year: Year) -> Credit? {
+  claim (result is not none)
+    == (@by_years_ago.has(crop_year - year)
+      or every listed, _ in @by_years_ago { listed < crop_year - year })
   claim if result is some(credit) {
     credit.amount == amount and identical(credit.per_unit, @by_years_ago.get(crop_year - year))
   }
