@@ -12,3 +12,20 @@
 4. My need is the county's advice less my manure and bean credits, and I'm not told to buy for a need that is already met.
 5. My farm's order covers what its sheets add up to, with less than one bag of each product left over.
 6. A run never leaves me a mix of old and new sheets, and never deletes a file that it didn't write.
+
+## Other rules that a user would notice
+- A soil test is good through the same day of the month, `test_valid_months` later, or that month's last day if it's shorter.
+- A field with no usable test gets no flat rates either.
+- Rounding down can leave a shortfall of under a pound, even when the cap equals the need. It's shown like any other.
+- A second product for a nutrient isn't used if a cap cuts it to under 1 lb/acre of that nutrient.
+- A blend that's listed after a one-nutrient product for the same nutrient is sized after that product.
+- An earlier blend isn't cut back when a later one supplies its nutrient too. The sheet shows the excess as "Above the need".
+- A product is only chosen for its `for` nutrient. A need that no product is for becomes a shortfall, less what blends happen to supply.
+- Any mistake in the tables stops the whole run, and the earlier sheets stay. A run lists the mistakes of the first file that has any.
+- An unknown column, crop, source, farm or field is a mistake, and is never skipped. So is history after the crop year, or in a year that its source's table skips.
+- All six files are required, though credits.csv and history.csv may have only their headings. Two history rows for the same field, year and source both count.
+- Names and headings match whatever their case. Dates are written as 2026-10-31.
+- Numbers have up to two decimals and are at most 100,000, and so is one history row's credit in lb/acre. They're refused, and never rounded. `test_valid_months` is from 1 to 1,200.
+- File names keep a name's letters and digits, in lower case. If two come out the same, the later gets `-2`, and so on.
+- A file counts as the program's own if it's a .txt that ends with the sheets' last line, so an edited or copied sheet in the output folder is replaced. So is a Mac's .DS_Store.
+- The output folder's parent has to exist, and the folder can't be a link or `.`. If two runs write it at once, one may refuse as busy.
