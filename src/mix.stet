@@ -1,6 +1,8 @@
 // Chooses products and rates that meet a field's needs without going over its caps.
 import ./units { Figure, Need, Percent, PositiveFigure, Pounds, Rate, pounds }
 
+const one_pound = 10_000  // In the claims' units, which are ten-thousandths of a pound.
+
 pub data Product {
   name: Text,
   target: Text,                  // The nutrient that the product is chosen for.
@@ -64,6 +66,23 @@ pub spec fn is_cut_only_by_cap(dose: Dose, earlier: [Dose], caps: Map<Text, Figu
     and (dose.full_rate - 1) * label_units(dose.product, dose.product.target) < dose.lacking.units
 }
 
+// A cut dose names a cap that the next higher rate would break. That's a pound more, unless a
+// second product for a nutrient isn't used, when it's the first rate that gives 1 lb/acre of the
+// nutrient.
+pub spec fn is_cut_no_deeper(dose: Dose, earlier: [Dose], caps: Map<Text, Figure>) -> Bool {
+  nutrient = dose.cut_by else return dose.rate == dose.full_rate
+  cap = caps.get(nutrient) else return false
+  target = dose.product.target
+  is_second = any other in earlier { other.product.target == target and other.rate > 0 }
+  next_rate = if is_second and dose.rate == 0 {
+    one_pound.ceil_div(label_units(dose.product, target))
+  } else {
+    dose.rate + 1
+  }
+
+  spread(earlier, nutrient) + next_rate * label_units(dose.product, nutrient) > cap.units * 100
+}
+
 // The product's nutrient is fully supplied, or else the product was tried and a cap cut it.
 pub spec fn is_met_or_cut(product: Product, doses: [Dose], needs: Map<Text, Need>) -> Bool {
   need = needs.get(product.target) else return true
@@ -78,6 +97,7 @@ pub fn choose(products: [Product], needs: Map<Text, Need>, caps: Map<Text, Figur
   claim is_within_caps(result, caps)
   claim every at, dose in result { is_called_for(dose, result[..at], needs) }
   claim every at, dose in result { is_cut_only_by_cap(dose, result[..at], caps) }
+  claim every at, dose in result { is_cut_no_deeper(dose, result[..at], caps) }
   claim every product in products { is_met_or_cut(product, result, needs) }
 
   ordered = sizing_order(products)
@@ -86,6 +106,7 @@ pub fn choose(products: [Product], needs: Map<Text, Need>, caps: Map<Text, Figur
     invariant is_within_caps(doses, caps)
     invariant every at, dose in doses { is_called_for(dose, doses[..at], needs) }
     invariant every at, dose in doses { is_cut_only_by_cap(dose, doses[..at], caps) }
+    invariant every at, dose in doses { is_cut_no_deeper(dose, doses[..at], caps) }
     invariant every tried in ordered[..turn] { is_met_or_cut(tried, doses, needs) }
 
     need = needs.get(product.target) else continue
@@ -122,6 +143,7 @@ fn size_dose(product: Product, lacking: Need, earlier: [Dose], caps: Map<Text, F
   claim identical(result.product, product) and result.lacking == lacking
   claim (result.rate - 1) * label_units(product, product.target) < lacking.units
   claim is_cut_only_by_cap(result, earlier, caps)
+  claim is_cut_no_deeper(result, earlier, caps)
   claim every nutrient, cap in caps {
     spread(earlier, nutrient) + result.rate * label_units(product, nutrient) <= cap.units * 100
   }

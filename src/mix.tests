@@ -49,6 +49,14 @@ test "a second product doesn't fill the sliver that rounding leaves under a cap"
   expect rates([urea(), weak], [("N", 150)], [("N", 46.4)]) == "Urea 100 (cap N), Weak 0 (cap N)"
 }
 
+test "a second product is used once it can give a pound" {
+  weak = product("Weak", [("P", 10), ("K", 10)])
+  products = [dap(), weak]
+  expect rates(products, [("P", 90)], [("N", 18), ("K", 1)]) == "DAP 100 (cap N), Weak 10 (cap K)"
+  expect rates(products, [("P", 90)], [("N", 18), ("K", 0.99)]) == "DAP 100 (cap N), Weak 0 (cap K)"
+  expect rates(products, [("P", 90)], [("N", 0), ("K", 0.99)]) == "DAP 0 (cap N), Weak 9 (cap K)"
+}
+
 test "a small rate of the only product is kept" {
   boron = product("Borate", [("B", 20)])
   expect rates([boron], [("B", 1)], [("B", 0.5)]) == "Borate 2 (cap B)"
