@@ -2,7 +2,7 @@
 import unicode { name_key }
 import ./advice { Advice, Band, Bands, Crop, Rule }
 import ./credits { Source }
-import ./mix { Product }
+import ./mix { Product, Products }
 import ./soil { Months }
 import ./spreadsheet { Invalid, Row, Table, find_name, is_one_line }
 import ./units { Figure, Percent }
@@ -13,7 +13,7 @@ pub data County {
   test_valid_months: Months,
   nutrients: List<Text>,
   readings: List<Text>,        // The soil readings that the advice depends on.
-  products: List<Product>,     // In the adviser's order of preference.
+  products: Products,          // In the adviser's order of preference.
   crops: Map<Text, Crop>,      // By `name_key`.
   sources: Map<Text, Source>,  // By `name_key`.
 }

@@ -10,6 +10,12 @@ pub data Product {
   bag_pounds: PositiveFigure,
 } where contents.get(target) is some(percent) and percent > 0
 
+// The adviser's products, in order of preference. An order tells them apart by name.
+pub type Products = List<Product>
+  where every at, product in it {
+    every earlier in it[..at] { earlier.name != product.name }
+  }
+
 // How one product's rate was worked out.
 pub data Dose {
   product: Product,
@@ -91,10 +97,62 @@ pub spec fn is_met_or_cut(product: Product, doses: [Dose], needs: Map<Text, Need
   }
 }
 
-// Returns a dose for each product whose nutrient was still lacking when its turn came. `products`
-// is in the adviser's order, and `needs` and `caps` are by nutrient.
-pub fn choose(products: [Product], needs: Map<Text, Need>, caps: Map<Text, Figure>) -> List<Dose> {
+// Each dose is of one of the adviser's products, and no product has two.
+pub spec fn is_from(doses: [Dose], products: [Product]) -> Bool {
+  doses.all_distinct(dose => dose.product.name) and every dose in doses {
+    any product in products { identical(dose.product, product) }
+  }
+}
+
+// The product has only one nutrient, or is listed after such a product for the same nutrient.
+spec fn is_top_up(products: [Product], at: Int) -> Bool {
+  0 <= at < products.size and any other in products[..at + 1] {
+    other.target == products[at].target
+      and other.contents.entry_list().count(entry => entry.value > 0) == 1
+  }
+}
+
+// The blends go before the top-ups, and otherwise the adviser's order holds.
+spec fn goes_before(products: [Product], a: Int, b: Int) -> Bool {
+  if is_top_up(products, a) == is_top_up(products, b) { a < b } else { is_top_up(products, b) }
+}
+
+// Every product that goes before the dose's has had its turn.
+pub spec fn is_in_turn(
+  dose: Dose,
+  earlier: [Dose],
+  products: [Product],
+  needs: Map<Text, Need>,
+) -> Bool {
+  every at, product in products {
+    every other in 0..products.size {
+      if product.name == dose.product.name and goes_before(products, other, at) {
+        is_met_or_cut(products[other], earlier, needs)
+      }
+    }
+  }
+}
+
+// A product gets a dose only if a cap cut each one that the adviser prefers for its nutrient.
+pub spec fn is_preferred(dose: Dose, earlier: [Dose], products: [Product]) -> Bool {
+  every at, product in products {
+    every preferred in products[..at] {
+      if product.name == dose.product.name and preferred.target == product.target {
+        any tried in earlier {
+          tried.product.name == preferred.name and tried.cut_by is not none
+        }
+      }
+    }
+  }
+}
+
+// Returns a dose for each product whose nutrient was still lacking when its turn came. `needs` and
+// `caps` are by nutrient.
+pub fn choose(products: Products, needs: Map<Text, Need>, caps: Map<Text, Figure>) -> List<Dose> {
   claim is_within_caps(result, caps)
+  claim is_from(result, products)
+  claim every at, dose in result { is_in_turn(dose, result[..at], products, needs) }
+  claim every at, dose in result { is_preferred(dose, result[..at], products) }
   claim every at, dose in result { is_called_for(dose, result[..at], needs) }
   claim every at, dose in result { is_cut_only_by_cap(dose, result[..at], caps) }
   claim every at, dose in result { is_cut_no_deeper(dose, result[..at], caps) }
@@ -102,13 +160,21 @@ pub fn choose(products: [Product], needs: Map<Text, Need>, caps: Map<Text, Figur
 
   ordered = sizing_order(products)
   var doses = List<Dose>()
-  for turn, product in ordered {
+  for turn, position in ordered {
     invariant is_within_caps(doses, caps)
     invariant every at, dose in doses { is_called_for(dose, doses[..at], needs) }
     invariant every at, dose in doses { is_cut_only_by_cap(dose, doses[..at], caps) }
     invariant every at, dose in doses { is_cut_no_deeper(dose, doses[..at], caps) }
-    invariant every tried in ordered[..turn] { is_met_or_cut(tried, doses, needs) }
+    invariant every tried in ordered[..turn] { is_met_or_cut(products[tried], doses, needs) }
+    invariant doses.all_distinct(dose => dose.product.name)
+    invariant every dose in doses {
+      any tried in ordered[..turn] { identical(dose.product, products[tried]) }
+    }
 
+    invariant every at, dose in doses { is_in_turn(dose, doses[..at], products, needs) }
+    invariant every at, dose in doses { is_preferred(dose, doses[..at], products) }
+
+    product = products[position]
     need = needs.get(product.target) else continue
     lacking = need - supplied(doses, product.target)
     if lacking > 0 { doses.push(size_dose(product, lacking, doses, caps)) }
@@ -117,20 +183,34 @@ pub fn choose(products: [Product], needs: Map<Text, Need>, caps: Map<Text, Figur
   doses
 }
 
-// Moves each product that has only one nutrient to the end, so that it tops up what the blends
-// supply. Later products for the same nutrient move with it, which keeps the adviser's preference.
-fn sizing_order(products: [Product]) -> List<Product> {
-  claim every product in products {
-    any kept in result { identical(kept, product) }
+// Returns the products' positions in the order that they're sized. Each product that has only one
+// nutrient moves to the end, so that it tops up what the blends supply. Later products for the same
+// nutrient move with it, which keeps the adviser's preference.
+fn sizing_order(products: [Product]) -> List<Size> {
+  claim every at in result { at < products.size }
+  claim every at in 0..products.size { result.has(at) }
+  claim every turn in 0..result.size {
+    every earlier in 0..turn { goes_before(products, result[earlier], result[turn]) }
   }
 
-  var first = List<Product>(), last = List<Product>()
-  for product in products {
+  var first = List<Size>(), last = List<Size>()
+  for at, product in products {
+    invariant every placed in first { placed < at and not is_top_up(products, placed) }
+    invariant every placed in last { placed < at and is_top_up(products, placed) }
+    invariant every placed in 0..at { first.has(placed) or last.has(placed) }
+    invariant every j in 0..first.size {
+      every i in 0..j { first[i] < first[j] }
+    }
+
+    invariant every j in 0..last.size {
+      every i in 0..j { last[i] < last[j] }
+    }
+
     is_straight = product.contents.count((_, percent) => percent > 0) == 1
-    if is_straight or last.any(earlier => earlier.target == product.target) {
-      last.push(product)
+    if is_straight or last.any(earlier => products[earlier].target == product.target) {
+      last.push(at)
     } else {
-      first.push(product)
+      first.push(at)
     }
   }
 

@@ -1,6 +1,6 @@
 import ./samples { dap, potash, product, tsp, urea }
 
-fn rates(products: [Product], needs: [(Text, Need)], caps: [(Text, Figure)] = []) -> Text {
+fn rates(products: Products, needs: [(Text, Need)], caps: [(Text, Figure)] = []) -> Text {
   doses = choose(products, Map.of_pairs(needs), Map.of_pairs(caps))
   doses
     .map(dose => "{dose.product.name} {dose.rate}{dose.cut_by.map(cap => " (cap {cap})") else ""}")

@@ -2,7 +2,7 @@
 import time { Date }
 import ./advice { Advice, Crop, Lookup, is_advised }
 import ./credits { Credit, credited, left_in_soil }
-import ./mix { Dose, Product, is_within_caps, spread, supplied }
+import ./mix { Dose, Products, is_within_caps, spread, supplied }
 import ./soil { Months, SoilTest, TestProblem, is_current }
 import ./units { Figure, Hundredths, Need, PositiveFigure, Pounds, pounds }
 
@@ -16,7 +16,7 @@ pub data Field {
 }
 
 // What's the same for every field in a run.
-pub data Season { date: Date, test_valid_months: Months, products: List<Product> }
+pub data Season { date: Date, test_valid_months: Months, products: Products }
 
 // The arithmetic for one nutrient, in pounds per acre.
 pub data Balance {
