@@ -3,6 +3,10 @@ import ./units { Figure }
 
 // A crop has one Advice for each of the county's nutrients.
 pub data Crop { name: Text, advice: List<Advice> }
+  where every at, each in advice {
+    every earlier in advice[..at] { earlier.nutrient != each.nutrient }
+  }
+
 pub data Advice { nutrient: Text, rule: Rule }
 
 // A rate is either the same on every soil, or depends on one reading of the soil test.

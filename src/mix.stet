@@ -146,6 +146,25 @@ pub spec fn is_preferred(dose: Dose, earlier: [Dose], products: [Product]) -> Bo
   }
 }
 
+// All that `choose` promises, for the claims of its callers.
+pub spec fn is_chosen_for(
+  doses: [Dose],
+  products: [Product],
+  needs: Map<Text, Need>,
+  caps: Map<Text, Figure>,
+) -> Bool {
+  is_within_caps(doses, caps)
+    and is_from(doses, products)
+    and (every product in products { is_met_or_cut(product, doses, needs) })
+    and every at, dose in doses {
+      is_in_turn(dose, doses[..at], products, needs)
+        and is_preferred(dose, doses[..at], products)
+        and is_called_for(dose, doses[..at], needs)
+        and is_cut_only_by_cap(dose, doses[..at], caps)
+        and is_cut_no_deeper(dose, doses[..at], caps)
+    }
+}
+
 // Returns a dose for each product whose nutrient was still lacking when its turn came. `needs` and
 // `caps` are by nutrient.
 pub fn choose(products: Products, needs: Map<Text, Need>, caps: Map<Text, Figure>) -> List<Dose> {

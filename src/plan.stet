@@ -2,7 +2,7 @@
 import time { Date }
 import ./advice { Advice, Crop, Lookup, is_advised }
 import ./credits { Credit, credited, left_in_soil }
-import ./mix { Dose, Products, is_within_caps, spread, supplied }
+import ./mix { Dose, Products, is_chosen_for, is_within_caps, spread, supplied }
 import ./soil { Months, SoilTest, TestProblem, is_current }
 import ./units { Figure, Hundredths, Need, PositiveFigure, Pounds, pounds }
 
@@ -49,14 +49,29 @@ spec fn is_shortfall_right(balance: Balance, doses: [Dose]) -> Bool {
     and balance.shortfall.units == max(balance.need.units - balance.supplied.units, 0)
 }
 
-pub fn work_out(field: Field, season: Season) -> Outcome {
-  claim (result is :rates(_, _)) == has_usable_test(field, season)
-  claim if result is :rates(_, doses) { is_within_caps(doses, field.caps) }
-  claim if result is :rates(balances, doses) {
-    balances.size == field.crop.advice.size and every at, balance in balances {
-      is_need_right(balance, field.crop.advice[at], field) and is_shortfall_right(balance, doses)
+// The map holds the need of each balance, and nothing else.
+spec fn are_needs_of(needs: Map<Text, Need>, balances: [Balance]) -> Bool {
+  (every balance in balances { needs.get(balance.nutrient) == balance.need })
+    and every nutrient, _ in needs {
+      any balance in balances { balance.nutrient == nutrient }
     }
-  }
+}
+
+// The outcome is the one that the rules give for this field in this season.
+pub spec fn is_outcome_for(outcome: Outcome, field: Field, season: Season) -> Bool {
+  :rates(balances, doses) = outcome else return not has_usable_test(field, season)
+  has_usable_test(field, season)
+    and balances.size == field.crop.advice.size
+    and (every at, balance in balances {
+      is_need_right(balance, field.crop.advice[at], field) and is_shortfall_right(balance, doses)
+    })
+    and any needs: Map<Text, Need> {
+      are_needs_of(needs, balances) and is_chosen_for(doses, season.products, needs, field.caps)
+    }
+}
+
+fn work_out(field: Field, season: Season) -> Outcome {
+  claim is_outcome_for(result, field, season)
 
   if field.soil.problem(season.date, season.test_valid_months, field.crop.readings())
       is some(problem) {
@@ -84,11 +99,49 @@ fn Balance.with_doses(self, doses: [Dose]) -> Balance {
   Balance { ..self, supplied: total, shortfall: max(@need - total, 0) }
 }
 
-pub data Plan { field: Field, outcome: Outcome }
+// Only this module can make a plan, so every sheet and order is written from one that keeps these.
+pub type Plan {
+  pub readonly field: Field,
+  pub readonly outcome: Outcome,
+  pub readonly season: ProofOnly<Season>,
+}
+  claim is_outcome_for(@outcome, @field, @season)
+
+// What must never happen to the farmer, whichever way the products are chosen.
+pub proof fn plan_does_no_harm(plan: Plan) {
+  // I get rates exactly when my soil test can be used.
+  claim (plan.outcome is :rates(_, _)) == has_usable_test(plan.field, plan.season)
+
+  // I stay within my caps.
+  claim if plan.outcome is :rates(_, doses) { is_within_caps(doses, plan.field.caps) }
+
+  // Each product is for a need on my sheet that the products above it haven't met.
+  claim if plan.outcome is :rates(balances, doses) {
+    every at, dose in doses {
+      any balance in balances {
+        balance.nutrient == dose.product.target
+          and spread(doses[..at], balance.nutrient) < balance.need.units
+      }
+    }
+  }
+
+  // I'm only left short of a nutrient if a cap cut every product for it.
+  claim if plan.outcome is :rates(balances, doses) {
+    every balance in balances {
+      every product in plan.season.products {
+        if balance.shortfall > 0 and product.target == balance.nutrient {
+          any dose in doses { identical(dose.product, product) and dose.cut_by is not none }
+        }
+      }
+    }
+  }
+}
 
 pub fn Plan.new(take field: Field, season: Season) -> Plan {
+  claim identical(result.field, old field) and identical(result.season, season)
+
   outcome = work_out(field, season)
-  Plan { field, outcome }
+  Plan { field, outcome, season: proof_only(season) }
 }
 
 // Returns the pounds per acre of a product that the plan says to spread.
