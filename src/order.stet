@@ -1,9 +1,15 @@
 // Combines a farm's field plans into one order of whole bags.
-import ./mix { Product }
-import ./plan { Plan, planned_rate }
+import ./mix { Product, is_from }
+import ./plan { Plan, planned_rate, planned_rate_is_the_doses }
 import ./units { Hundredths }
 
-pub data Line { product: Product, pounds: Hundredths, bags: Int }
+pub type Line {
+  pub readonly product: Product,
+  pub readonly pounds: Hundredths,
+  pub readonly bags: Int,
+}
+  claim @pounds > 0
+  claim 0 <= @bags * @product.bag_pounds.units - @pounds.units < @product.bag_pounds.units
 
 pub data TooLarge { product: Text }
 
@@ -18,8 +24,21 @@ spec fn is_rounded_once(line: Line, plans: [Plan]) -> Bool {
   line.pounds.units == needed and needed > 0 and (line.bags - 1) * bag < needed <= line.bags * bag
 }
 
+// Each product that the field's sheet says to spread is in the order, in the same bags.
+spec fn is_covered(plan: Plan, lines: [Line]) -> Bool {
+  :rates(_, doses) = plan.outcome else return true
+  every dose in doses {
+    dose.rate == 0 or any line in lines { identical(line.product, dose.product) }
+  }
+}
+
 // Returns a line for each product that some field takes, in the adviser's order.
 pub fn combine(plans: [Plan], products: [Product]) -> List<Line> {
+  proved require every plan in plans { identical(plan.season.products, products) }
+  claim if succeeds {
+    every plan in plans { is_covered(plan, result) }
+  }
+
   claim if succeeds {
     every line in result { is_rounded_once(line, plans) }
   }
@@ -34,14 +53,49 @@ pub fn combine(plans: [Plan], products: [Product]) -> List<Line> {
   claim fails == any product in products { called_for(plans, product.name) > Int.max_value() }
 
   var lines = List<Line>()
-  for product in products {
+  for at, product in products {
+    invariant every listed in products[..at] { is_ordered_if_called_for(listed, plans, lines) }
+
     pounds = total_pounds(plans, product.name)
     if pounds > 0 {
       lines.push(Line { product, pounds, bags: pounds.units.ceil_div(product.bag_pounds.units) })
     }
   }
 
+  prove every at in 0..plans.size { is_covered(plans[at], lines) } by {
+    covers(plans, at, products, lines)
+  }
+
   lines
+}
+
+spec fn is_ordered_if_called_for(product: Product, plans: [Plan], lines: [Line]) -> Bool {
+  called_for(plans, product.name) <= 0 or any line in lines { identical(line.product, product) }
+}
+
+proof fn covers(plans: [Plan], at: Int, products: [Product], lines: [Line]) {
+  require 0 <= at < plans.size, identical(plans[at].season.products, products)
+  require every product in products { is_ordered_if_called_for(product, plans, lines) }
+  claim is_covered(plans[at], lines)
+
+  planned_rate_is_the_doses(plans[at])
+  if plans[at].outcome is :rates(_, doses) {
+    prove is_from(doses, products)
+    prove every dose in doses {
+      if dose.rate > 0 { called_for(plans, dose.product.name) > 0 }
+    } by {
+      one_field_is_enough(plans, at, dose.product.name)
+    }
+  }
+}
+
+proof fn one_field_is_enough(plans: [Plan], at: Int, product: Str) {
+  require 0 <= at < plans.size, planned_rate(plans[at], product) > 0
+  claim called_for(plans, product) > 0
+
+  prove every plan in plans { planned_rate(plan, product) >= 0 }
+  prove every plan in plans { plan.field.acres.units * planned_rate(plan, product) >= 0 }
+  prove plans[at].field.acres.units * planned_rate(plans[at], product) > 0
 }
 
 fn total_pounds(plans: [Plan], product: Str) -> Hundredths {
@@ -58,6 +112,8 @@ fn total_pounds(plans: [Plan], product: Str) -> Hundredths {
 
 // Returns the pounds that will be left in the last bag.
 pub fn Line.left_over(self) -> Hundredths {
+  claim result.units == @bags * @product.bag_pounds.units - @pounds.units
+
   bag = @product.bag_pounds
   (bag - @pounds % bag) % bag
 }

@@ -157,6 +157,31 @@ pub spec fn planned_rate(plan: Plan, product: Str) -> Int {
   doses.sum(dose => if dose.product.name == product { dose.rate } else { 0 })
 }
 
+// The order counts each product at the rate on the field's sheet.
+pub proof fn planned_rate_is_the_doses(plan: Plan) {
+  claim if plan.outcome is :rates(_, doses) {
+    every dose in doses { planned_rate(plan, dose.product.name) == dose.rate }
+  }
+
+  if plan.outcome is :rates(_, doses) {
+    prove every at in 0..doses.size {
+      planned_rate(plan, doses[at].product.name) == doses[at].rate
+    } by {
+      only_dose_of_its_product(doses, at)
+    }
+  }
+}
+
+proof fn only_dose_of_its_product(doses: [Dose], at: Int) {
+  require doses.all_distinct(dose => dose.product.name), 0 <= at < doses.size
+
+  spec name = doses[at].product.name
+  claim doses.sum(dose => if dose.product.name == name { dose.rate } else { 0 }) == doses[at].rate
+
+  prove doses[..at].sum(dose => if dose.product.name == name { dose.rate } else { 0 }) == 0
+  prove doses[at + 1..].sum(dose => if dose.product.name == name { dose.rate } else { 0 }) == 0
+}
+
 // Returns the pounds of a product that the whole field takes.
 pub fn Plan.pounds_of(self, product: Str) -> Hundredths {
   claim result.units == @field.acres.units * planned_rate(self, product) and result >= 0

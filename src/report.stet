@@ -30,6 +30,8 @@ pub fn build(county: County, farms: [Farm], date: Date) -> Report {
 }
 
 fn write_pages(plans: [Plan], farm: Str, county: Str, season: Season) -> List<File> {
+  proved require every plan in plans { identical(plan.season, season) }
+
   var files = List<File>(), stems = Set<Text>()
   for plan in plans {
     name = "field-{unique_stem(plan.field.name, edit stems)}.txt"

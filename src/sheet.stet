@@ -8,6 +8,8 @@ import ./soil { SoilTest, TestProblem }
 import ./units { Pounds, pounds, show }
 
 pub fn write(plan: Plan, farm: Str, county: Str, season: Season) -> Text {
+  proved require identical(plan.season, season)
+
   field = plan.field
   title = if plan.outcome is :needs_test(_) { "SOIL TEST REQUEST" } else { "FERTILIZER SHEET" }
   var sheet = Page("{title}: {field.name}", [

@@ -6,6 +6,8 @@ import ./sheet
 import ./units { show }
 
 pub fn write(plans: [Plan], farm: Str, county: Str, season: Season) -> Text {
+  proved require every plan in plans { identical(plan.season, season) }
+
   lines = order.combine(plans, season.products)
   var list = Page("FERTILIZER ORDER: {farm}", [
     ["Fields", plans.size.with_commas()],
