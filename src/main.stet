@@ -26,6 +26,31 @@ Options is cli.Cli {
   tables as "TABLES", out as "OUT", date as "--date YYYY-MM-DD"
 }
 
+// The sheets are for the day that was asked for, or else for today.
+claim before report.build(_, _, date) {
+  last cli.read<Options>(_, _, _, _, _) returned options
+    and if options.date is some(asked) {
+      date == asked
+    } else {
+      last today() returned now and date == now
+    }
+}
+
+// They're worked out from the tables as they were read, with credits that fade to that day's year.
+claim before report.build(tables, all_farms, date) {
+  last county.read returned read_tables
+    and identical(tables, read_tables)
+    and last farms.read(_, _, known, crop_year) returned read_farms
+    and identical(all_farms, read_farms)
+    and identical(known, tables)
+    and crop_year == date.year
+}
+
+// Only a finished report is saved, and all of it is.
+claim before output.save(_, folders) {
+  last report.build returned finished and identical(folders, finished.folders)
+}
+
 fn today() -> Date { zone.local(system.time_zone()).to_local(Clock.now()).date }
 
 fn build_report(tables: Path, date: Date) -> Report {

@@ -1,7 +1,7 @@
 // These tests run the real main on a simulated machine, with the example's tables in the folder in.
 import server/scenarios {
-  CommandResult, check_all_or_nothing, check_concurrent, read_file, remove_file, run_command,
-  write_file,
+  CommandResult, check_all_or_nothing, check_concurrent, move_clock, read_file, remove_file,
+  run_command, write_file,
 }
 
 const example = embed "../example/"
@@ -40,6 +40,52 @@ test "the example gives a sheet for each field and an order for each farm" with 
     expect text_of("out/alder-creek/field-back-hill.txt").starts_with("SOIL TEST REQUEST")
     expect text_of("out/alder-creek/order.txt").contains("9,256.5 lb / 50 lb a bag = 186 bags")
     expect text_of("out/novak-brothers/order.txt").contains("7,686 lb / 50 lb a bag = 154 bags")
+  })
+}
+
+test "the county decides how long a soil test lasts" with scenarios {
+  (months, field, title) = each(
+    (5, "north-40", "SOIL TEST REQUEST"),
+    (6, "north-40", "FERTILIZER SHEET"),
+    (71, "back-hill", "SOIL TEST REQUEST"),
+    (72, "back-hill", "FERTILIZER SHEET"),
+  )
+  with_example(() => {
+    edit_table("county.csv", ",36,", ",{months},")
+    expect run_command(this_spring).exit_code == 0
+    expect text_of("out/alder-creek/field-{field}.txt").starts_with(title)
+  })
+}
+
+// Returns the pounds of nitrogen that North 40 is credited with.
+fn nitrogen_credit() -> Text {
+  sheet = text_of("out/alder-creek/field-north-40.txt")
+  sheet.cut_text("Less credits (2)").1?.words().first() else panic("the sheet has rates")
+}
+
+test "credits fade as the years pass" with scenarios {
+  (date, credit) =
+    each(("2027-12-31", "83.5"), ("2028-01-01", "22"), ("2029-03-15", "6"), ("2030-03-15", "0"))
+  with_example(() => {
+    edit_table("county.csv", ",36,", ",48,")
+    expect run_command("in out --date {date}").exit_code == 0
+    expect nitrogen_credit() == credit
+  })
+}
+
+test "without a date, the sheets are for today" with scenarios {
+  with_example(() => {
+    move_clock(366 * 24h)  // From 2027-03-01.
+    expect run_command("in out").exit_code == 0
+    expect text_of("out/alder-creek/order.txt").contains("Prepared  2028-03-01,")
+    expect nitrogen_credit() == "22"
+  })
+}
+
+test "a date that doesn't exist is refused" with scenarios {
+  with_example(() => {
+    expect run_command("in out --date 2027-02-29").exit_code == 2
+    expect read_file("out/alder-creek/order.txt") is none
   })
 }
 

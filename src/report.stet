@@ -16,7 +16,31 @@ pub data Folder { name: Text, files: List<File> }
 // `summary` tells the adviser which fields need attention.
 pub data Report { folders: List<Folder>, summary: Text }
 
+spec fn is_season_of(season: Season, county: County, date: Date) -> Bool {
+  season.date == date
+    and season.test_valid_months == county.test_valid_months
+    and identical(season.products, county.products)
+}
+
+// There is a plan for each of the farm's fields, as it was read, and no other.
+spec fn are_plans_of(plans: [Plan], farm: Farm) -> Bool {
+  plans.size == farm.fields.size
+    and every at, entry in farm.fields.entry_list() { identical(plans[at].field, entry.value) }
+}
+
 pub fn build(county: County, farms: [Farm], date: Date) -> Report {
+  claim before write_pages(plans, name, _, season) {
+    is_season_of(season, county, date)
+      and any farm in farms { farm.name == name and are_plans_of(plans, farm) }
+  }
+
+  claim never uses sheet.write except [write_pages]
+  claim never uses shopping_list.write except [write_pages]
+  claim if succeeds {
+    result.folders.size == farms.size
+      and every at, farm in farms { result.folders[at].files.size == farm.fields.size + 1 }
+  }
+
   season = Season { date, test_valid_months: county.test_valid_months, products: county.products }
   var folders = List<Folder>(), summary = "", stems = Set<Text>()
   for farm in farms {
@@ -31,6 +55,11 @@ pub fn build(county: County, farms: [Farm], date: Date) -> Report {
 
 fn write_pages(plans: [Plan], farm: Str, county: Str, season: Season) -> List<File> {
   proved require every plan in plans { identical(plan.season, season) }
+  claim if succeeds {
+    result.size == plans.size + 1
+      and (every at, plan in plans { result[at].text == sheet.write(plan, farm, county, season) })
+      and result[plans.size].text == shopping_list.write(plans, farm, county, season)
+  }
 
   var files = List<File>(), stems = Set<Text>()
   for plan in plans {
