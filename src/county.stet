@@ -64,6 +64,13 @@ fn read_products(bytes: [u8]) -> (List<Text>, List<Product>) {
 }
 
 fn read_product(row: Row, nutrients: [Text]) -> Product {
+  // Every nutrient on the label is kept, however little there is, so that it counts against a cap.
+  claim if succeeds {
+    every nutrient in nutrients { row.says(nutrient, result.contents.get(nutrient)) }
+  }
+
+  claim if succeeds { row.says("bag_lb", result.bag_pounds) }
+
   name = row.text("product")
   target = read_nutrient(row, "for", nutrients)
   var contents = Map<Text, Percent>()

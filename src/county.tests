@@ -1,3 +1,5 @@
+import ./spreadsheet { Mistakes }
+
 const settings_csv = "county,test_valid_months\nPine,36\n"
 const products_csv = "product,for,bag_lb,N,P\nDAP,p,50,18,46\nUrea,N,50,46,\n"
 
@@ -74,4 +76,29 @@ test "credits can't be ambiguous" {
     == "credits.csv, row 4: Manure already has a row with years_ago 1"
   expect mistakes(credit: "Manure,gallon,2,2")
     == "credits.csv, row 4: unit differs from an earlier row for Manure"
+}
+
+test "a trace of a second nutrient is kept" {
+  products = "product,for,bag_lb,N,P\nUrea,N,50,46,0.01"
+  contents = read(settings_csv, products, advice_csv, credits_csv).products[0].contents
+  expect contents["N"] == 46 and contents["P"] == 0.01
+}
+
+test "the products' headings have to name the nutrients" {
+  expect read_products("product,for,bag_lb") fails Mistakes {
+    messages: ["products.csv: add a column for each nutrient, such as N"],
+  }
+
+  expect read_products("product,for,bag_lb,\"N\nP\"") fails Mistakes {
+    messages: ["products.csv: a heading has a line break or a control character"],
+  }
+}
+
+test "a misspelled nutrient in the credits is refused and not skipped" {
+  expect read(
+    settings_csv,
+    products_csv,
+    advice_csv,
+    "source,unit,years_ago,Nit\nManure,ton,0,3",
+  ) fails Mistakes { .. }
 }

@@ -26,7 +26,10 @@ pub fn Source.credit(self, year: Year, amount: Figure, crop_year: Year) -> Credi
     == (@by_years_ago.has(crop_year - year)
       or every listed, _ in @by_years_ago { listed < crop_year - year })
   claim if result is some(credit) {
-    credit.amount == amount and identical(credit.per_unit, @by_years_ago.get(crop_year - year))
+    credit.source == @name
+      and credit.year == year
+      and credit.amount == amount
+      and identical(credit.per_unit, @by_years_ago.get(crop_year - year))
   }
 
   years_ago = crop_year - year

@@ -4,13 +4,15 @@ import ./county { County }
 import ./credits { Credit, Year }
 import ./plan { Field }
 import ./soil { SoilTest }
-import ./spreadsheet { Invalid, Row, Table }
+import ./spreadsheet { Invalid, Row, Table, prefixed }
 import ./units { Need }
 
 // `fields` is by `name_key`, in the order of fields.csv.
 pub data Farm { name: Text, fields: Map<Text, Field> }
 
 pub fn read(fields: [u8], history: [u8], county: County, crop_year: Year) -> List<Farm> {
+  claim before read_credit(_, _, counted_to) { counted_to == crop_year }
+
   var farms = read_fields(fields, county)
   add_history(edit farms, history, county, crop_year)
   farms.values()
@@ -40,6 +42,21 @@ fn read_fields(bytes: [u8], county: County) -> Map<Text, Farm> {
 }
 
 fn read_field(row: Row, county: County) -> Field {
+  // No cap or reading is dropped, and none is made up for a blank cell.
+  claim if succeeds {
+    every nutrient in county.nutrients {
+      row.says(prefixed("cap_", nutrient), result.caps.get(nutrient))
+    }
+  }
+
+  claim if succeeds {
+    every reading in county.readings {
+      row.says(prefixed("soil_", reading), result.soil.readings.get(reading))
+    }
+  }
+
+  claim if succeeds { row.says("acres", result.acres) }
+
   Field {
     name: row.text("field"),
     acres: row.positive_figure("acres"),
@@ -70,6 +87,14 @@ fn add_history(edit farms: Map<Text, Farm>, bytes: [u8], county: County, crop_ye
 }
 
 fn read_credit(row: Row, county: County, crop_year: Year) -> Credit {
+  claim if succeeds { row.says("amount", result.amount) }
+  claim if succeeds {
+    any _, source in county.sources {
+      source.name == result.source
+        and identical(result.per_unit, source.by_years_ago.get(crop_year - result.year))
+    }
+  }
+
   // A year such as 26 would otherwise pass as a credit that faded out long ago.
   year = row.whole_number("year", 1000, 9999)
   if year > crop_year {

@@ -67,3 +67,32 @@ test "a history row is never dropped" {
   )
   expect mistakes(hill, row) == "history.csv, row 2: {message}"
 }
+
+test "every nutrient can have a cap, however many there are" {
+  names: List<Text> = ["N", "P", "K", "S", "Mg", "Zn", "B"]
+  tables = county.read(
+    "county,test_valid_months\nPine,36",
+    "product,for,bag_lb,{names.join(",")}",
+    "crop,nutrient,soil,from,rate\n" + names.map(name => "Corn,{name},,,5").join("\n"),
+    "source,unit,years_ago",
+  )
+  fields = """
+    farm,field,acres,crop,test_date,cap_b,CAP_ZN,cap_Mg,cap_S,cap_K,cap_P,cap_N
+    Ash,Hill,1,Corn,,0.01,6,,4,3,2,100000
+    """
+  caps = read(fields, "farm,field,year,source,amount", tables, 2027)[0].fields["hill"].caps
+  expect caps.map((name, cap) => "{name} {cap}").join(", ")
+    == "N 100000.00, P 2.00, K 3.00, S 4.00, Zn 6.00, B 0.01"
+}
+
+test "a cap that can't be read is refused and not skipped" {
+  cap = each("none", "-5", "50 lb", "50.125")
+  expect mistakes(hill + cap).starts_with("fields.csv, row 2: cap_N is \"{cap}\", but should be")
+}
+
+test "a cap can't be given twice, or for a nutrient that the county doesn't plan" {
+  expect mistakes("{hill}5,9", columns: "{headings}, CAP_n")
+    == "fields.csv, line 1: two columns have the same name"
+  expect mistakes("{hill}5,9", columns: "{headings},cap_S")
+    .starts_with(`fields.csv: the column "cap_S" isn't one of`)
+}

@@ -103,7 +103,15 @@ pub fn Row.value<T: Owned>(self, column: Str, expected: Str, parse: fn(Str) -> T
   parse(cell) else fail Invalid { message: "{column} is \"{cell}\", but should be {expected}" }
 }
 
+// The number is the one that's written in the column, and is none only if that cell is blank.
+pub spec fn Row.says(self, column: Str, number: Hundredths?) -> Bool {
+  cell = @cells.get(name_key(column)) else return number is none
+  number is not none and Hundredths.read(cell) == number
+}
+
 pub fn Row.figure(self, column: Str) -> Figure {
+  claim if succeeds { @says(column, result) }
+
   @value(
     column,
     "a number from 0 to 100000, with up to 2 decimals",
@@ -112,11 +120,15 @@ pub fn Row.figure(self, column: Str) -> Figure {
 }
 
 pub fn Row.positive_figure(self, column: Str) -> PositiveFigure {
+  claim if succeeds { @says(column, result) }
+
   expected = "a number from 0.01 to 100000, with up to 2 decimals"
   @value(column, expected, cell => PositiveFigure.of(try Hundredths.read(cell)))
 }
 
 pub fn Row.percent(self, column: Str) -> Percent {
+  claim if succeeds { @says(column, result) }
+
   @value(
     column,
     "a number from 0 to 100, with up to 2 decimals",
@@ -138,11 +150,17 @@ pub fn Row.date(self, column: Str) -> Date {
 // Returns the figures in the columns that are named `prefix` and then one of `names`, by name.
 // A blank cell has no entry, which isn't the same as a 0.
 pub fn Row.figures(self, prefix: Str, names: [Text]) -> Map<Text, Figure> {
+  claim if succeeds {
+    every name in names { @says(prefixed(prefix, name), result.get(name)) }
+  }
+
   var figures = Map<Text, Figure>()
   for name in names {
-    column = "{prefix}{name}"
+    column = prefixed(prefix, name)
     if @has(column) { figures[name] = @figure(column) }
   }
 
   figures
 }
+
+pub fn prefixed(prefix: Str, name: Str) -> Text { "{prefix}{name}" }

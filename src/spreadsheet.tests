@@ -46,3 +46,9 @@ test "a damaged file is refused" {
     == ["f.csv, line 2: a row has a different number of cells than the header"]
   expect read_acres("name,acres,Acres\n") == ["f.csv, line 1: two columns have the same name"]
 }
+
+test "a spreadsheet may leave several empty columns at the end" {
+  expect read_acres("name,acres,,,\nLow,2,,,\n") == ["2 Low 2.00"]
+  expect read_acres("name,acres,,,\nLow,2,,7,\n")
+    == ["f.csv, row 2: a cell is in a column that has no heading"]
+}
