@@ -4,6 +4,7 @@ import ./credits { Credit }
 import ./mix { Dose, supplied }
 import ./page { Page }
 import ./plan { Balance, Field, Plan, Season }
+import ./shortfalls
 import ./soil { SoilTest, TestProblem }
 import ./units { Pounds, pounds, show }
 
@@ -24,7 +25,7 @@ pub fn write(plan: Plan, farm: Str, county: Str, season: Season) -> Text {
     :needs_test(problem) => add_request(edit sheet, field, problem, season)
     :rates(balances, doses) => {
       add_rates(edit sheet, plan, doses)
-      add_shortfalls(edit sheet, balances, doses)
+      add_shortfalls(edit sheet, plan)
       add_balances(edit sheet, field, balances)
       add_advice(edit sheet, balances)
       add_credits(edit sheet, field.credits, balances)
@@ -75,25 +76,10 @@ fn add_rates(edit sheet: Page, plan: Plan, doses: [Dose]) {
   if rows.size > 1 { sheet.table(rows) } else { sheet.say("Nothing.") }
 }
 
-// Returns a phrase for each nutrient that falls short, with the amount and the cause.
-pub fn describe_shortfalls(balances: [Balance], doses: [Dose]) -> List<Text> {
-  balances.filter(balance => balance.shortfall > 0).map(balance => {
-    tried = doses.filter(dose => dose.product.target == balance.nutrient)
-    caps = Set.of(tried.filter_map(dose => dose.cut_by)).keys()
-    cause = if caps.is_empty() {
-      "no product is listed for it"
-    } else {
-      "of the cap on {caps.join(" and ")}"
-    }
-
-    "{balance.nutrient} is {show(balance.shortfall)} lb/acre short, because {cause}"
-  })
-}
-
-fn add_shortfalls(edit sheet: Page, balances: [Balance], doses: [Dose]) {
-  shortfalls = describe_shortfalls(balances, doses)
-  if not shortfalls.is_empty() { sheet.heading("SHORTFALL") }
-  for shortfall in shortfalls { sheet.say("{shortfall}.") }
+fn add_shortfalls(edit sheet: Page, plan: Plan) {
+  found = shortfalls.of(plan)
+  if not found.is_empty() { sheet.heading("SHORTFALL") }
+  for shortfall in found { sheet.say("{shortfall.describe()}.") }
 }
 
 fn add_balances(edit sheet: Page, field: Field, balances: [Balance]) {

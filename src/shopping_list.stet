@@ -3,6 +3,8 @@ import ./order { Line }
 import ./page { Page }
 import ./plan { Plan, Season }
 import ./sheet
+import ./shortfalls { Shortfall }
+import ./soil { TestProblem }
 import ./units { show }
 
 pub fn write(plans: [Plan], farm: Str, county: Str, season: Season) -> Text {
@@ -25,22 +27,32 @@ pub fn write(plans: [Plan], farm: Str, county: Str, season: Season) -> Text {
 
 // Returns a sentence for each field that's left out of the order, and for each shortfall.
 pub fn warnings(plans: [Plan], season: Season) -> List<Text> {
+  claim every plan in plans {
+    if plan.outcome is :needs_test(problem) { result.has(left_out_warning(plan, problem, season)) }
+  }
+
+  claim every plan in plans {
+    every shortfall in shortfalls.of(plan) { result.has(shortfall_warning(plan, shortfall)) }
+  }
+
   var sentences = List<Text>()
   for plan in plans {
-    name = plan.field.name
-    match plan.outcome {
-      :needs_test(problem) => {
-        sentences.push(
-          "{name}: not in the order, because {sheet.describe_problem(problem, season)}."
-        )
-      }
-      :rates(balances, doses) => for shortfall in sheet.describe_shortfalls(balances, doses) {
-        sentences.push("{name}: {shortfall}.")
-      }
+    if plan.outcome is :needs_test(problem) {
+      sentences.push(left_out_warning(plan, problem, season))
     }
+
+    for shortfall in shortfalls.of(plan) { sentences.push(shortfall_warning(plan, shortfall)) }
   }
 
   sentences
+}
+
+fn left_out_warning(plan: Plan, problem: TestProblem, season: Season) -> Text {
+  "{plan.field.name}: not in the order, because {sheet.describe_problem(problem, season)}."
+}
+
+fn shortfall_warning(plan: Plan, shortfall: Shortfall) -> Text {
+  "{plan.field.name}: {shortfall.describe()}."
 }
 
 fn add_bags(edit list: Page, lines: [Line]) {

@@ -50,3 +50,8 @@ test "an order shows how it adds up, and what it leaves out" {
 test "a farm with no usable tests has nothing to buy, and is told why" {
   expect list_for([untested()]).contains("WHAT TO BUY\n  Nothing.\n\nPLEASE NOTE\n  New: not in")
 }
+
+test "an order notes a shortfall of under a pound" {
+  expect list_for([Field { ..north(), caps: Map.of_pairs([("N", 160)]) }])
+    .contains("PLEASE NOTE\n  North: N is 0.32 lb/acre short, because of the cap on N.\n")
+}
