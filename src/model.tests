@@ -1,171 +1,367 @@
 // Generates tables as CSV, and checks the printed pages against a slow model of the rules. The
-// model counts up a pound or a bag at a time, in ten-thousandths of a pound, and calls none of the
-// code.
+// model counts up to each rate and number of bags, in ten-thousandths of a pound, and calls none of
+// the code.
 import ./county
 import ./farms
 import ./report
 import ./samples { day }
 
-const nutrients: List<Text> = ["N", "P", "K"]
+const nutrients: List<Text> = ["N", "P", "K", "S", "Zn"]
 const unit = 10_000
 
 // `percents` and `target` follow the order of `nutrients`.
-table Bag | target: Int | percents: [Int; 3] | pounds: Int {
-  urea    | 0           | [46, 0, 0]         | 50
-  nitrate | 0           | [13, 0, 44]        | 55
-  dap     | 1           | [18, 46, 0]        | 50
-  map     | 1           | [11, 52, 0]        | 40
-  tsp     | 1           | [0, 45, 0]         | 50
-  starter | 2           | [6, 24, 24]        | 25
-  potash  | 2           | [0, 0, 60]         | 2000
+table Bag | target: Int | percents: [Int; 5] | pounds: Int {
+  urea    | 0           | [46, 0, 0, 0, 0]   | 50
+  nitrate | 0           | [13, 0, 44, 0, 0]  | 55
+  dap     | 1           | [18, 46, 0, 0, 0]  | 50
+  map     | 1           | [11, 52, 0, 0, 0]  | 40
+  tsp     | 1           | [0, 45, 0, 0, 0]   | 50
+  starter | 2           | [6, 24, 24, 0, 0]  | 25
+  potash  | 2           | [0, 0, 60, 0, 0]   | 2000
+  ams     | 3           | [21, 0, 0, 24, 0]  | 51
+  gypsum  | 3           | [0, 0, 0, 17, 0]   | 40
+  zinc    | 4           | [0, 0, 0, 1, 35]   | 10
 }
 
-table Test  | date: Str    | is_usable: Bool {
-  recent    | "2026-10-01" | true
-  today     | "2027-03-15" | true
-  last_day  | "2024-03-15" | true
-  last_year | "2025-12-31" | true
-  day_late  | "2024-03-14" | false
-  tomorrow  | "2027-03-16" | false
-  undated   | ""           | false
+// A test was taken so many halves of the county's limit ago, and then so many days later.
+table Test   | halves: Int | days: Int | is_usable: Bool {
+  recent     | 0           | -1        | true
+  today      | 0           | 0         | true
+  halfway    | 1           | 0         | true
+  last_day   | 2           | 0         | true
+  day_early  | 2           | 1         | true
+  day_late   | 2           | -1        | false
+  tomorrow   | 0           | 1         | false
+  undated    | 0           | 0         | false
+  incomplete | 0           | 0         | false
 }
 
+type Nutrient = Int where 0 <= it <= 4
+type Share = Int where 1 <= it <= 10_000
 type Age = Int where 0 <= it <= 3
 type Hundredths = Int where 1 <= it <= 4000
 type Level = Int where 0 <= it <= 40
 type Cap = Int where 0 <= it <= 170
+type Fraction = Int where 0 <= it <= 99
+
+// `change` gives one of the bag's nutrients any other share, in hundredths of a percent.
+data Listing { bag: Bag, change: (Nutrient, Share)? }
 data Spreading { years_ago: Age, tons: Hundredths }
 type History = List<Spreading> where it.size <= 3
-data Plot { acres: Hundredths, test: Test, level: Level, caps: [Cap?; 3], history: History }
+type Owner = ash | oak
+
+data Plot {
+  owner: Owner,
+  acres: Hundredths,
+  is_oats: Bool,
+  test: Test,
+  level: Level,
+  caps: [(Cap, Fraction)?; 5],
+  history: History,
+  beans_years_ago: Age,  // 0 if there were no beans.
+}
+
 type Plots = List<Plot> where 1 <= it.size <= 4
+type Year = Int where 2020 <= it <= 2040
+type Month = Int where 1 <= it <= 12
+type Day = Int where 2 <= it <= 27  // So that a day either side is in the same month.
+type Months = Int where 1 <= it <= 120
+
+pub data World {
+  plots: Plots,
+  listed: List<Listing>,
+  year: Year,
+  month: Month,
+  day: Day,
+  months: Months,
+}
 
 const advice_csv = """
   crop,nutrient,soil,from,rate
   Corn,N,,,160
   Corn,P,P,16,45
+  Oats,N,P,0,60.5
   Corn,P,P,0,90
   Corn,P,P,31,0
   Corn,K,,,70
+  Corn,S,,,12
+  Corn,Zn,,,0.75
+  Oats,N,P,20.5,40
+  Oats,P,,,30
+  Oats,K,,,0
+  Oats,S,,,0
+  Oats,Zn,,,0
   """
 
-const credits_csv =
-  "source,unit,years_ago,N,P,K\nManure,ton,0,3,2,4\nManure,ton,1,1.25,0.5,\nManure,ton,2,0.33,,"
+const credits_csv = """
+  source,unit,years_ago,N,P,K,Zn,S
+  Manure,ton,0,3,2,4,0.01,0.2
+  Manure,ton,1,1.25,0.5,,,
+  Manure,ton,2,0.33,,,,
+  Beans,crop,2,10,,,,
+  Beans,crop,1,40,,,,
+  """
 
-fn needs_of(plot: Plot) -> List<Int> {
-  advice = [160, if plot.level < 16 { 90 } else if plot.level < 31 { 45 } else { 0 }, 70]
-  per_ton = [[300, 200, 400], [125, 50, 0], [33, 0, 0], [0, 0, 0]]
-  List.filled_by(3, n => {
-    max(advice[n] * unit - plot.history.sum(past => past.tons * per_ton[past.years_ago][n]), 0)
+fn Listing.share(self, n: Int) -> Int {
+  if @change is some((changed, share)) and changed == n { share } else { @bag.percents[n] * 100 }
+}
+
+fn World.products(self) -> List<Listing> { Map.of(@listed, each => (each.bag, each)).values() }
+
+fn Plot.advice(self, n: Int) -> Int {
+  if @is_oats {
+    return [if @level <= 20 { 605_000 } else { 400_000 }, 30 * unit, 0, 0, 0][n]
+  }
+
+  phosphate = if @level < 16 { 90 } else if @level < 31 { 45 } else { 0 }
+  [160 * unit, phosphate * unit, 70 * unit, 12 * unit, 7500][n]
+}
+
+fn Plot.credit(self, n: Int) -> Int {
+  per_ton = [[300, 200, 400, 20, 1], [125, 50, 0, 0, 0], [33, 0, 0, 0, 0], [0, 0, 0, 0, 0]]
+  beans = if n == 0 { [0, 40, 10, 0][@beans_years_ago] } else { 0 }
+  beans * unit + @history.sum(past => past.tons * per_ton[past.years_ago][n])
+}
+
+fn Plot.need(self, n: Int) -> Int { max(@advice(n) - @credit(n), 0) }
+fn Plot.cap(self, n: Int) -> Int? { @caps[n].map(((whole, part)) => whole * unit + part * 100) }
+
+// Returns the largest number that passes, of those that pass up to a point.
+fn count_up(passes: fn(Int) -> Bool) -> Int {
+  var count = 0
+  for step in [1_000_000, 100_000, 10_000, 1000, 100, 10, 1] {
+    while passes(count + step) { count += step }
+  }
+
+  count
+}
+
+// `stopped_by` is the first cap that a pound more would break, if the need isn't met.
+data Turn { product: Listing, rate: Int, stopped_by: Int? }
+
+fn supply(turns: [Turn], n: Int) -> Int { turns.sum(turn => turn.rate * turn.product.share(n)) }
+
+fn broken_cap(plot: Plot, turns: [Turn], product: Listing, rate: Int) -> Int? {
+  [0, 1, 2, 3, 4].find_where(n => {
+    plot.cap(n) is some(cap) and supply(turns, n) + rate * product.share(n) > cap
   })
 }
 
-fn supply(rates: Map<Bag, Int>, n: Int) -> Int {
-  rates.map((bag, rate) => rate * bag.percents[n] * 100).sum()
+fn waits_for_blends(products: [Listing], at: Int) -> Bool {
+  products[..at + 1].any(product => {
+    product.bag.target == products[at].bag.target
+      and [0, 1, 2, 3, 4].count(n => product.share(n) > 0) == 1
+  })
 }
 
-fn fits_caps(rates: Map<Bag, Int>, plot: Plot) -> Bool {
-  [0, 1, 2].all(n => plot.caps[n].map(cap => supply(rates, n) <= cap * unit) else true)
-}
-
-fn waits_for_blends(bags: [Bag], at: Int) -> Bool {
-  bags[..at + 1].any(bag => bag.target == bags[at].target and bag is :urea | :tsp | :potash)
-}
-
-fn rates_for(plot: Plot, bags: [Bag]) -> Map<Bag, Int> {
-  needs = needs_of(plot)
-  var rates = Map<Bag, Int>()
+fn turns_for(plot: Plot, products: [Listing]) -> List<Turn> {
+  var turns = List<Turn>()
   for is_second_pass in [false, true] {
-    for at, bag in bags {
-      if waits_for_blends(bags, at) != is_second_pass { continue }
-      is_fallback = rates.any((other, rate) => other.target == bag.target and rate > 0)
-      rates[bag] = 0
-      while supply(rates, bag.target) < needs[bag.target] {
-        rates[bag] += 1
-        if fits_caps(rates, plot) { continue }
-        rates[bag] -= 1
-        if is_fallback and rates[bag] * bag.percents[bag.target] < 100 { rates[bag] = 0 }
-        break
-      }
+    for at, product in products {
+      if waits_for_blends(products, at) != is_second_pass { continue }
+      target = product.bag.target
+      lacking = plot.need(target) - supply(turns, target)
+      var rate = count_up(rate => {
+        (rate - 1) * product.share(target) < lacking
+          and broken_cap(plot, turns, product, rate) is none
+      })
+
+      is_met = rate * product.share(target) >= lacking
+      stopped_by = if is_met { none } else { broken_cap(plot, turns, product, rate + 1) }
+      is_fallback = turns.any(turn => turn.product.bag.target == target and turn.rate > 0)
+      if not is_met and is_fallback and rate * product.share(target) < unit { rate = 0 }
+      turns.push(Turn { product, rate, stopped_by })
     }
   }
 
-  rates.retain((_, rate) => rate > 0)
-  rates
+  turns
 }
 
 fn hundredths(n: Int) -> Text { "{n / 100}.{(n % 100).zero_pad(2)}" }
 
-// Returns the field's sheets in order, and then the farm's order.
-fn pages_for(plots: [Plot], bags: [Bag]) -> List<Text> {
-  var products = "product,for,bag_lb,N,P,K"
-  for bag in bags {
-    percents = bag.percents.map(percent => "{percent}").join(",")
+// Writes ten-thousandths as a page does.
+fn shown(n: Int) -> Text {
+  var fraction = ".{(n % unit).zero_pad(4)}"
+  while fraction.ends_with("0") or fraction == "." { _ = fraction.pop() }
+  "{(n / unit).with_commas()}{fraction}"
+}
+
+fn World.date_of(self, months_ago: Int, days_later: Int) -> Text {
+  month = @year * 12 + @month - 1 - months_ago
+  "{month / 12}-{(month % 12 + 1).zero_pad(2)}-{(@day + days_later).zero_pad(2)}"
+}
+
+pub fn World.date(self) -> Text { @date_of(0, 0) }
+
+fn World.sampled(self, test: Test) -> Text {
+  if test is :undated { "" } else { @date_of(@months * test.halves / 2, test.days) }
+}
+
+// Returns each table's text by its name.
+pub fn World.tables(self) -> Map<Text, Text> {
+  var products = "product,for,bag_lb,N,P,K,S,Zn"
+  for product in @products() {
+    bag = product.bag
+    percents = [0, 1, 2, 3, 4].map(n => hundredths(product.share(n))).join(",")
     products.add("\n{bag.name},{nutrients[bag.target]},{bag.pounds},{percents}")
   }
 
-  var fields = "farm,field,acres,crop,test_date,soil_P,cap_N,cap_P,cap_K"
+  var fields = "farm,field,acres,crop,test_date,soil_P,cap_N,cap_P,cap_K,cap_S,cap_Zn"
   var history = "farm,field,year,source,amount"
-  for at, plot in plots {
-    caps = plot.caps.map(cap => cap.map(pounds => "{pounds}") else "").join(",")
-    fields.add("\nAsh,F{at},{hundredths(plot.acres)},Corn,{plot.test.date},{plot.level},{caps}")
+  for at, plot in @plots {
+    name = "{plot.owner.name},f{at}"
+    crop = if plot.is_oats { "Oats" } else { "Corn" }
+    level = if plot.test is :incomplete { "" } else { "{plot.level}" }
+    caps = [0, 1, 2, 3, 4].map(n => plot.cap(n).map(cap => hundredths(cap / 100)) else "").join(",")
+    fields.add("\n{name},{hundredths(plot.acres)},{crop},{@sampled(plot.test)},{level},{caps}")
+    if plot.beans_years_ago > 0 {
+      history.add("\n{name},{@year - plot.beans_years_ago},Beans,1")
+    }
+
     for past in plot.history {
-      history.add("\nAsh,F{at},{2027 - past.years_ago},Manure,{hundredths(past.tons)}")
+      history.add("\n{name},{@year - past.years_ago},Manure,{hundredths(past.tons)}")
     }
   }
 
-  tables = county.read("county,test_valid_months\nPine,36", products, advice_csv, credits_csv)
-  built = report.build(tables, farms.read(fields, history, tables, 2027), day("2027-03-15"))
-  built.folders[0].files.map(file => file.text)
+  Map.of_pairs([
+    ("county", "county,test_valid_months\nPine,{@months}"),
+    ("products", products),
+    ("advice", Text(advice_csv)),
+    ("credits", Text(credits_csv)),
+    ("fields", fields),
+    ("history", history),
+  ])
 }
 
-// Returns the lines between a heading and the next blank line.
-fn section(page: Str, heading: Str) -> List<Str> {
-  (_, some(rest)) = page.cut_text("\n{heading}\n") else return []
-  rest.cut_text("\n\n").0.lines()
+fn World.excuse(self, test: Test) -> Text {
+  match test {
+    :undated => "the soil test has no date"
+    :incomplete => "the soil test has no reading for P"
+    :tomorrow => "the soil test is dated {@sampled(test)}, which is after {@date()}"
+    else => "the soil test of {@sampled(test)} is over {@months.with_noun("month", "months")} old"
+  }
 }
 
-fn word(line: Str, at: Int) -> Str { line.words().get(at) else panic("the line is too short") }
-
-// Reads the first number beside each product in a page's table.
-fn printed_amounts(page: Str, heading: Str) -> Map<Bag, Int> {
-  Map.of_pairs(section(page, heading).filter_map(line => {
-    (try Bag.from_name(word(line, 0)), try word(line, 1).replace(",", "").to_int())
-  }))
+fn shortfalls_of(plot: Plot, turns: [Turn]) -> List<Text> {
+  [0, 1, 2, 3, 4].filter(n => plot.need(n) > supply(turns, n)).map(n => {
+    tried = turns.filter(turn => turn.product.bag.target == n)
+    caps = Set.of(tried.filter_map(turn => nutrients[try turn.stopped_by])).keys().join(" and ")
+    cause = if tried.is_empty() { "no product is listed for it" } else { "of the cap on {caps}" }
+    "{nutrients[n]} is {shown(plot.need(n) - supply(turns, n))} lb/acre short, because {cause}."
+  })
 }
 
-fn printed_shortfall(sheet: Str, nutrient: Str) -> Int {
-  line = section(sheet, "SHORTFALL").first_where(line => word(line, 0) == nutrient) else return 0
-  (whole, fraction) = word(line, 2).cut('.')
-  "{whole}{(fraction else "").pad_end(4, '0')}".to_int() else panic("that isn't a number")
+// Returns the words between a heading and the next blank line, however they're laid out.
+fn section(page: Str, heading: Str) -> Text {
+  (_, some(rest)) = page.cut_text("\n{heading}\n") else return ""
+  rest.cut_text("\n\n").0.words().list().join(" ")
 }
 
-test "the printed rates, shortfalls and bags match the model" (plots: Plots, listed: List<Bag>) {
-  bags = Set.of(listed).keys()
-  pages = pages_for(plots, bags)
+fn by_nutrient(label: Str, amount: fn(Int) -> Int?) -> Text {
+  "{label} {[0, 1, 2, 3, 4].map(n => amount(n).map(pounds => shown(pounds)) else "none").join(" ")}"
+}
 
-  var farm_hundredths = Map<Bag, Int>()
-  for at, plot in plots {
-    sheet = pages[at]
-    if not plot.test.is_usable {
-      expect sheet.starts_with("SOIL TEST REQUEST") and not sheet.contains("lb")
-      continue
+fn check_sheet(sheet: Str, plot: Plot, turns: [Turn]) {
+  expect [0, 1, 2, 3, 4].all(n => plot.cap(n).map(cap => supply(turns, n) <= cap) else true)
+
+  rows = turns.filter(turn => turn.rate > 0).map(turn => {
+    "{turn.product.bag.name} {turn.rate.with_commas()} {shown(turn.rate * plot.acres * 100)}"
+  })
+
+  expect section(sheet, "WHAT TO SPREAD")
+    == if rows.is_empty() {
+      "Nothing."
+    } else {
+      "Product lb/acre lb for the field {rows.join(" ")}"
     }
 
-    rates = printed_amounts(sheet, "WHAT TO SPREAD")
-    expect fits_caps(rates, plot)
-    expect rates == rates_for(plot, bags)
-    for n, need in needs_of(plot) {
-      expect printed_shortfall(sheet, nutrients[n]) == max(need - supply(rates, n), 0)
+  expect section(sheet, "SHORTFALL") == shortfalls_of(plot, turns).join(" ")
+  expect section(sheet, "NUTRIENTS, IN LB/ACRE")
+    == [
+      nutrients.join(" "),
+      by_nutrient("County advice (1)", n => plot.advice(n)),
+      by_nutrient("Less credits (2)", n => plot.credit(n)),
+      by_nutrient("Need", n => plot.need(n)),
+      by_nutrient("Cap on fertilizer", n => plot.cap(n)),
+      by_nutrient("Supplied (3)", n => supply(turns, n)),
+      by_nutrient("Shortfall", n => max(plot.need(n) - supply(turns, n), 0)),
+      by_nutrient("Above the need", n => max(supply(turns, n) - plot.need(n), 0)),
+    ].join(" ")
+}
+
+// `totals` are the farm's pounds of each product.
+fn check_order(order: Str, products: [Listing], totals: Map<Bag, Int>) {
+  rows = products.filter_map(product => {
+    bag = product.bag
+    needed = try totals.get(bag)
+    bags = count_up(bags => (bags - 1) * bag.pounds * unit < needed)
+    left = bags * bag.pounds * unit - needed
+    "{bag.name} {bags.with_commas()} {bag.pounds.with_commas()} {shown(needed)} {shown(left)}"
+  })
+
+  expect section(order, "WHAT TO BUY").cut_text(" Spread only").0
+    == if rows.is_empty() {
+      "Nothing."
+    } else {
+      "Product Bags lb a bag lb needed lb left over {rows.join(" ")}"
+    }
+}
+
+// Checks all of a run's pages, which `page` finds by their paths, and its summary.
+pub fn World.check(self, summary: Str, page: fn(Str) -> Text) {
+  var expected_summary = ""
+  for owner in Set.of(@plots.map(plot => plot.owner)) {
+    var totals = Map<Bag, Int>(), notes = List<Text>(), sheets = 0, requests = 0
+    for at, plot in @plots {
+      if plot.owner != owner { continue }
+      sheet = page("{owner.name}/field-f{at}.txt")
+      if not plot.test.is_usable {
+        expect sheet.starts_with("SOIL TEST REQUEST") and not sheet.contains("lb")
+        notes.push("f{at}: not in the order, because {@excuse(plot.test)}.")
+        requests += 1
+        continue
+      }
+
+      turns = turns_for(plot, @products())
+      check_sheet(sheet, plot, turns)
+      for shortfall in shortfalls_of(plot, turns) { notes.push("f{at}: {shortfall}") }
+      for turn in turns {
+        if turn.rate > 0 {
+          totals.get_or_insert(turn.product.bag, 0) += turn.rate * plot.acres * 100
+        }
+      }
+
+      sheets += 1
     }
 
-    for bag, rate in rates { farm_hundredths.get_or_insert(bag, 0) += rate * plot.acres }
+    order = page("{owner.name}/order.txt")
+    check_order(order, @products(), totals)
+    expect section(order, "PLEASE NOTE") == notes.join(" ")
+
+    asked = if requests == 0 {
+      ""
+    } else {
+      ", {requests.with_noun("soil test request", "soil test requests")}"
+    }
+
+    expected_summary.add("{owner.name}: {sheets.with_noun("sheet", "sheets")}{asked}\n")
+    for note in notes { expected_summary.add("  {note}\n") }
   }
 
-  var expected = Map<Bag, Int>()
-  for bag, needed in farm_hundredths {
-    expected[bag] = 0
-    while expected[bag] * bag.pounds * 100 < needed { expected[bag] += 1 }
+  expect summary == expected_summary
+}
+
+test "the printed sheets, orders and summary match the model" (world: World) {
+  csv = world.tables()
+  tables = county.read(csv["county"], csv["products"], csv["advice"], csv["credits"])
+  all_farms = farms.read(csv["fields"], csv["history"], tables, world.year)
+  built = report.build(tables, all_farms, day(world.date()))
+
+  var pages = Map<Text, Text>()
+  for folder in built.folders {
+    for file in folder.files { pages["{folder.name}/{file.name}"] = file.text }
   }
 
-  expect printed_amounts(pages[plots.size], "WHAT TO BUY") == expected
+  expect pages.size == world.plots.size + Set.of(world.plots.map(plot => plot.owner)).size
+  world.check(built.summary, path => pages[path])
 }
