@@ -3,6 +3,7 @@ import server/scenarios {
   CommandResult, check_all_or_nothing, check_concurrent, move_clock, read_file, remove_file,
   run_command, write_file,
 }
+import ./model { World }
 
 const example = embed "../example/"
 
@@ -40,6 +41,15 @@ test "the example gives a sheet for each field and an order for each farm" with 
     expect text_of("out/alder-creek/field-back-hill.txt").starts_with("SOIL TEST REQUEST")
     expect text_of("out/alder-creek/order.txt").contains("9,256.5 lb / 50 lb a bag = 186 bags")
     expect text_of("out/novak-brothers/order.txt").contains("7,686 lb / 50 lb a bag = 154 bags")
+  })
+}
+
+test "the files that a run saves match the model" (world: World) with scenarios {
+  scenarios.run(main, autostart: false, () => {
+    for name, text in world.tables() { write_file("in/{name}.csv", text) }
+    run = run_command("in out --date {world.date()}")
+    expect (run.exit_code, run.stderr) == (0, "")
+    world.check(run.stdout, path => text_of("out/{path}"))
   })
 }
 
