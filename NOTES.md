@@ -1,6 +1,7 @@
 # Notes
 
 ## Open questions about the spec
+- **May a run use the folder beside its output?** Rule 6 still has a gap. A file that someone saves in the output folder after a run's last look at it, while the new pages are flushed to the disk, is deleted with the old folder. That took under a second for 50,000 fields. Closing it means keeping the old folder beside the new one until it has been checked, so the program would need leave to edit the parent folder, which package.stet doesn't give.
 - **Do credits count against a cap?** Here a cap limits the fertilizer that a sheet prescribes, and credits aren't counted against it. Where a permit limits manure and fertilizer together, the adviser has to enter what is left of it.
 - **When is a soil test outdated?** The spec gives no age, so the county states one, in months, and there is no default.
 - **What does "preferred order" decide?** Here it decides which product is used for each nutrient. A product with one nutrient is sized after the blends wherever it's listed, or else the nitrogen in a phosphate blend would land on top of a full rate of urea.

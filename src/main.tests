@@ -1,8 +1,9 @@
 // These tests run the real main on a simulated machine, with the example's tables in the folder in.
 import server/scenarios {
-  CommandResult, check_all_or_nothing, check_concurrent, move_clock, read_file, remove_file,
-  run_command, write_file,
+  CommandResult, check_all_or_nothing, check_concurrent, count_files_containing, move_clock,
+  read_file, remove_file, run_command, write_file,
 }
+import sim
 import ./model { World }
 
 const example = embed "../example/"
@@ -121,6 +122,30 @@ test "someone else's file is never replaced" with scenarios {
     }
 
     expect text_of("out/{name}") == "mine"
+  })
+}
+
+test "a file that's saved while the new pages are being written is kept" with scenarios {
+  name = each("alder-creek/letter.txt", "alder-creek/order.txt")
+  operation = each(1..=80)
+  with_example(() => {
+    expect run_command(this_spring).exit_code == 0
+    (run, was_writing) = sim.pause_at_file_operation(
+      operation,
+      1m,
+      () => run_command(much_later),
+      _ => {
+        is_writing = count_files_containing("2031-03-15, from") < 7
+        if is_writing { write_file("out/{name}", "mine") }
+        is_writing
+      },
+    )
+
+    if operation == 80 { expect was_writing == false }  // So no operation was left out.
+    if was_writing == true {
+      expect run.exit_code == 3 and text_of("out/{name}") == "mine"
+      expect count_files_containing("2031-03-15, from") == 0
+    }
   })
 }
 

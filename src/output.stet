@@ -11,19 +11,22 @@ pub data ForeignFile { name: Text }
 // The whole folder is swapped in one step, so a sheet for a field that was renamed or removed can't
 // outlive the order that it belonged to.
 pub fn save(out: Path, folders: [Folder]) {
-  claim before swap_in(_, _) { check_replaceable returned _ }
+  claim before swap_in(_, _, _) { check_replaceable returned _ }
 
-  check_replaceable(out)
-  swap_in(out, folders)
+  checked = check_replaceable(out, Map())
+  swap_in(out, folders, checked)
 }
 
-fn check_replaceable(out: Path) {
-  entries = io.walk(out, _ => true) catch io.Error { reason: :missing, .. } { return }
+// Returns the state of each file, by name. One that's still as it was in `checked` isn't read
+// again.
+fn check_replaceable(out: Path, checked: Map<Text, io.Stat>) -> Map<Text, io.Stat> {
+  entries = io.walk(out, _ => true) catch io.Error { reason: :missing, .. } { return Map() }
   for entry in entries {
-    if entry.stat.kind is not :folder and not is_disposable(entry) {
-      fail ForeignFile { name: entry.name }
-    }
+    if entry.stat.kind is :folder or checked.get(entry.name) == entry.stat { continue }
+    if not is_disposable(entry) { fail ForeignFile { name: entry.name } }
   }
+
+  Map.of(entries, entry => (entry.name, entry.stat))
 }
 
 fn is_disposable(entry: io.WalkEntry) -> Bool {
@@ -38,7 +41,7 @@ fn is_disposable(entry: io.WalkEntry) -> Bool {
   text.ends_with(page.footer)
 }
 
-fn swap_in(out: Path, folders: [Folder]) {
+fn swap_in(out: Path, folders: [Folder], checked: Map<Text, io.Stat>) {
   options = system.TreeOptions {
     max_total_bytes: Size.largest(),
     max_entries: Size.largest(),
@@ -53,5 +56,8 @@ fn swap_in(out: Path, folders: [Folder]) {
         tree.add_file("{folder.name}/{file.name}", fill: add => add(file.text))
       }
     }
+
+    // Writing takes a while, and someone may have saved a file in the old folder meanwhile.
+    _ = check_replaceable(out, checked)
   })
 }
