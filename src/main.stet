@@ -51,6 +51,9 @@ claim before output.save(_, folders) {
   last report.build returned finished and identical(folders, finished.folders)
 }
 
+// Nothing else changes a file.
+claim never uses files except [files.read, output.save]
+
 fn today() -> Date { zone.local(system.time_zone()).to_local(Clock.now()).date }
 
 fn build_report(tables: Path, date: Date) -> Report {
