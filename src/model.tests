@@ -102,6 +102,16 @@ const credits_csv = """
   Beans,crop,1,40,,,,
   """
 
+// These are by years ago. Manure's are in hundredths of a pound, in the order of `nutrients`.
+const beans_nitrogen = [0, 40, 10, 0]
+
+const manure_per_ton = [
+  [300, 200, 400, 20, 1],
+  [125, 50, 0, 0, 0],
+  [33, 0, 0, 0, 0],
+  [0, 0, 0, 0, 0],
+]
+
 fn Listing.share(self, n: Int) -> Int {
   if @change is some((changed, share)) and changed == n { share } else { @bag.percents[n] * 100 }
 }
@@ -118,9 +128,8 @@ fn Plot.advice(self, n: Int) -> Int {
 }
 
 fn Plot.credit(self, n: Int) -> Int {
-  per_ton = [[300, 200, 400, 20, 1], [125, 50, 0, 0, 0], [33, 0, 0, 0, 0], [0, 0, 0, 0, 0]]
-  beans = if n == 0 { [0, 40, 10, 0][@beans_years_ago] } else { 0 }
-  beans * unit + @history.sum(past => past.tons * per_ton[past.years_ago][n])
+  beans = if n == 0 { beans_nitrogen[@beans_years_ago] } else { 0 }
+  beans * unit + @history.sum(past => past.tons * manure_per_ton[past.years_ago][n])
 }
 
 fn Plot.need(self, n: Int) -> Int { max(@advice(n) - @credit(n), 0) }
@@ -289,15 +298,124 @@ fn check_sheet(sheet: Str, plot: Plot, turns: [Turn]) {
     ].join(" ")
 }
 
-// `totals` are the farm's pounds of each product.
-fn check_order(order: Str, products: [Listing], totals: Map<Bag, Int>) {
-  rows = products.filter_map(product => {
+fn advice_working(plot: Plot) -> Text {
+  level = plot.level
+  band = if plot.is_oats {
+    if level <= 20 { "0 to under 20.5" } else { "20.5 and up" }
+  } else {
+    if level < 16 { "0 to under 16" } else if level < 31 { "16 to under 31" } else { "31 and up" }
+  }
+
+  by_soil = if plot.is_oats { 0 } else { 1 }
+  [0, 1, 2, 3, 4]
+    .map(n => {
+      soil = if n == by_soil { "for soil P of {level}, in the band {band}" } else { "on any soil" }
+      "{nutrients[n]}: {shown(plot.advice(n))} lb/acre {soil}"
+    })
+    .join(" ")
+}
+
+fn credits_working(plot: Plot, year: Int) -> Text {
+  var lines = List<Text>()
+  if plot.beans_years_ago > 0 {
+    pounds = beans_nitrogen[plot.beans_years_ago]
+    working = if pounds == 0 {
+      ", faded out"
+    } else {
+      " N: 1 crop x {pounds} lb = {pounds} lb/acre"
+    }
+
+    lines.push("Beans, {year - plot.beans_years_ago}{working}")
+  }
+
+  for past in plot.history {
+    lines.push(
+      "Manure, {year - past.years_ago}{if past.years_ago == 3 { ", faded out" } else { "" }}"
+    )
+    for n, per_ton in manure_per_ton[past.years_ago] {
+      factors = "{shown(past.tons * 100)} ton x {shown(per_ton * 100)} lb"
+      if per_ton > 0 {
+        lines.push("{nutrients[n]}: {factors} = {shown(past.tons * per_ton)} lb/acre")
+      }
+    }
+  }
+
+  if lines.is_empty() { "None on file." } else { lines.join(" ") }
+}
+
+fn division(amount: Int, share: Int, rate: Int, rounding: Str) -> Text {
+  "{shown(amount)} / {shown(share * 100)}% = {rate.with_commas()} lb/acre"
+    + if rate * share == amount { "" } else { ", rounded {rounding}" }
+}
+
+fn products_working(plot: Plot, turns: [Turn]) -> Text {
+  var lines = List<Text>()
+  for at, turn in turns {
+    product = turn.product
+    target = product.bag.target
+    lacking = plot.need(target) - supply(turns[..at], target)
+    if lacking <= 0 { continue }
+    full_rate = count_up(rate => (rate - 1) * product.share(target) < lacking)
+    lines.push(
+      "{product.bag.name}, for the {shown(lacking)} lb/acre of {nutrients[target]} still needed"
+    )
+    lines.push("Rate: {division(lacking, product.share(target), full_rate, "up")}")
+    if turn.stopped_by is some(n) and plot.cap(n) is some(cap) {
+      used = supply(turns[..at], n)
+      lines.push("Room under the {nutrients[n]} cap: {shown(cap)} - {shown(used)} already supplied")
+      lines.push("= {shown(cap - used)} lb/acre")
+      lines.push(
+        if turn.rate == 0 {
+          "That's too little, so this product isn't used."
+        } else {
+          "Cut to: {division(cap - used, product.share(n), turn.rate, "down")}"
+        }
+      )
+    }
+
+    for n, name in nutrients {
+      factors = "{turn.rate.with_commas()} x {shown(product.share(n) * 100)}%"
+      given = turn.rate * product.share(n)
+      if given > 0 {
+        lines.push("Supplies {name}: {factors} = {shown(given)} lb/acre")
+      }
+    }
+  }
+
+  if lines.is_empty() { "None chosen." } else { lines.join(" ") }
+}
+
+// What one field takes of a product.
+data Portion { bag: Bag, field: Int, acres: Hundredths, rate: Int }
+
+fn Portion.pounds(self) -> Int { @acres * @rate * 100 }
+
+fn check_order(order: Str, products: [Listing], portions: [Portion]) {
+  var rows = List<Text>()
+  for product in products {
     bag = product.bag
-    needed = try totals.get(bag)
+    taken = portions.filter(portion => portion.bag == bag)
+    working = section(order, "{bag.name}, by field")
+    if taken.is_empty() {
+      expect working == ""
+      continue
+    }
+
+    needed = taken.sum(portion => portion.pounds())
     bags = count_up(bags => (bags - 1) * bag.pounds * unit < needed)
     left = bags * bag.pounds * unit - needed
-    "{bag.name} {bags.with_commas()} {bag.pounds.with_commas()} {shown(needed)} {shown(left)}"
-  })
+    size = bag.pounds.with_commas()
+    rows.push("{bag.name} {bags.with_commas()} {size} {shown(needed)} {shown(left)}")
+
+    fields = taken.map(portion => {
+      "f{portion.field} {shown(portion.acres * 100)} {portion.rate.with_commas()} {shown(portion.pounds())}"
+    })
+
+    expect working
+      == "Field Acres x lb/acre = lb {fields.join(" ")} Total {shown(needed)} "
+        + "{shown(needed)} lb / {size} lb a bag = {bags.with_noun("bag", "bags")}"
+        + if left == 0 { "" } else { ", rounded up" }
+  }
 
   expect section(order, "WHAT TO BUY").cut_text(" Spread only").0
     == if rows.is_empty() {
@@ -311,7 +429,7 @@ fn check_order(order: Str, products: [Listing], totals: Map<Bag, Int>) {
 pub fn World.check(self, summary: Str, page: fn(Str) -> Text) {
   var expected_summary = ""
   for owner in Set.of(@plots.map(plot => plot.owner)) {
-    var totals = Map<Bag, Int>(), notes = List<Text>(), sheets = 0, requests = 0
+    var portions = List<Portion>(), notes = List<Text>(), sheets = 0, requests = 0
     for at, plot in @plots {
       if plot.owner != owner { continue }
       sheet = page("{owner.name}/field-f{at}.txt")
@@ -324,18 +442,24 @@ pub fn World.check(self, summary: Str, page: fn(Str) -> Text) {
 
       turns = turns_for(plot, @products())
       check_sheet(sheet, plot, turns)
+      expect section(sheet, "1. COUNTY ADVICE") == advice_working(plot)
+      expect section(sheet, "2. CREDITS") == credits_working(plot, @year)
+      expect section(sheet, "3. PRODUCTS") == products_working(plot, turns)
       for shortfall in shortfalls_of(plot, turns) { notes.push("f{at}: {shortfall}") }
-      for turn in turns {
-        if turn.rate > 0 {
-          totals.get_or_insert(turn.product.bag, 0) += turn.rate * plot.acres * 100
-        }
+      for turn in turns.filter(turn => turn.rate > 0) {
+        portions.push(Portion {
+          bag: turn.product.bag,
+          field: at,
+          acres: plot.acres,
+          rate: turn.rate,
+        })
       }
 
       sheets += 1
     }
 
     order = page("{owner.name}/order.txt")
-    check_order(order, @products(), totals)
+    check_order(order, @products(), portions)
     expect section(order, "PLEASE NOTE") == notes.join(" ")
 
     asked = if requests == 0 {
