@@ -1,3 +1,4 @@
+import ./advice { Advice, Band, Crop }
 import ./samples { day, manure, north, spring, urea }
 
 fn sheet_for(field: Field, season: Season = spring()) -> Text {
@@ -96,4 +97,13 @@ test "a shortfall names its cause" {
   expect sheet_for(north(), Season { ..spring(), products: [urea()] })
     .contains("P is 46 lb/acre short, because no product is listed for it.")
   expect not sheet_for(north()).contains("SHORTFALL")
+}
+
+test "a request names each reading that's lacking, and all that the lab should measure" {
+  names: List<Text> = ["OM", "P", "K", "S"]
+  advice =
+    names.map(name => Advice { nutrient: name, rule: :by_soil(name, [Band { from: 0, rate: 9 }]) })
+  request = sheet_for(Field { ..north(), crop: Crop { name: "Corn", advice } })
+  expect request.contains("because the soil test has no reading for OM, K, S.\n")
+  expect request.contains("Ask the lab for: OM, P, K, S.\n")
 }
