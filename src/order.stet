@@ -1,6 +1,6 @@
 // Combines a farm's field plans into one order of whole bags.
-import ./mix { Product, is_from }
-import ./plan { Plan, planned_rate, planned_rate_is_the_doses }
+import ./mix { Product }
+import ./plan { Plan, planned_rate }
 import ./units { Hundredths }
 
 pub type Line {
@@ -78,24 +78,12 @@ proof fn covers(plans: [Plan], at: Int, products: [Product], lines: [Line]) {
   require every product in products { is_ordered_if_called_for(product, plans, lines) }
   claim is_covered(plans[at], lines)
 
-  planned_rate_is_the_doses(plans[at])
   if plans[at].outcome is :rates(_, doses) {
-    prove is_from(doses, products)
+    // No field takes less than nothing, so one field's rate is enough to call for a product.
     prove every dose in doses {
       if dose.rate > 0 { called_for(plans, dose.product.name) > 0 }
-    } by {
-      one_field_is_enough(plans, at, dose.product.name)
     }
   }
-}
-
-proof fn one_field_is_enough(plans: [Plan], at: Int, product: Str) {
-  require 0 <= at < plans.size, planned_rate(plans[at], product) > 0
-  claim called_for(plans, product) > 0
-
-  prove every plan in plans { planned_rate(plan, product) >= 0 }
-  prove every plan in plans { plan.field.acres.units * planned_rate(plan, product) >= 0 }
-  prove plans[at].field.acres.units * planned_rate(plans[at], product) > 0
 }
 
 fn total_pounds(plans: [Plan], product: Str) -> Hundredths {

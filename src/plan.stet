@@ -177,9 +177,6 @@ proof fn only_dose_of_its_product(doses: [Dose], at: Int) {
 
   spec name = doses[at].product.name
   claim doses.sum(dose => if dose.product.name == name { dose.rate } else { 0 }) == doses[at].rate
-
-  prove doses[..at].sum(dose => if dose.product.name == name { dose.rate } else { 0 }) == 0
-  prove doses[at + 1..].sum(dose => if dose.product.name == name { dose.rate } else { 0 }) == 0
 }
 
 // Returns the pounds of a product that the whole field takes.

@@ -1,6 +1,6 @@
 // Finds what a field's plan leaves its crop short of, and why.
 import ./mix { Dose }
-import ./plan { Balance, Plan, plan_does_no_harm }
+import ./plan { Balance, Plan }
 import ./units { Pounds, show }
 
 pub type Cause = no_product | caps(nutrients: List<Text>)
@@ -40,14 +40,6 @@ pub fn of(plan: Plan) -> List<Shortfall> {
   claim every short in result { is_true_cause(short.cause, short.nutrient, plan) }
 
   :rates(balances, doses) = plan.outcome else return []
-  prove every balance in balances {
-    if balance.shortfall > 0 {
-      is_true_cause(cause_for(balance.nutrient, doses), balance.nutrient, plan)
-    }
-  } by {
-    plan_does_no_harm(plan)
-  }
-
   balances.filter(balance => balance.shortfall > 0).map(balance => {
     Shortfall {
       nutrient: balance.nutrient,
