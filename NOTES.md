@@ -1,7 +1,7 @@
 # Notes
 
 ## Open questions about the spec
-- **May a run use the folder beside its output?** Rule 6 still has a gap. A file that someone saves in the output folder after a run's last look at it, while the new pages are flushed to the disk, is deleted with the old folder. That took under a second for 50,000 fields. Closing it means keeping the old folder beside the new one until it has been checked, so the program would need leave to edit the parent folder, which package.stet doesn't give.
+- **May a run use the folder beside its output?** Rule 6 still has a gap. A file that someone saves in the output folder after a run's last look at it, while the new pages are flushed to the disk, is deleted with the old folder. That took under a second for 50,000 fields. Closing it means keeping the old folder beside the new one until it has been checked, so package.stet would have to let the program edit the parent folder.
 - **Do credits count against a cap?** Here a cap limits the fertilizer that a sheet prescribes, and credits aren't counted against it. Where a permit limits manure and fertilizer together, the adviser has to enter what is left of it.
 - **When is a soil test outdated?** The spec gives no age, so the county states one, in months, and there is no default.
 - **What does "preferred order" decide?** Here it decides which product is used for each nutrient. A product with one nutrient is sized after the blends wherever it's listed, or else the nitrogen in a phosphate blend would land on top of a full rate of urea.
@@ -28,5 +28,5 @@
 - Names and headings match whatever their case. Dates are written as 2026-10-31.
 - Numbers have up to two decimals and are at most 100,000, and so is one history row's credit in lb/acre. They're refused, and never rounded. `test_valid_months` is from 1 to 1,200.
 - File names keep a name's letters and digits, in lower case. If two come out the same, the later gets `-2`, and so on.
-- A file counts as the program's own if it's a .txt that ends with the sheets' last line, so an edited or copied sheet in the output folder is replaced. So is a Mac's .DS_Store.
+- A file counts as the program's own if it's a .txt that ends with the sheets' last line, so an edited or copied sheet in the output folder is replaced. So is a Mac's .DS_Store, and an empty folder.
 - The output folder's parent has to exist, and the folder can't be a link or `.`. If two runs write it at once, one may refuse as busy.

@@ -37,11 +37,22 @@ Copy `example/`, **whose figures are made up**, and edit its six files in a spre
 5. The farm's pounds of each product are added up exactly, and then rounded up to whole bags.
 
 ## What's proved and what's tested
-These are proved of the calculation, for every input:
-- A field's products together never supply more of a nutrient than its cap.
-- A field gets rates exactly when its soil test is current and has the readings that its crop needs.
-- Each need is the table's rate for the soil's band, less the field's credits and never below 0. Each shortfall is exactly what the products leave of it.
-- Given the needs, a product is chosen only for one that's still open at its turn, at no more than the whole pounds that cover it. It's cut only if its full rate would break a cap, and a need stays open only if every product for it was cut. Handing over the needs, and following the order of preference, are only tested.
-- A farm's order has each product that its fields take, in the fewest whole bags that hold their total.
+These are proved of every field's plan, which is what its sheet and the order are written from:
+- Its products together never supply more of a nutrient than the field's cap.
+- It has rates exactly when the soil test is current and has the readings that the crop needs. The reason that a request gives is only tested.
+- Each need is the table's rate for the soil's band, less the field's credits and never below 0.
+- Each product is one of yours, is used once, and is for a need that the products before it left open. Its rate is the fewest whole pounds that cover that need, unless a cap cuts it.
+- Products take their turns in your order, with the one-nutrient ones last as above. One is used only if a cap cut each that you prefer for its nutrient.
+- A rate is cut only if it would break a cap, and then to the most whole pounds that fit. The one exception is that a second product for a nutrient may be left out if it can't give 1 lb/acre. That it always is left out then is only tested.
+- Each shortfall is exactly what the products leave of the need, and there is one only if a cap cut every product for that nutrient.
 
-Reading the tables and printing the numbers are only tested, by examples and against a slow model on generated farms. So is saving, with simulated crashes, disk failures and two runs at once. `test/run.sh` runs the built program on 5,000 fields.
+These are proved of the rest of a run:
+- A farm's order has every product that its plans say to spread, and no other, in the fewest whole bags that hold their total. What's left over is exact.
+- Every shortfall, however small, and every field that's left out, is in the list of warnings. A shortfall is blamed on just the caps that cut its products, or on having no product only if you list none. Putting them on the pages and in the summary is only tested.
+- The plans use the county's products and `test_valid_months`, and the day that you gave. Credits come from their source's row for that day's year. Finding today's date is only tested.
+- A row's acres, caps, soil readings, percents, bag weight and history amount are the numbers in its cells. None is dropped, and none is made up for a blank cell. Splitting a file into rows and cells, gathering the rows into farms and tables, and reading the other columns are only tested.
+- Only the save changes any file, and it starts only after its check of the output folder has passed. What that check refuses is only tested.
+
+The proofs are about runs that finish. That no two products share a name, and that no crop has two rules for a nutrient, is checked on every run.
+
+The wording and numbers on the pages, and the files' names, are only tested. A slow model checks each line of arithmetic, the warnings and the summary on generated farms, both in memory and through the command, and other tests have long tables. Saving is tested with simulated crashes, disk failures, two runs at once, and a file that's saved in the output folder while the pages are being written. **One that's saved there in the last moment, as the new pages are flushed to the disk, is still lost** (see NOTES.md). `test/run.sh` runs the built program on 5,000 fields.
