@@ -216,3 +216,18 @@ test "two runs at once don't mix their sheets" with scenarios {
     check_concurrent(this_spring, much_later, busy: ["it's busy"])
   })
 }
+
+test "a stray space doesn't split a farm's order or lose a credit" with scenarios {
+  (table, from, to) = each(
+    ("fields.csv", "Alder Creek,Creek Bottom", "Alder  Creek,Creek Bottom"),
+    ("fields.csv", "Alder Creek,Creek Bottom", "Alder\u{a0}Creek,Creek Bottom"),
+    ("fields.csv", "Alder Creek,Creek Bottom", "Alder Creek\u{200b},Creek Bottom"),
+    ("credits.csv", "Dairy manure,ton,2", "Dairy  manure,ton,2"),
+  )
+  with_example(() => {
+    edit_table(table, from, to)
+    expect run_command(this_spring).exit_code == 0
+    expect text_of("out/alder-creek/order.txt").contains("Fields    3")
+    expect nitrogen_credit() == "83.5"
+  })
+}
