@@ -25,7 +25,8 @@
 - Any mistake in the tables stops the whole run, and the earlier sheets stay. A run lists the mistakes of the first file that has any.
 - An unknown column, crop, source, farm or field is a mistake, and is never skipped. So is history after the crop year, or in a year that its source's table skips.
 - All six files are required, though credits.csv and history.csv may have only their headings. Two history rows for the same field, year and source both count.
-- Names and headings match whatever their case. Dates are written as 2026-10-31.
+- Names and headings match whatever their case, the number or kind of spaces between their words, and any invisible characters. Any other difference, even a curly apostrophe, makes another name, so a misspelled farm in fields.csv gets an order of its own, and a misspelled source in credits.csv is a new source.
+- Dates are written as 2026-10-31.
 - Numbers have up to two decimals and are at most 100,000, and so is one history row's credit in lb/acre. They're refused, and never rounded. `test_valid_months` is from 1 to 1,200.
 - File names keep a name's letters and digits, in lower case. If two come out the same, the later gets `-2`, and so on.
 - A file counts as the program's own if it's a .txt that ends with the sheets' last line, so an edited or copied sheet in the output folder is replaced. So is a Mac's .DS_Store, and an empty folder.

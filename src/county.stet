@@ -1,8 +1,8 @@
 // Reads the county's own tables: its settings, products, advice and credits.
-import unicode { name_key }
 import ./advice { Advice, Band, Bands, Crop, Rule }
 import ./credits { Source }
 import ./mix { Product, Products }
+import ./names { name_key }
 import ./soil { Months }
 import ./spreadsheet { Invalid, Row, Table, find_name, is_one_line }
 import ./units { Figure, Percent }

@@ -1,7 +1,7 @@
 // Reads the farms' fields and their histories.
-import unicode { name_key }
 import ./county { County }
 import ./credits { Credit, Year }
+import ./names { name_key }
 import ./plan { Field }
 import ./soil { SoilTest }
 import ./spreadsheet { Invalid, Row, Table, prefixed }

@@ -96,3 +96,8 @@ test "a cap can't be given twice, or for a nutrient that the county doesn't plan
   expect mistakes("{hill}5,9", columns: "{headings},cap_S")
     .starts_with(`fields.csv: the column "cap_S" isn't one of`)
 }
+
+test "a field that's listed twice is refused, however it's spaced" {
+  expect mistakes("Ash,Top 40,1,Corn,,,\nAsh,Top  40,1,Corn,,,")
+    == "fields.csv, row 3: Ash has two fields named Top  40"
+}

@@ -4,9 +4,11 @@ import error
 import io
 import system
 import time { Date }
+import unicode
 import zone
 import ./county
 import ./farms
+import ./names
 import ./order { TooLarge }
 import ./output { ForeignFile }
 import ./report { Report }
@@ -53,6 +55,9 @@ claim before output.save(_, folders) {
 
 // Nothing else changes a file.
 claim never uses files except [files.read, output.save]
+
+// The library's key would take a name with a stray space for another name.
+claim never uses unicode.name_key except [names.name_key]
 
 fn today() -> Date { zone.local(system.time_zone()).to_local(Clock.now()).date }
 

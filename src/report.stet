@@ -3,6 +3,7 @@ import time { Date }
 import unicode
 import ./county { County }
 import ./farms { Farm }
+import ./names { name_key }
 import ./plan { Plan, Season }
 import ./sheet
 import ./shopping_list
@@ -100,7 +101,7 @@ fn unique_stem(name: Str, edit taken: Set<Text>) -> Text {
 
 fn file_stem(name: Str) -> Text {
   var spaced = ""
-  for c in unicode.name_key(name).chars {
+  for c in name_key(name).chars {
     if unicode.is_letter(c) or c.is_digit() { spaced.push_char(c) } else { spaced.push(' ') }
   }
 

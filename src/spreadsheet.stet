@@ -1,7 +1,8 @@
 // Reads CSV files as a spreadsheet saves them, and words each mistake for the person who typed it.
 import csv
 import time { Date }
-import unicode { name_key }
+import unicode
+import ./names { name_key }
 import ./units { Figure, Hundredths, Percent, PositiveFigure }
 
 // What's wrong with one row.
@@ -46,9 +47,9 @@ fn read_rows(file: Str, text: Str) -> Table {
   Table { file, columns, rows }
 }
 
-fn is_read(column: Str) -> Bool { not column.is_empty() and name_key(column) != "notes" }
+fn is_read(column: Str) -> Bool { name_key(column) is not "" | "notes" }
 
-// Returns the one of `names` that `typed` stands for, whatever its case.
+// Returns the one of `names` that `typed` stands for, whatever its case or spacing.
 pub fn find_name(names: [Text], typed: Str) -> Text? {
   key = name_key(typed)
   names.first_where(name => name_key(name) == key)
