@@ -57,6 +57,11 @@ test "a second product is used once it can give a pound" {
   expect rates(products, [("P", 90)], [("N", 0), ("K", 0.99)]) == "DAP 0 (cap N), Weak 9 (cap K)"
 }
 
+test "a second product supplies most of a small need, if the cap has room for it" {
+  products = [product("Blend", [("B", 1), ("N", 20)]), product("Borate", [("B", 14.3)])]
+  expect rates(products, [("B", 1)], [("N", 2), ("B", 1)]) == "Blend 10 (cap N), Borate 6 (cap B)"
+}
+
 test "a small rate of the only product is kept" {
   boron = product("Borate", [("B", 20)])
   expect rates([boron], [("B", 1)], [("B", 0.5)]) == "Borate 2 (cap B)"
