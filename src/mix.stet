@@ -89,6 +89,19 @@ pub spec fn is_cut_no_deeper(dose: Dose, earlier: [Dose], caps: Map<Text, Figure
   spread(earlier, nutrient) + next_rate * label_units(dose.product, nutrient) > cap.units * 100
 }
 
+// A cap that's blamed for a cut is full: it has no room for one more pound of that product, or of
+// one that's being spread for the same nutrient.
+pub spec fn is_blamed_cap_full(dose: Dose, doses: [Dose], caps: Map<Text, Figure>) -> Bool {
+  nutrient = dose.cut_by else return true
+  cap = caps.get(nutrient) else return false
+  room = cap.units * 100 - spread(doses, nutrient)
+  room < label_units(dose.product, nutrient) or any other in doses {
+    other.product.target == dose.product.target
+      and other.rate > 0
+      and room < label_units(other.product, nutrient)
+  }
+}
+
 // The product's nutrient is fully supplied, or else the product was tried and a cap cut it.
 pub spec fn is_met_or_cut(product: Product, doses: [Dose], needs: Map<Text, Need>) -> Bool {
   need = needs.get(product.target) else return true
@@ -155,6 +168,7 @@ pub spec fn is_chosen_for(
 ) -> Bool {
   is_within_caps(doses, caps)
     and is_from(doses, products)
+    and (every dose in doses { is_blamed_cap_full(dose, doses, caps) })
     and (every product in products { is_met_or_cut(product, doses, needs) })
     and every at, dose in doses {
       is_in_turn(dose, doses[..at], products, needs)
@@ -175,6 +189,7 @@ pub fn choose(products: Products, needs: Map<Text, Need>, caps: Map<Text, Figure
   claim every at, dose in result { is_called_for(dose, result[..at], needs) }
   claim every at, dose in result { is_cut_only_by_cap(dose, result[..at], caps) }
   claim every at, dose in result { is_cut_no_deeper(dose, result[..at], caps) }
+  claim every dose in result { is_blamed_cap_full(dose, result, caps) }
   claim every product in products { is_met_or_cut(product, result, needs) }
 
   ordered = sizing_order(products)

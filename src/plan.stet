@@ -2,7 +2,7 @@
 import time { Date }
 import ./advice { Advice, Crop, Lookup, is_advised }
 import ./credits { Credit, credited, left_in_soil }
-import ./mix { Dose, Products, is_chosen_for, is_within_caps, spread, supplied }
+import ./mix { Dose, Products, is_blamed_cap_full, is_chosen_for, is_within_caps, spread, supplied }
 import ./soil { Months, SoilTest, TestProblem, is_current }
 import ./units { Figure, Hundredths, Need, PositiveFigure, Pounds, pounds }
 
@@ -123,6 +123,11 @@ pub proof fn plan_does_no_harm(plan: Plan) {
           and spread(doses[..at], balance.nutrient) < balance.need.units
       }
     }
+  }
+
+  // No product is held back for a cap that still has room.
+  claim if plan.outcome is :rates(_, doses) {
+    every dose in doses { is_blamed_cap_full(dose, doses, plan.field.caps) }
   }
 
   // I'm only left short of a nutrient if a cap cut every product for it.
