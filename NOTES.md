@@ -18,7 +18,7 @@
 - A soil test is good through the same day of the month, `test_valid_months` later, or that month's last day if it's shorter.
 - A field with no usable test gets no flat rates either.
 - Rounding down can leave a shortfall of under a pound, even when the cap equals the need. It's shown like any other.
-- A second product for a nutrient isn't used if a cap cuts it to under 1 lb/acre of that nutrient.
+- A second product for a nutrient isn't used if the same cap that cut the first one cuts it to under 1 lb/acre of that nutrient.
 - A blend that's listed after a one-nutrient product for the same nutrient is sized after that product.
 - An earlier blend isn't cut back when a later one supplies its nutrient too. The sheet shows the excess as "Above the need".
 - A product is only chosen for its `for` nutrient. A need that no product is for becomes a shortfall, less what blends happen to supply.

@@ -43,7 +43,8 @@ These are proved of every field's plan, which is what its sheet and the order ar
 - Each need is the table's rate for the soil's band, less the field's credits and never below 0.
 - Each product is one of yours, is used once, and is for a need that the products before it left open. Its rate is the fewest whole pounds that cover that need, unless a cap cuts it.
 - Products take their turns in your order, with the one-nutrient ones last as above. One is used only if a cap cut each that you prefer for its nutrient.
-- A rate is cut only if it would break a cap, and then to the most whole pounds that fit. The one exception is that a second product for a nutrient may be left out if it can't give 1 lb/acre. That it always is left out then is only tested.
+- A rate is cut only if it would break a cap, and then to the most whole pounds that fit. The one exception is that a second product for a nutrient may be left out if the cap that cut the first keeps it from giving 1 lb/acre. That it always is left out then is only tested.
+- A cap that's blamed for a cut is full. It has no room for one more pound of that product, or of one that's being spread for the same nutrient.
 - Each shortfall is exactly what the products leave of the need, and there is one only if a cap cut every product for that nutrient.
 
 These are proved of the rest of a run:

@@ -72,14 +72,17 @@ pub spec fn is_cut_only_by_cap(dose: Dose, earlier: [Dose], caps: Map<Text, Figu
     and (dose.full_rate - 1) * label_units(dose.product, dose.product.target) < dose.lacking.units
 }
 
-// A cut dose names a cap that the next higher rate would break. That's a pound more, unless a
-// second product for a nutrient isn't used, when it's the first rate that gives 1 lb/acre of the
-// nutrient.
+// A cut dose names a cap that the next higher rate would break. That's a pound more, unless the
+// same cap cut an earlier product for the nutrient and this one isn't used, when it's the first
+// rate that gives 1 lb/acre of the nutrient.
 pub spec fn is_cut_no_deeper(dose: Dose, earlier: [Dose], caps: Map<Text, Figure>) -> Bool {
   nutrient = dose.cut_by else return dose.rate == dose.full_rate
   cap = caps.get(nutrient) else return false
   target = dose.product.target
-  is_second = any other in earlier { other.product.target == target and other.rate > 0 }
+  is_second = any other in earlier {
+    other.product.target == target and other.rate > 0 and other.cut_by == dose.cut_by
+  }
+
   next_rate = if is_second and dose.rate == 0 {
     one_pound.ceil_div(label_units(dose.product, target))
   } else {
@@ -199,6 +202,7 @@ pub fn choose(products: Products, needs: Map<Text, Need>, caps: Map<Text, Figure
     invariant every at, dose in doses { is_called_for(dose, doses[..at], needs) }
     invariant every at, dose in doses { is_cut_only_by_cap(dose, doses[..at], caps) }
     invariant every at, dose in doses { is_cut_no_deeper(dose, doses[..at], caps) }
+    invariant every dose in doses { is_blamed_cap_full(dose, doses, caps) }
     invariant every tried in ordered[..turn] { is_met_or_cut(products[tried], doses, needs) }
     invariant doses.all_distinct(dose => dose.product.name)
     invariant every dose in doses {
@@ -273,13 +277,16 @@ fn size_dose(product: Product, lacking: Need, earlier: [Dose], caps: Map<Text, F
     }
   }
 
-  if cut_by is not none and is_crumb(product, rate, earlier) { rate = 0 }
+  if cut_by is some(cap) and is_crumb(product, rate, cap, earlier) { rate = 0 }
 
   Dose { product, lacking, full_rate, rate, cut_by }
 }
 
-// Rounding down leaves a sliver of room under a cap. Nobody buys a second product to fill that.
-fn is_crumb(product: Product, rate: Rate, earlier: [Dose]) -> Bool {
+// Rounding down leaves a sliver of room under the cap that cut a product. Nobody buys a second
+// product to fill that.
+fn is_crumb(product: Product, rate: Rate, cap: Text, earlier: [Dose]) -> Bool {
   product.per_pound(product.target) * rate < 1
-    and earlier.any(dose => dose.product.target == product.target and dose.rate > 0)
+    and earlier.any(
+      dose => dose.product.target == product.target and dose.rate > 0 and dose.cut_by == cap
+    )
 }

@@ -49,11 +49,18 @@ test "a second product doesn't fill the sliver that rounding leaves under a cap"
   expect rates([urea(), weak], [("N", 150)], [("N", 46.4)]) == "Urea 100 (cap N), Weak 0 (cap N)"
 }
 
-test "a second product is used once it can give a pound" {
+test "a second product fills the sliver once it can give a pound" {
+  products = [dap(), product("Weak", [("P", 10), ("N", 1)])]
+  expect rates(products, [("P", 90)], [("N", 18.1)]) == "DAP 100 (cap N), Weak 10 (cap N)"
+  expect rates(products, [("P", 90)], [("N", 18.09)]) == "DAP 100 (cap N), Weak 0 (cap N)"
+  expect rates(products, [("P", 90)], [("N", 0.09)]) == "DAP 0 (cap N), Weak 9 (cap N)"
+}
+
+test "a second product takes all the room under a different cap" {
   weak = product("Weak", [("P", 10), ("K", 10)])
   products = [dap(), weak]
   expect rates(products, [("P", 90)], [("N", 18), ("K", 1)]) == "DAP 100 (cap N), Weak 10 (cap K)"
-  expect rates(products, [("P", 90)], [("N", 18), ("K", 0.99)]) == "DAP 100 (cap N), Weak 0 (cap K)"
+  expect rates(products, [("P", 90)], [("N", 18), ("K", 0.99)]) == "DAP 100 (cap N), Weak 9 (cap K)"
   expect rates(products, [("P", 90)], [("N", 0), ("K", 0.99)]) == "DAP 0 (cap N), Weak 9 (cap K)"
 }
 

@@ -177,7 +177,11 @@ fn turns_for(plot: Plot, products: [Listing]) -> List<Turn> {
 
       is_met = rate * product.share(target) >= lacking
       stopped_by = if is_met { none } else { broken_cap(plot, turns, product, rate + 1) }
-      is_fallback = turns.any(turn => turn.product.bag.target == target and turn.rate > 0)
+      is_fallback = turns.any(
+        turn => turn.product.bag.target == target
+          and turn.rate > 0
+          and turn.stopped_by == stopped_by
+      )
       if not is_met and is_fallback and rate * product.share(target) < unit { rate = 0 }
       turns.push(Turn { product, rate, stopped_by })
     }
