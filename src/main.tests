@@ -125,6 +125,21 @@ test "someone else's file is never replaced" with scenarios {
   })
 }
 
+test "a sheet that someone has copied or written on is kept" with scenarios {
+  (name, note) = each(
+    ("alder-creek/order for 2027.txt", ""),
+    ("2027/alder-creek/order.txt", ""),
+    ("alder-creek/order.txt", "Paid on April 2.\n"),
+  )
+  with_example(() => {
+    expect run_command(this_spring).exit_code == 0
+    kept = note + text_of("out/alder-creek/order.txt")
+    write_file("out/{name}", kept)
+    run = run_command(much_later)
+    expect read_file("out/{name}") == kept and run.exit_code == 3
+  })
+}
+
 test "a file that's saved while the new pages are being written is kept" with scenarios {
   name = each("alder-creek/letter.txt", "alder-creek/order.txt")
   operation = each(1..=80)
