@@ -49,3 +49,67 @@ test "a file with the output folder's name is kept" {
   expect save_page("New") fails io.Error { reason: :not_folder, .. }
   expect io.read_text("out") == "mine"
 }
+
+// What a person may do in the output folder. `at` picks a byte of the page.
+type Spot = ash_order | oak_order | ash_sheet | ash_copy | archived
+type Offset = Int where 0 <= it <= 500
+
+type Action =
+  | duplicate(from: Spot, to: Spot)
+  | move(from: Spot, to: Spot)
+  | delete(Spot)
+  | insert(Spot, at: Offset, byte: u8)
+  | erase(Spot, at: Offset)
+
+table path_of(spot: Spot) -> Str {
+  :ash_order => "out/ash/order.txt"
+  :oak_order => "out/oak/order.txt"
+  :ash_sheet => "out/ash/field-hill.txt"
+  :ash_copy  => "out/ash/order-2.txt"
+  :archived  => "out/2026/ash/order.txt"
+}
+
+// The pages all read the same, so only its place tells one from a copy of another.
+fn save_farms(text: Str) {
+  order = File { name: "order.txt", text: text + page.footer }
+  save("out", [
+    Folder { name: "ash", files: [File { ..order, name: "field-hill.txt" }, order] },
+    Folder { name: "oak", files: [order] },
+  ])
+}
+
+fn Action.apply(self) {
+  match self {
+    :duplicate(from, to) | :move(from, to) => {
+      bytes = copy (Fs.files.get(path_of(from)) else return)
+      if self is :move(_, _) { _ = Fs.files.swap_remove(path_of(from)) }
+      Fs.write_file(path_of(to), bytes)
+    }
+    :delete(spot) => _ = Fs.files.swap_remove(path_of(spot))
+    :insert(spot, at, byte) => {
+      var bytes = copy (Fs.files.get(path_of(spot)) else return)
+      bytes.insert(at % (bytes.size + 1), byte)
+      Fs.write_file(path_of(spot), bytes)
+    }
+    :erase(spot, at) => {
+      var bytes = copy (Fs.files.get(path_of(spot)) else return)
+      if not bytes.is_empty() { _ = bytes.remove(at % bytes.size) }
+      Fs.write_file(path_of(spot), bytes)
+    }
+  }
+}
+
+test "the folder is replaced just when each file is as a run left it" (actions: List<Action>) {
+  save_farms("Old\n")
+  written = copy Fs.files
+  for action in actions { action.apply() }
+
+  before = copy Fs.files
+  if before.all((path, bytes) => written.get(path) == bytes) {
+    save_farms("New\n")
+    expect Fs.files.size == 3 and Fs.files.all((_, bytes) => bytes.starts_with("New"))
+  } else {
+    expect save_farms("New\n") fails ForeignFile { .. }
+    expect Fs.files == before
+  }
+}
