@@ -12,7 +12,7 @@
 3. If my soil test is missing or outdated, I'm asked for a new one, and get no rate and no order for that field.
 4. My need is the county's advice less my manure and bean credits, and I'm not told to buy for a need that is already met.
 5. My farm's order covers what its sheets add up to, with less than one bag of each product left over.
-6. A run never leaves me a mix of old and new sheets, and never deletes a file that it didn't write.
+6. A run never leaves me a mix of old and new sheets, and never deletes a file that it didn't write or that I've edited, apart from a Mac's .DS_Store and empty folders.
 
 ## Other rules that a user would notice
 - A soil test is good through the same day of the month, `test_valid_months` later, or that month's last day if it's shorter.
@@ -29,5 +29,5 @@
 - Dates are written as 2026-10-31.
 - Numbers have up to two decimals and are at most 100,000, and so is one history row's credit in lb/acre. They're refused, and never rounded. `test_valid_months` is from 1 to 1,200.
 - File names keep a name's letters and digits, in lower case. If two come out the same, the later gets `-2`, and so on.
-- A file counts as the program's own if it's a .txt that ends with the sheets' last line, so an edited or copied sheet in the output folder is replaced. So is a Mac's .DS_Store, and an empty folder.
+- Each file ends with a check code of its text and its place in the output folder. A run refuses a folder in which any file's code is missing or doesn't match, as on a sheet that's been edited, copied or renamed. The whole folder may be moved or copied.
 - The output folder's parent has to exist, and the folder can't be a link or `.`. If two runs write it at once, one may refuse as busy.

@@ -15,7 +15,7 @@ That reads the tables in `example/`, writes `sheets/FARM/field-NAME.txt` and `sh
 
 `--date` is the day to plan for, and is today if you leave it out. Its year is the crop year, so to work ahead in the fall, give next spring's date.
 
-Each run replaces the whole output folder, and refuses one that holds anyone else's files. It exits with 1 for mistakes in the tables, which it lists by row, with 2 for a wrong option or a file that can't be read, and with 3 if the output can't be written.
+Each run replaces the whole output folder, and refuses one that holds anyone else's files, or a sheet that's been edited, copied or renamed. It exits with 1 for mistakes in the tables, which it lists by row, with 2 for a wrong option or a file that can't be read, and with 3 if the output can't be written.
 
 ## The tables
 Copy `example/`, **whose figures are made up**, and edit its six files in a spreadsheet. Save them as CSV UTF-8. Any file may also have a `notes` column. Nutrient amounts are in pounds per acre.

@@ -98,7 +98,7 @@ fn main() -> u8 {
     return match e {
       ForeignFile(file) => complain(
         3,
-        "the output folder holds {file.name}, which this program didn't write. Move it, or name another folder.",
+        "the output folder holds {file.name}, which this program didn't write, or which has been edited. Move it, or name another folder.",
       )
       io.Error(reason) => complain(3, reason.unquoted())
       error.Error(reason) =>

@@ -118,7 +118,7 @@ test "someone else's file is never replaced" with scenarios {
     write_file("out/{name}", "mine")
     expect run_command(much_later) == CommandResult {
       exit_code: 3,
-      stderr: "fertilizer-sheets: the output folder holds {name}, which this program didn't write. Move it, or name another folder.\n",
+      stderr: "fertilizer-sheets: the output folder holds {name}, which this program didn't write, or which has been edited. Move it, or name another folder.\n",
     }
 
     expect text_of("out/{name}") == "mine"

@@ -1,8 +1,9 @@
 // Saves a run's pages, in place of all of an earlier run's.
+import crc
 import file_trees
 import io
 import system
-import ./page
+import unicode
 import ./report { Folder }
 
 // The output folder holds something that replacing it would destroy.
@@ -38,7 +39,16 @@ fn is_disposable(entry: io.WalkEntry) -> Bool {
 
   // Another run may have just replaced the folder.
   text = io.read(entry.path) catch io.Error { reason: :missing, .. } { return true }
-  text.ends_with(page.footer)
+  page_size = Size.of(text.size - check_line("", []).size) else return false
+  text.ends_with(check_line(entry.name, text[..page_size]))
+}
+
+// Each file ends with this line, which is how a later run knows that it may replace the file. It
+// stops matching once the page is edited, or is copied or moved to another name in the folder.
+fn check_line(name: Str, page: [u8]) -> Text {
+  // Some disks list an accented letter as two characters, however it was written.
+  code = crc.crc64(crc.crc64(0, "{unicode.nfc(name)}\n"), page)
+  "Check code {code.hex(16)}\n"
 }
 
 fn swap_in(out: Path, folders: [Folder], checked: Map<Text, io.Stat>) {
@@ -53,7 +63,8 @@ fn swap_in(out: Path, folders: [Folder], checked: Map<Text, io.Stat>) {
     for folder in folders {
       tree.add_folder(folder.name)
       for file in folder.files {
-        tree.add_file("{folder.name}/{file.name}", fill: add => add(file.text))
+        name = "{folder.name}/{file.name}"
+        tree.add_file(name, fill: add => add(file.text + check_line(name, file.text)))
       }
     }
 

@@ -1,6 +1,7 @@
 import file_details
 import system { FakeDisk }
 import unix
+import ./page
 import ./report { File }
 
 with Fs, Disk, FileInfo, FileControl = FakeDisk.new(), Process = unix.FakeProcess.new()
@@ -16,6 +17,7 @@ test "a file isn't taken for a page because it looks a little like one" {
     ("order.bak", "Old" + page.footer),
     ("order.txt.bak", "Old" + page.footer),
     ("notes.txt", page.footer + "Ask about lime."),
+    ("unchecked.txt", "Old" + page.footer),
     ("empty.txt", Text("")),
     ("my.DS_Store", Text("mine")),
     (".hidden", Text("mine")),
@@ -27,6 +29,13 @@ test "a file isn't taken for a page because it looks a little like one" {
   expect save_page("New") fails ForeignFile { .. }
   expect Fs.files["out/ash/{name}"] == text.bytes
   expect io.read_text("out/ash/order.txt").starts_with("Old")
+}
+
+test "a page is still known on a disk that lists its accents apart" {
+  save("out", [Folder { name: "c\u{f4}te", files: [File { name: "order.txt", text: "Old" }] }])
+  io.rename("out/c\u{f4}te", "out/co\u{302}te")
+  save_page("New")
+  expect Fs.files.keys() == ["out/ash/order.txt"]
 }
 
 test "a link is never replaced, even one to a page" {

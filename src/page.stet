@@ -4,7 +4,6 @@ import unicode/wrapping
 
 const width = 76
 
-// Every page ends with this line, which is how a later run knows that it may replace the file.
 pub const footer = "Written by fertilizer-sheets. The next run replaces this file.\n"
 
 pub type Page { body: Text }
