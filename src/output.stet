@@ -12,7 +12,11 @@ pub data ForeignFile { name: Text }
 // The whole folder is swapped in one step, so a sheet for a field that was renamed or removed can't
 // outlive the order that it belonged to.
 pub fn save(out: Path, folders: [Folder]) {
-  claim before swap_in(_, _, _) { check_replaceable returned _ }
+  claim before swap_in(replaced, _, _) {
+    last check_replaceable(looked_at, _) returned _ and identical(looked_at, replaced)
+  }
+
+  claim never uses files except [files.read, swap_in]
 
   checked = check_replaceable(out, Map())
   swap_in(out, folders, checked)
