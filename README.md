@@ -51,7 +51,7 @@ These are proved of the rest of a run:
 - A farm's order has every product that its plans say to spread, and no other, in the fewest whole bags that hold their total. What's left over is exact.
 - Every shortfall, however small, and every field that's left out, is in the list of warnings. A shortfall is blamed on just the caps that cut its products, or on having no product only if you list none. Putting them on the pages and in the summary is only tested.
 - The plans use the county's products and `test_valid_months`, and the day that you gave. Credits come from their source's row for that day's year. Finding today's date is only tested.
-- A row's acres, caps, soil readings, percents, bag weight and history amount are the numbers in its cells. None is dropped, and none is made up for a blank cell. Splitting a file into rows and cells, gathering the rows into farms and tables, and reading the other columns are only tested.
+- In a row that's accepted, the acres, caps, soil readings, test date, percents, bag weight, and a history entry's year and amount are what its cells say. None is dropped, and none is made up for a blank cell. The crop and the source are the ones that it names. Splitting a file into rows and cells, deciding which names and headings are the same, accepting every good row, gathering the rows into farms and tables, and reading the other columns are only tested.
 - Only the save changes any file, and it starts only after its check of the output folder has passed. What that check refuses is only tested.
 
 The proofs are about runs that finish. That no two products share a name, and that no crop has two rules for a nutrient, is checked on every run.

@@ -1,4 +1,5 @@
 // Reads the farms' fields and their histories.
+import time { Date }
 import ./county { County }
 import ./credits { Credit, Year }
 import ./names { name_key }
@@ -56,6 +57,17 @@ fn read_field(row: Row, county: County) -> Field {
   }
 
   claim if succeeds { row.says("acres", result.acres) }
+  claim if succeeds {
+    row.cell("crop") is some(crop) and identical(county.crops.get(name_key(crop)), result.crop)
+  }
+
+  claim if succeeds {
+    if row.cell("test_date") is some(date) {
+      result.soil.sampled is not none and result.soil.sampled == Date.parse(date)
+    } else {
+      result.soil.sampled is none
+    }
+  }
 
   Field {
     name: row.text("field"),
@@ -89,10 +101,14 @@ fn add_history(edit farms: Map<Text, Farm>, bytes: [u8], county: County, crop_ye
 fn read_credit(row: Row, county: County, crop_year: Year) -> Credit {
   claim if succeeds { row.says("amount", result.amount) }
   claim if succeeds {
-    any _, source in county.sources {
-      source.name == result.source
-        and identical(result.per_unit, source.by_years_ago.get(crop_year - result.year))
-    }
+    row.cell("year") is some(year) and year.to_int() == result.year
+  }
+
+  claim if succeeds {
+    row.cell("source") is some(name)
+      and county.sources.get(name_key(name)) is some(source)
+      and source.name == result.source
+      and identical(result.per_unit, source.by_years_ago.get(crop_year - result.year))
   }
 
   // A year such as 26 would otherwise pass as a credit that faded out long ago.

@@ -101,3 +101,17 @@ test "a field that's listed twice is refused, however it's spaced" {
   expect mistakes("Ash,Top 40,1,Corn,,,\nAsh,Top  40,1,Corn,,,")
     == "fields.csv, row 3: Ash has two fields named Top  40"
 }
+
+test "a crop or a source isn't taken for one whose name begins the same" {
+  tables = county.read(
+    "county,test_valid_months\nPine,36",
+    "product,for,bag_lb,N\nUrea,N,50,46",
+    "crop,nutrient,soil,from,rate\nCorn silage,N,,,1\nCorn,N,,,2\nCorn sweet,N,,,3",
+    "source,unit,years_ago,N\nManure dry,ton,0,1\nManure,ton,0,2\nManure wet,ton,0,3",
+  )
+  (crop, source) = each(("Corn", "Manure"), ("Corn sweet", "Manure wet"))
+  fields = "farm,field,acres,crop,test_date\nAsh,Hill,1,{crop},"
+  history = "farm,field,year,source,amount\nAsh,Hill,2027,{source},1"
+  field = read(fields, history, tables, 2027)[0].fields["hill"]
+  expect field.crop.name == crop and field.credits[0].source == source
+}

@@ -110,6 +110,9 @@ pub spec fn Row.says(self, column: Str, number: Hundredths?) -> Bool {
   number is not none and Hundredths.read(cell) == number
 }
 
+// The cell in the column, if it isn't blank.
+pub spec fn Row.cell(self, column: Str) -> Text? { @cells.get(name_key(column)) }
+
 pub fn Row.figure(self, column: Str) -> Figure {
   claim if succeeds { @says(column, result) }
 
@@ -138,6 +141,8 @@ pub fn Row.percent(self, column: Str) -> Percent {
 }
 
 pub fn Row.whole_number(self, column: Str, low: Int, high: Int) -> Int {
+  claim if succeeds { @cell(column) is some(cell) and cell.to_int() == result }
+
   @value(column, "a whole number from {low} to {high}", cell => {
     number = try cell.to_int()
     if low <= number <= high { number } else { none }
@@ -145,6 +150,8 @@ pub fn Row.whole_number(self, column: Str, low: Int, high: Int) -> Int {
 }
 
 pub fn Row.date(self, column: Str) -> Date {
+  claim if succeeds { @cell(column) is some(cell) and Date.parse(cell) == result }
+
   @value(column, "a date such as 2026-10-31", cell => Date.parse(cell))
 }
 
