@@ -142,23 +142,26 @@ test "a sheet that someone has copied or written on is kept" with scenarios {
 
 test "a file that's saved while the new pages are being written is kept" with scenarios {
   name = each("alder-creek/letter.txt", "alder-creek/order.txt")
+  is_same_size = each(false, true)
   operation = each(1..=80)
   with_example(() => {
     expect run_command(this_spring).exit_code == 0
+    corrected = text_of("out/alder-creek/order.txt").replace("186 bags", "190 bags")
+    mine = if is_same_size { corrected } else { Text("mine") }
     (run, was_writing) = sim.pause_at_file_operation(
       operation,
       1m,
       () => run_command(much_later),
       _ => {
         is_writing = count_files_containing("2031-03-15, from") < 7
-        if is_writing { write_file("out/{name}", "mine") }
+        if is_writing { write_file("out/{name}", mine) }
         is_writing
       },
     )
 
     if operation == 80 { expect was_writing == false }  // So no operation was left out.
     if was_writing == true {
-      expect run.exit_code == 3 and text_of("out/{name}") == "mine"
+      expect run.exit_code == 3 and text_of("out/{name}") == mine
       expect count_files_containing("2031-03-15, from") == 0
     }
   })
