@@ -1,10 +1,12 @@
 # Notes
 
 ## Open questions about the spec
-- **May a run use the folder beside its output?** Rule 6 still has a gap. A file that someone saves in the output folder after a run's last look at it, while the new pages are flushed to the disk, is deleted with the old folder. That took under a second for 50,000 fields. Closing it means keeping the old folder beside the new one until it has been checked, so package.stet would have to let the program edit the parent folder.
+- **Does "rounded up once" allow whole-pound rates?** Here each sheet's rate is rounded up to a whole lb/acre, and the order adds up the sheets and rounds to bags, so it rounds twice from the nutrient need. On 1,000 acres, 150 lb of N takes 6,540 bags of urea where the exact need is 6,522, and 0.75 lb of zinc takes 60 bags of a 35.5% product where it's 43. Rates in tenths or hundredths of a pound would close most of that. Ordering the exact need would leave too little to spread the sheets' rates.
+- **May a run use the folder beside its output?** Rule 6 still has a gap. A file that someone saves in the output folder after a run's last look at it, while the new pages are flushed to the disk, is deleted with the old folder. That moment is about a fifth of a run, or 10 ms for 300 fields. Closing it means keeping the old folder beside the new one until it has been checked, so package.stet would have to let the program edit the parent folder (`$2/..`), and so everything in it, which often includes the tables.
 - **Do credits count against a cap?** Here a cap limits the fertilizer that a sheet prescribes, and credits aren't counted against it. Where a permit limits manure and fertilizer together, the adviser has to enter what is left of it.
 - **When is a soil test outdated?** The spec gives no age, so the county states one, in months, and there is no default.
 - **What does "preferred order" decide?** Here it decides which product is used for each nutrient. A product with one nutrient is sized after the blends wherever it's listed, or else the nitrogen in a phosphate blend would land on top of a full rate of urea.
+- **Should an earlier blend make room for a later one?** Here it doesn't. If ammonium sulfate is listed for N ahead of DAP, it can fill the N cap, and the field gets no phosphate at all, which the sheet shows as a shortfall. With no cap, DAP's nitrogen lands on top, as "Above the need". Listing DAP first avoids both. The alternative is to size all the blends together, which is harder to check by hand.
 
 ## Rules that must always hold
 1. No sheet tells me to spread more of a nutrient than my field's cap, counting every product that contains it.
@@ -28,6 +30,6 @@
 - Names and headings match whatever their case, the number or kind of spaces between their words, and any invisible characters. Any other difference, even a curly apostrophe, makes another name, so a misspelled farm in fields.csv gets an order of its own, and a misspelled source in credits.csv is a new source.
 - Dates are written as 2026-10-31.
 - Numbers have up to two decimals and are at most 100,000, and so is one history row's credit in lb/acre. They're refused, and never rounded. `test_valid_months` is from 1 to 1,200.
-- File names keep a name's letters and digits, in lower case. If two come out the same, the later gets `-2`, and so on.
+- File names keep a name's letters and the digits 0 to 9, in lower case, up to 100 bytes. If two come out the same, the later gets `-2`, and so on.
 - Each file ends with a check code of its text and its place in the output folder. A run refuses a folder in which any file's code is missing or doesn't match, as on a sheet that's been edited, copied or renamed. The whole folder may be moved or copied.
-- The output folder's parent has to exist, and the folder can't be a link or `.`. If two runs write it at once, one may refuse as busy.
+- The output folder's parent has to exist, and the folder can't be a link or `.`. If two runs write it at once, one may refuse as busy. Each run makes the files and folders afresh, so permissions that were set on them may be lost, such as a group's right to write.

@@ -52,8 +52,8 @@ These are proved of the rest of a run:
 - Every shortfall, however small, and every field that's left out, is in the list of warnings. A shortfall is blamed on just the caps that cut its products, or on having no product only if you list none. Putting them on the pages and in the summary is only tested.
 - The plans use the county's products and `test_valid_months`, and the day that you gave. Credits come from their source's row for that day's year. Finding today's date is only tested.
 - In a row that's accepted, the acres, caps, soil readings, test date, percents, bag weight, and a history entry's year and amount are what its cells say. None is dropped, and none is made up for a blank cell. The crop and the source are the ones that it names. Splitting a file into rows and cells, deciding which names and headings are the same, accepting every good row, gathering the rows into farms and tables, and reading the other columns are only tested.
-- Only the save changes any file, and it starts only after its check of the output folder has passed. What that check refuses is only tested.
+- Only the save changes any file, and it changes nothing until its check of that same output folder has passed. What that check refuses is only tested.
 
 The proofs are about runs that finish. That no two products share a name, and that no crop has two rules for a nutrient, is checked on every run.
 
-The wording and numbers on the pages, and the files' names, are only tested. A slow model checks each line of arithmetic, the warnings and the summary on generated farms, both in memory and through the command, and other tests have long tables. Saving is tested with simulated crashes, disk failures, two runs at once, and a file that's saved in the output folder while the pages are being written. **One that's saved there in the last moment, as the new pages are flushed to the disk, is still lost** (see NOTES.md). `test/run.sh` runs the built program on 5,000 fields.
+The wording and numbers on the pages, and the files' names, are only tested. A slow model checks each line of arithmetic, the warnings and the summary on generated farms, both in memory and through the command, and other tests have long tables. Names are tested in generated mixes of case and spacing. Saving is tested with generated copies and edits of the sheets, simulated crashes, disk failures, two runs at once, and a file that's saved in the output folder while the pages are being written. **One that's saved there in the last moment, as the new pages are flushed to the disk, is still lost** (see NOTES.md). `test/run.sh` runs the built program on 5,000 fields.
