@@ -249,3 +249,79 @@ test "a stray space doesn't split a farm's order or lose a credit" with scenario
     expect nitrogen_credit() == "83.5"
   })
 }
+
+const no_credits = "source,unit,years_ago"
+const no_history = "farm,field,year,source,amount"
+
+// Runs this spring's command on these tables, in place of the example's.
+fn run_on(
+  products: Str,
+  advice: Str,
+  fields: Str,
+  credits: Str = no_credits,
+  history: Str = no_history,
+) -> CommandResult {
+  write_file("in/products.csv", products)
+  write_file("in/advice.csv", "crop,nutrient,soil,from,rate\n{advice}")
+  write_file("in/credits.csv", credits)
+  write_file("in/fields.csv", fields)
+  write_file("in/history.csv", history)
+  run_command(this_spring)
+}
+
+const only_urea = "product,for,bag_lb,N\nUrea,N,50,46"
+
+test "a curly apostrophe doesn't split a farm's order, but a missing one does" with scenarios {
+  fields = """
+    farm,field,acres,crop,test_date
+    O'Brien,Home,10.1,Corn,2026-10-12
+    O’Brien,East,10.1,Corn,2026-10-12
+    O‘BRIEN,West,5,Corn,
+    OBrien,Home,5,Corn,2026-10-12
+    """
+  with_example(() => {
+    expect run_on(only_urea, "Corn,N,,,92", fields) == CommandResult {
+      stdout: """
+        O'Brien: 2 sheets, 1 soil test request
+          West: not in the order, because there is no soil test on file.
+        OBrien: 1 sheet
+
+        """,
+    }
+
+    expect text_of("out/o-brien/order.txt").contains("4,040 lb / 50 lb a bag = 81 bags")
+  })
+}
+
+test "a curly apostrophe or a long dash doesn't lose a credit" with scenarios {
+  fields = "farm,field,acres,crop,test_date,cap_N\nAsh,North - low,10,Corn,2026-10-12,0"
+  credits = "source,unit,years_ago,N\nAnn's manure,ton,0,3\nAnn’s manure,ton,1,1"
+  history = """
+    farm,field,year,source,amount
+    Ash,North – low,2027,Ann's manure,10
+    Ash,North — low,2026,Ann's manure,10
+    """
+  with_example(() => {
+    expect run_on(only_urea, "Corn,N,,,160", fields, credits, history) == CommandResult {
+      stdout: "Ash: 1 sheet\n  North - low: N is 120 lb/acre short, because of the cap on N.\n",
+    }
+  })
+}
+
+test "a field that's listed again with curly quotes is refused" with scenarios {
+  fields = """
+    farm,field,acres,crop,test_date
+    Ash,"The ""Flat""\",10,Corn,2026-10-12
+    Ash,The “Flat”,10,Corn,2026-10-12
+    """
+  with_example(() => {
+    expect run_on(only_urea, "Corn,N,,,92", fields) == CommandResult {
+      exit_code: 1,
+      stderr: """
+        fertilizer-sheets: no sheets were written
+        fields.csv, row 3: Ash has two fields named The “Flat”
+
+        """,
+    }
+  })
+}
