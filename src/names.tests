@@ -1,8 +1,9 @@
-// Types the example's names and headings in ways that a person would read as the same.
+// Types names and headings in ways that a person would read as the same.
 import ./county
 import ./farms
 import ./report
 import ./samples { day }
+import ./spreadsheet { Mistakes }
 
 const example = embed "../example/"
 
@@ -49,8 +50,8 @@ fn example_in(styles: Styles) -> Map<Text, Text> {
   tables
 }
 
-// Returns the summary, and each page with its path, as just their letters, digits and marks.
-fn as_read(csv: Map<Text, Text>) -> List<Text> {
+// Returns the summary, and each page with its path.
+fn pages_of(csv: Map<Text, Text>) -> List<Text> {
   tables =
     county.read(csv["county.csv"], csv["products.csv"], csv["advice.csv"], csv["credits.csv"])
   all_farms = farms.read(csv["fields.csv"], csv["history.csv"], tables, 2027)
@@ -61,10 +62,105 @@ fn as_read(csv: Map<Text, Text>) -> List<Text> {
     for file in folder.files { texts.push("{folder.name}/{file.name}:{file.text}") }
   }
 
-  texts.map(text => text.lower_ascii().bytes.filter(byte => byte is '!'..='~').utf8_lossy())
+  texts
+}
+
+// Returns the pages as just their letters, digits and marks.
+fn as_read(csv: Map<Text, Text>) -> List<Text> {
+  pages_of(csv).map(text => text.lower_ascii().bytes.filter(byte => byte is '!'..='~').utf8_lossy())
 }
 
 test "names that read the same give the same sheets and orders" (styles: Styles) {
   expect as_read(example_in(styles))
     == as_read(example_in([Style { typing: :plain, is_upper: false }]))
+}
+
+// Every kind of name, and every heading that the county chooses, has each of the three marks where
+// there's a `#`. The cells are split at `|`.
+const marked_tables: List<(Text, Text)> = [
+  ("county.csv", "county|test_valid_months\nPine#|36"),
+  ("products.csv", "product|for|bag_lb|N#|P#\nBlend#|P#|50|18|46\nUrea#|N#|50|46|"),
+  (
+    "advice.csv",
+    "crop|nutrient|soil|from|rate\nCorn#|N#|||160\nCorn#|P#|Bray#|0|90\nCorn#|P#|Bray#|16|45",
+  ),
+  ("credits.csv", "source|unit|years_ago|N#\nManure#|ton#|0|3\nManure#|ton#|1|1"),
+  (
+    "fields.csv",
+    "farm|field|acres|crop|test_date|soil_Bray#|cap_N#\n"
+      + "Ash#|Hill#|10|Corn#|2026-10-12|20|90\nAsh#|Low#|5|Corn#|2026-10-12|9|",
+  ),
+  ("history.csv", "farm|field|year|source|amount\nAsh#|Hill#|2026|Manure#|10"),
+]
+
+// Each mark's styles, with the plain one first.
+const apostrophes: List<Text> = ["'", "‘", "’"]
+const quotes: List<Text> = ["\"", "“", "”"]
+const dashes: List<Text> = ["-", "–", "—"]
+
+type Pick = Int where 0 <= it <= 2
+data Marks { apostrophe: Pick, quote: Pick, dash: Pick }
+type MarksInTurn = List<Marks> where it.size > 0
+
+const plain_marks = Marks { apostrophe: 0, quote: 0, dash: 0 }
+
+fn Marks.typed(self) -> Text {
+  "{apostrophes[@apostrophe]}s{dashes[@dash]}{quotes[@quote]}a"
+}
+
+// Returns the tables as CSV, by their files' names. The cells take the marks in turn.
+fn marked_in(tables: [(Text, Text)], marks: MarksInTurn) -> Map<Text, Text> {
+  var files = Map<Text, Text>(), turn = 0
+  for (name, text) in tables {
+    var lines = List<Text>()
+    for line in text.lines() {
+      var cells = List<Text>()
+      for cell in line.split('|') {
+        typed = cell.replace("#", marks[turn % marks.size].typed())
+        cells.push("\"{typed.replace("\"", "\"\"")}\"")
+        if cell.has('#') { turn += 1 }
+      }
+
+      lines.push(cells.join(","))
+    }
+
+    files[name] = lines.join("\n")
+  }
+
+  files
+}
+
+fn straightened(text: Str) -> Text {
+  var plain = Text(text)
+  for styles in [apostrophes, quotes, dashes] {
+    for style in styles { plain = plain.replace(style, styles[0]) }
+  }
+
+  plain
+}
+
+test "the style of a quote or a dash changes nothing else on any page" (marks: MarksInTurn) {
+  expect pages_of(marked_in(marked_tables, marks)).map(page => straightened(page))
+    == pages_of(marked_in(marked_tables, [plain_marks]))
+}
+
+test "a repeat is refused, whatever the style of its quotes and dashes" (marks: MarksInTurn) {
+  (file, from, to, complaint) = each(
+    ("products.csv", "Urea#", "Blend#", "is listed twice"),
+    ("products.csv", "N#|P#", "N#|N#", "two columns have the same name"),
+    ("advice.csv", "Bray#|16", "Bray#|0", "an earlier row already gives this rate"),
+    ("credits.csv", "ton#|1", "ton#|0", "already has a row with years_ago 0"),
+    ("fields.csv", "Low#", "Hill#", "has two fields named"),
+  )
+  repeated = marked_tables.map(((name, text)) => {
+    (name, if name == file { text.replace(from, to) } else { text })
+  })
+
+  _ = pages_of(marked_in(repeated, marks)) catch Mistakes(found) {
+    expect found.messages.size == 1
+    expect found.messages[0].starts_with(file) and found.messages[0].contains(complaint)
+    return
+  }
+
+  panic("the repeat was accepted")
 }
