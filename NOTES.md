@@ -15,6 +15,7 @@
 4. My need is the county's advice less my manure and bean credits, and I'm not told to buy for a need that is already met.
 5. My farm's order covers what its sheets add up to, with less than one bag of each product left over.
 6. A run never leaves me a mix of old and new sheets, and never deletes a file that it didn't write or that I've edited, apart from a Mac's .DS_Store and empty folders.
+7. The style of a quote or a dash never makes another name, in any table.
 
 ## Other rules that a user would notice
 - A soil test is good through the same day of the month, `test_valid_months` later, or that month's last day if it's shorter.
@@ -27,7 +28,7 @@
 - Any mistake in the tables stops the whole run, and the earlier sheets stay. A run lists the mistakes of the first file that has any.
 - An unknown column, crop, source, farm or field is a mistake, and is never skipped. So is history after the crop year, or in a year that its source's table skips.
 - All six files are required, though credits.csv and history.csv may have only their headings. Two history rows for the same field, year and source both count.
-- Names and headings match whatever their case, the number or kind of spaces between their words, and any invisible characters. Any other difference, even a curly apostrophe, makes another name, so a misspelled farm in fields.csv gets an order of its own, and a misspelled source in credits.csv is a new source.
+- Names and headings match whatever their case, the number or kind of spaces between their words, and any invisible characters. ‘ and ’ match ', “ and ” match ", and – and — match a hyphen. The spelling that's shown is the first one listed.
 - Dates are written as 2026-10-31.
 - Numbers have up to two decimals and are at most 100,000, and so is one history row's credit in lb/acre. They're refused, and never rounded. `test_valid_months` is from 1 to 1,200.
 - File names keep a name's letters and the digits 0 to 9, in lower case, up to 100 bytes. If two come out the same, the later gets `-2`, and so on.

@@ -29,6 +29,8 @@ Copy `example/`, **whose figures are made up**, and edit its six files in a spre
 | fields.csv | `farm`, `field`, `acres`, `crop`, `test_date`, `soil_P` and so on for each reading, and optionally `cap_N` and so on | One for each field. A blank cap means no cap. |
 | history.csv | `farm`, `field`, `year`, `source`, `amount` | `amount` is units per acre, so 1 for a bean crop. `year` is a crop year, so manure from fall 2026 for the 2027 crop is 2027. |
 
+Names and headings match whatever their case, their spacing, or the style of their quotes and dashes. **Any other misspelling makes a new farm or source.** If a row of fields.csv has OBrien for O'Brien, that field gets an order of its own, so check the farms in the summary. If a row of credits.csv misspells its source, that year is missing from the real one, and may read as faded out.
+
 ## How a sheet is worked out
 1. A soil test that's missing, undated, too old, dated in the future or without a reading that the crop needs gets a request for a new one, and no rates.
 2. The need is the county's advice less the credits, and never below 0.
@@ -56,4 +58,4 @@ These are proved of the rest of a run:
 
 The proofs are about runs that finish. That no two products share a name, and that no crop has two rules for a nutrient, is checked on every run.
 
-The wording and numbers on the pages, and the files' names, are only tested. A slow model checks each line of arithmetic, the warnings and the summary on generated farms, both in memory and through the command, and other tests have long tables. Names are tested in generated mixes of case and spacing. Saving is tested with generated copies and edits of the sheets, simulated crashes, disk failures, two runs at once, and a file that's saved in the output folder while the pages are being written. **One that's saved there in the last moment, as the new pages are flushed to the disk, is still lost** (see NOTES.md). `test/run.sh` runs the built program on 5,000 fields.
+The wording and numbers on the pages, and the files' names, are only tested. A slow model checks each line of arithmetic, the warnings and the summary on generated farms, both in memory and through the command, and other tests have long tables. Names are tested in generated mixes of case, spacing, quotes and dashes. Saving is tested with generated copies and edits of the sheets, simulated crashes, disk failures, two runs at once, and a file that's saved in the output folder while the pages are being written. **One that's saved there in the last moment, as the new pages are flushed to the disk, is still lost** (see NOTES.md). `test/run.sh` runs the built program on 5,000 fields.

@@ -25,6 +25,11 @@ test "fields are grouped by farm, wherever their rows are" {
     == [("Ash", "hill low"), ("Oak", "hill")]
 }
 
+test "a farm is shown as it's first spelled" {
+  (first, later) = each(("O’Brien", "O'Brien"), ("O'Brien", "O’Brien"))
+  expect read_rows("{first},A,1,Corn,,,\n{later},B,1,Corn,,,").map(farm => farm.name) == [first]
+}
+
 test "a blank cap or reading isn't a 0" {
   fields = read_rows("Ash,A,1,Corn,,,\nAsh,B,1,Corn,,0,0")[0].fields
   expect fields["a"].caps.is_empty() and fields["a"].soil.readings.is_empty()

@@ -49,7 +49,7 @@ fn read_rows(file: Str, text: Str) -> Table {
 
 fn is_read(column: Str) -> Bool { name_key(column) is not "" | "notes" }
 
-// Returns the one of `names` that `typed` stands for, whatever its case or spacing.
+// Returns the one of `names` that `typed` stands for, by `name_key`.
 pub fn find_name(names: [Text], typed: Str) -> Text? {
   key = name_key(typed)
   names.first_where(name => name_key(name) == key)
