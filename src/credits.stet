@@ -45,7 +45,7 @@ pub fn Credit.per_unit_of(self, nutrient: Str) -> Figure {
 }
 
 pub fn Credit.supplies(self, nutrient: Str) -> Pounds {
-  Pounds.units(@amount.units * @per_unit_of(nutrient).units)
+  Pounds.units(@amount.units * @per_unit_of(nutrient).units * 100)
 }
 
 pub fn credited(credits: [Credit], nutrient: Str) -> Pounds {
@@ -55,7 +55,7 @@ pub fn credited(credits: [Credit], nutrient: Str) -> Pounds {
   credits.sum(credit => credit.supplies(nutrient))
 }
 
-// The credits' total, in ten-thousandths of a pound per acre.
+// The credits' total, in millionths of a pound per acre.
 pub spec fn left_in_soil(credits: [Credit], nutrient: Str) -> Int {
   credits.sum(credit => credit_units(credit, nutrient))
 }
@@ -63,5 +63,5 @@ pub spec fn left_in_soil(credits: [Credit], nutrient: Str) -> Int {
 spec fn credit_units(credit: Credit, nutrient: Str) -> Int {
   per_unit = credit.per_unit else return 0
   figure = per_unit.get(nutrient) else return 0
-  credit.amount.units * figure.units
+  credit.amount.units * figure.units * 100
 }

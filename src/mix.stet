@@ -1,7 +1,8 @@
 // Chooses products and rates that meet a field's needs without going over its caps.
 import ./units { Figure, Need, Percent, PositiveFigure, Pounds, Rate, pounds }
 
-const one_pound = 10_000  // In the claims' units, which are ten-thousandths of a pound.
+// The claims count a nutrient in millionths of a pound, and a product in hundredths.
+const one_pound = 1_000_000
 
 pub data Product {
   name: Text,
@@ -25,15 +26,15 @@ pub data Dose {
   cut_by: Text?,    // The nutrient whose cap cut the rate.
 }
 
-// Returns the pounds of a nutrient in one pound of the product.
-pub fn Product.per_pound(self, nutrient: Str) -> Pounds {
-  claim result.units == label_units(self, nutrient)
+// Returns the pounds of a nutrient that the product gives at this rate.
+pub fn Product.supplies(self, nutrient: Str, rate: Rate) -> Pounds {
+  claim result.units == rate.units * label_units(self, nutrient)
 
   percent = @contents.get(nutrient) else return 0
-  Pounds.units(percent.units)
+  Pounds.units(rate.units * percent.units)
 }
 
-pub fn Dose.supplies(self, nutrient: Str) -> Pounds { @product.per_pound(nutrient) * @rate }
+pub fn Dose.supplies(self, nutrient: Str) -> Pounds { @product.supplies(nutrient, @rate) }
 
 pub fn supplied(doses: [Dose], nutrient: Str) -> Pounds {
   claim result.units == spread(doses, nutrient)
@@ -41,9 +42,9 @@ pub fn supplied(doses: [Dose], nutrient: Str) -> Pounds {
   doses.sum(dose => dose.supplies(nutrient))
 }
 
-// What the doses put on an acre, in ten-thousandths of a pound, straight from the products' labels.
+// What the doses put on an acre, in millionths of a pound, straight from the products' labels.
 pub spec fn spread(doses: [Dose], nutrient: Str) -> Int {
-  doses.sum(dose => dose.rate * label_units(dose.product, nutrient))
+  doses.sum(dose => dose.rate.units * label_units(dose.product, nutrient))
 }
 
 pub spec fn label_units(product: Product, nutrient: Str) -> Int {
@@ -51,7 +52,7 @@ pub spec fn label_units(product: Product, nutrient: Str) -> Int {
 }
 
 pub spec fn is_within_caps(doses: [Dose], caps: Map<Text, Figure>) -> Bool {
-  every nutrient, cap in caps { spread(doses, nutrient) <= cap.units * 100 }
+  every nutrient, cap in caps { spread(doses, nutrient) <= cap.units * 10_000 }
 }
 
 // The dose is for a need that the earlier ones left open, and a pound less wouldn't cover it.
@@ -60,16 +61,19 @@ pub spec fn is_called_for(dose: Dose, earlier: [Dose], needs: Map<Text, Need>) -
   need = needs.get(target) else return false
   dose.lacking.units == need.units - spread(earlier, target)
     and dose.lacking > 0
-    and (dose.rate - 1) * label_units(dose.product, target) < dose.lacking.units
+    and (dose.rate.units - 100) * label_units(dose.product, target) < dose.lacking.units
 }
 
 // The dose covers what was lacking, or else it names a cap that its full rate would have broken.
 pub spec fn is_cut_only_by_cap(dose: Dose, earlier: [Dose], caps: Map<Text, Figure>) -> Bool {
   nutrient = dose.cut_by
-    else return dose.rate * label_units(dose.product, dose.product.target) >= dose.lacking.units
+    else return dose.rate.units * label_units(dose.product, dose.product.target)
+      >= dose.lacking.units
   cap = caps.get(nutrient) else return false
-  spread(earlier, nutrient) + dose.full_rate * label_units(dose.product, nutrient) > cap.units * 100
-    and (dose.full_rate - 1) * label_units(dose.product, dose.product.target) < dose.lacking.units
+  spread(earlier, nutrient) + dose.full_rate.units * label_units(dose.product, nutrient)
+      > cap.units * 10_000
+    and (dose.full_rate.units - 100) * label_units(dose.product, dose.product.target)
+      < dose.lacking.units
 }
 
 // A cut dose names a cap that the next higher rate would break. That's a pound more, unless the
@@ -84,12 +88,12 @@ pub spec fn is_cut_no_deeper(dose: Dose, earlier: [Dose], caps: Map<Text, Figure
   }
 
   next_rate = if is_second and dose.rate == 0 {
-    one_pound.ceil_div(label_units(dose.product, target))
+    100 * one_pound.ceil_div(100 * label_units(dose.product, target))
   } else {
-    dose.rate + 1
+    dose.rate.units + 100
   }
 
-  spread(earlier, nutrient) + next_rate * label_units(dose.product, nutrient) > cap.units * 100
+  spread(earlier, nutrient) + next_rate * label_units(dose.product, nutrient) > cap.units * 10_000
 }
 
 // A cap that's blamed for a cut is full: it has no room for one more pound of that product, or of
@@ -97,11 +101,11 @@ pub spec fn is_cut_no_deeper(dose: Dose, earlier: [Dose], caps: Map<Text, Figure
 pub spec fn is_blamed_cap_full(dose: Dose, doses: [Dose], caps: Map<Text, Figure>) -> Bool {
   nutrient = dose.cut_by else return true
   cap = caps.get(nutrient) else return false
-  room = cap.units * 100 - spread(doses, nutrient)
-  room < label_units(dose.product, nutrient) or any other in doses {
+  room = cap.units * 10_000 - spread(doses, nutrient)
+  room < 100 * label_units(dose.product, nutrient) or any other in doses {
     other.product.target == dose.product.target
       and other.rate > 0
-      and room < label_units(other.product, nutrient)
+      and room < 100 * label_units(other.product, nutrient)
   }
 }
 
@@ -259,20 +263,21 @@ fn sizing_order(products: [Product]) -> List<Size> {
 fn size_dose(product: Product, lacking: Need, earlier: [Dose], caps: Map<Text, Figure>) -> Dose {
   proved require lacking > 0 and is_within_caps(earlier, caps)
   claim identical(result.product, product) and result.lacking == lacking
-  claim (result.rate - 1) * label_units(product, product.target) < lacking.units
+  claim (result.rate.units - 100) * label_units(product, product.target) < lacking.units
   claim is_cut_only_by_cap(result, earlier, caps)
   claim is_cut_no_deeper(result, earlier, caps)
   claim every nutrient, cap in caps {
-    spread(earlier, nutrient) + result.rate * label_units(product, nutrient) <= cap.units * 100
+    spread(earlier, nutrient) + result.rate.units * label_units(product, nutrient)
+      <= cap.units * 10_000
   }
 
-  full_rate = lacking.units.ceil_div(product.per_pound(product.target).units)
+  step: Rate = 1
+  full_rate = step * lacking.units.ceil_div(product.supplies(product.target, step).units)
   var rate = full_rate, cut_by: Text? = none
   for nutrient, cap in caps {
-    per_pound = product.per_pound(nutrient)
     room = pounds(cap) - supplied(earlier, nutrient)
-    if per_pound * rate > room {
-      rate = room.units / per_pound.units
+    if product.supplies(nutrient, rate) > room {
+      rate = step * (room.units / product.supplies(nutrient, step).units)
       cut_by = nutrient
     }
   }
@@ -285,7 +290,7 @@ fn size_dose(product: Product, lacking: Need, earlier: [Dose], caps: Map<Text, F
 // Rounding down leaves a sliver of room under the cap that cut a product. Nobody buys a second
 // product to fill that.
 fn is_crumb(product: Product, rate: Rate, cap: Text, earlier: [Dose]) -> Bool {
-  product.per_pound(product.target) * rate < 1
+  product.supplies(product.target, rate) < 1
     and earlier.any(
       dose => dose.product.target == product.target and dose.rate > 0 and dose.cut_by == cap
     )

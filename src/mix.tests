@@ -1,9 +1,12 @@
 import ./samples { dap, potash, product, tsp, urea }
+import ./units { show }
 
 fn rates(products: Products, needs: [(Text, Need)], caps: [(Text, Figure)] = []) -> Text {
   doses = choose(products, Map.of_pairs(needs), Map.of_pairs(caps))
   doses
-    .map(dose => "{dose.product.name} {dose.rate}{dose.cut_by.map(cap => " (cap {cap})") else ""}")
+    .map(
+      dose => "{dose.product.name} {show(dose.rate)}{dose.cut_by.map(cap => " (cap {cap})") else ""}"
+    )
     .join(", ")
 }
 
@@ -76,5 +79,5 @@ test "a small rate of the only product is kept" {
 
 test "the largest need fits, with the weakest product" {
   weakest = product("Trace", [("P", 0.01), ("N", 100)])
-  expect rates([weakest, urea()], [("P", 100_000), ("N", 100_000)]) == "Trace 1000000000"
+  expect rates([weakest, urea()], [("P", 100_000), ("N", 100_000)]) == "Trace 1,000,000,000"
 }

@@ -1,26 +1,32 @@
 // Combines a farm's field plans into one order of whole bags.
 import ./mix { Product }
 import ./plan { Plan, planned_rate }
-import ./units { Hundredths }
+import ./units { TotalWeight, Weight }
+
+// The most ten-thousandths of a pound whose bags can be counted, if each holds 0.01 lb.
+const max_total: i128 = i128(Int.max_value()) * 100
 
 pub type Line {
   pub readonly product: Product,
-  pub readonly pounds: Hundredths,
+  pub readonly pounds: TotalWeight,
   pub readonly bags: Int,
 }
-  claim @pounds > 0
-  claim 0 <= @bags * @product.bag_pounds.units - @pounds.units < @product.bag_pounds.units
+  claim @pounds.units > 0
+  claim 0 <= @bags * bag_units(@product) - @pounds.units < bag_units(@product)
 
 pub data TooLarge { product: Text }
 
-// What the farm's sheets call for, in hundredths of a pound.
+// The claims count in ten-thousandths of a pound.
+spec fn bag_units(product: Product) -> Int { product.bag_pounds.units * 100 }
+
+// What the farm's sheets call for.
 spec fn called_for(plans: [Plan], product: Str) -> Int {
   plans.sum(plan => plan.field.acres.units * planned_rate(plan, product))
 }
 
 spec fn is_rounded_once(line: Line, plans: [Plan]) -> Bool {
   needed = called_for(plans, line.product.name)
-  bag = line.product.bag_pounds.units
+  bag = bag_units(line.product)
   line.pounds.units == needed and needed > 0 and (line.bags - 1) * bag < needed <= line.bags * bag
 }
 
@@ -50,15 +56,16 @@ pub fn combine(plans: [Plan], products: [Product]) -> List<Line> {
         .map(product => product.name)
   }
 
-  claim fails == any product in products { called_for(plans, product.name) > Int.max_value() }
+  claim fails == any product in products { called_for(plans, product.name) > max_total }
 
   var lines = List<Line>()
   for at, product in products {
     invariant every listed in products[..at] { is_ordered_if_called_for(listed, plans, lines) }
 
     pounds = total_pounds(plans, product.name)
-    if pounds > 0 {
-      lines.push(Line { product, pounds, bags: pounds.units.ceil_div(product.bag_pounds.units) })
+    if pounds.units > 0 {
+      bag = product.bag_pounds.units * 100
+      lines.push(Line { product, pounds, bags: Int((pounds.units + bag - 1) / bag) })
     }
   }
 
@@ -86,22 +93,18 @@ proof fn covers(plans: [Plan], at: Int, products: [Product], lines: [Line]) {
   }
 }
 
-fn total_pounds(plans: [Plan], product: Str) -> Hundredths {
+fn total_pounds(plans: [Plan], product: Str) -> TotalWeight {
   claim if succeeds { result.units == called_for(plans, product) }
-  claim fails == (called_for(plans, product) > Int.max_value())
+  claim fails == (called_for(plans, product) > max_total)
 
-  var total = Hundredths(0)
-  for plan in plans {
-    total = total.checked_add(plan.pounds_of(product)) else fail TooLarge { product }
-  }
-
-  total
+  units = plans.sum(plan => i128(plan.pounds_of(product).units))
+  if units > max_total { fail TooLarge { product } }
+  TotalWeight { units }
 }
 
 // Returns the pounds that will be left in the last bag.
-pub fn Line.left_over(self) -> Hundredths {
-  claim result.units == @bags * @product.bag_pounds.units - @pounds.units
+pub fn Line.left_over(self) -> Weight {
+  claim result.units == @bags * bag_units(@product) - @pounds.units
 
-  bag = @product.bag_pounds
-  (bag - @pounds % bag) % bag
+  Weight.units(Int(i128(@bags) * @product.bag_pounds.units * 100 - @pounds.units))
 }

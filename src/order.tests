@@ -2,25 +2,27 @@ import ./advice { Advice, Crop }
 import ./plan { Field, Season }
 import ./samples { north, product, spring }
 import ./soil { SoilTest }
-import ./units { PositiveFigure }
+import ./units { PositiveFigure, show }
 
 // Each acre takes 100 lb of DAP and 309 lb of urea.
 fn plan_for(acres: PositiveFigure) -> Plan { Plan(Field { ..north(), acres }, spring()) }
 
 fn order_for(plans: [Plan]) -> Text {
   combine(plans, spring().products)
-    .map(line => "{line.product.name} {line.pounds} in {line.bags}, {line.left_over()} left")
+    .map(
+      line => "{line.product.name} {line.pounds.show()} in {line.bags}, {show(line.left_over())} left"
+    )
     .join("; ")
 }
 
 test "bags are rounded up once for the farm, and not for each field" {
   expect order_for([plan_for(0.1), plan_for(0.1), plan_for(0.1)])
-    == "DAP 30.00 in 1, 20.00 left; Urea 92.70 in 2, 7.30 left"
+    == "DAP 30 in 1, 20 left; Urea 92.7 in 2, 7.3 left"
 }
 
 test "an exact number of bags isn't rounded up" {
   expect order_for([plan_for(20), plan_for(30)])
-    == "DAP 5000.00 in 100, 0.00 left; Urea 15450.00 in 309, 0.00 left"
+    == "DAP 5,000 in 100, 0 left; Urea 15,450 in 309, 0 left"
 }
 
 test "a field that needs a soil test adds nothing" {

@@ -4,7 +4,7 @@ import ./advice { Advice, Crop, Lookup, is_advised }
 import ./credits { Credit, credited, left_in_soil }
 import ./mix { Dose, Products, is_blamed_cap_full, is_chosen_for, is_within_caps, spread, supplied }
 import ./soil { Months, SoilTest, TestProblem, is_current }
-import ./units { Figure, Hundredths, Need, PositiveFigure, Pounds, pounds }
+import ./units { Figure, Hundredths, Need, PositiveFigure, Pounds, Weight, pounds }
 
 pub data Field {
   name: Text,
@@ -41,7 +41,7 @@ spec fn is_need_right(balance: Balance, advice: Advice, field: Field) -> Bool {
   balance.nutrient == advice.nutrient
     and is_advised(advice.rule, field.soil.readings, balance.advice.rate)
     and balance.credit.units == left_in_soil(field.credits, balance.nutrient)
-    and balance.need.units == max(balance.advice.rate.units * 100 - balance.credit.units, 0)
+    and balance.need.units == max(balance.advice.rate.units * 10_000 - balance.credit.units, 0)
 }
 
 spec fn is_shortfall_right(balance: Balance, doses: [Dose]) -> Bool {
@@ -150,27 +150,28 @@ pub fn Plan.new(take field: Field, season: Season) -> Plan {
 }
 
 // Returns the pounds per acre of a product that the plan says to spread.
-pub fn Plan.rate_of(self, product: Str) -> Int {
-  claim result == planned_rate(self, product) and result >= 0
+pub fn Plan.rate_of(self, product: Str) -> Hundredths {
+  claim result.units == planned_rate(self, product) and result >= 0
 
   :rates(_, doses) = @outcome else return 0
   doses.sum(dose => if dose.product.name == product { dose.rate } else { 0 })
 }
 
+// The same, in hundredths of a pound.
 pub spec fn planned_rate(plan: Plan, product: Str) -> Int {
   :rates(_, doses) = plan.outcome else return 0
-  doses.sum(dose => if dose.product.name == product { dose.rate } else { 0 })
+  doses.sum(dose => if dose.product.name == product { dose.rate.units } else { 0 })
 }
 
 // The order counts each product at the rate on the field's sheet.
 pub proof fn planned_rate_is_the_doses(plan: Plan) {
   claim if plan.outcome is :rates(_, doses) {
-    every dose in doses { planned_rate(plan, dose.product.name) == dose.rate }
+    every dose in doses { planned_rate(plan, dose.product.name) == dose.rate.units }
   }
 
   if plan.outcome is :rates(_, doses) {
     prove every at in 0..doses.size {
-      planned_rate(plan, doses[at].product.name) == doses[at].rate
+      planned_rate(plan, doses[at].product.name) == doses[at].rate.units
     } by {
       only_dose_of_its_product(doses, at)
     }
@@ -181,12 +182,13 @@ proof fn only_dose_of_its_product(doses: [Dose], at: Int) {
   require doses.all_distinct(dose => dose.product.name), 0 <= at < doses.size
 
   spec name = doses[at].product.name
-  claim doses.sum(dose => if dose.product.name == name { dose.rate } else { 0 }) == doses[at].rate
+  claim doses.sum(dose => if dose.product.name == name { dose.rate.units } else { 0 })
+    == doses[at].rate.units
 }
 
 // Returns the pounds of a product that the whole field takes.
-pub fn Plan.pounds_of(self, product: Str) -> Hundredths {
+pub fn Plan.pounds_of(self, product: Str) -> Weight {
   claim result.units == @field.acres.units * planned_rate(self, product) and result >= 0
 
-  @field.acres * @rate_of(product)
+  Weight.units(@field.acres.units * @rate_of(product).units)
 }

@@ -6,7 +6,7 @@ import ./page { Page }
 import ./plan { Balance, Field, Plan, Season }
 import ./shortfalls
 import ./soil { SoilTest, TestProblem }
-import ./units { Pounds, pounds, show }
+import ./units { Pounds, Rate, pounds, show }
 
 pub fn write(plan: Plan, farm: Str, county: Str, season: Season) -> Text {
   proved require identical(plan.season, season)
@@ -69,7 +69,7 @@ fn add_rates(edit sheet: Page, plan: Plan, doses: [Dose]) {
   for dose in doses {
     name = dose.product.name
     if dose.rate > 0 {
-      rows.push([name, dose.rate.with_commas(), show(plan.pounds_of(name))])
+      rows.push([name, show(dose.rate), show(plan.pounds_of(name))])
     }
   }
 
@@ -147,7 +147,7 @@ fn add_doses(edit sheet: Page, field: Field, doses: [Dose]) {
 
     for nutrient, percent in product.contents {
       if dose.supplies(nutrient) == 0 { continue }
-      factors = "{dose.rate.with_commas()} x {show(percent)}%"
+      factors = "{show(dose.rate)} x {show(percent)}%"
       sheet.say(
         "Supplies {nutrient}: {factors} = {show(dose.supplies(nutrient))} lb/acre",
         indent: 4,
@@ -171,9 +171,9 @@ fn add_cut(edit sheet: Page, field: Field, dose: Dose, nutrient: Str, earlier: [
   }
 }
 
-// Shows how an amount of a nutrient became a whole rate of the dose's product.
-fn division(amount: Pounds, dose: Dose, nutrient: Str, rate: Int) -> Text {
-  given = dose.product.per_pound(nutrient) * rate
+// Shows how an amount of a nutrient became a rate of the dose's product.
+fn division(amount: Pounds, dose: Dose, nutrient: Str, rate: Rate) -> Text {
+  given = dose.product.supplies(nutrient, rate)
   rounding = if given > amount {
     ", rounded up"
   } else if given < amount {
@@ -182,5 +182,5 @@ fn division(amount: Pounds, dose: Dose, nutrient: Str, rate: Int) -> Text {
     ""
   }
 
-  "{show(amount)} / {show(dose.product.contents[nutrient])}% = {rate.with_commas()} lb/acre{rounding}"
+  "{show(amount)} / {show(dose.product.contents[nutrient])}% = {show(rate)} lb/acre{rounding}"
 }

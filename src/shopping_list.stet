@@ -68,7 +68,7 @@ fn add_bags(edit list: Page, lines: [Line]) {
       line.product.name,
       line.bags.with_commas(),
       show(line.product.bag_pounds),
-      show(line.pounds),
+      line.pounds.show(),
       show(line.left_over()),
     ])
   }
@@ -83,19 +83,14 @@ fn add_shares(edit list: Page, line: Line, plans: [Plan]) {
   for plan in plans {
     rate = plan.rate_of(product)
     if rate == 0 { continue }
-    rows.push([
-      plan.field.name,
-      show(plan.field.acres),
-      rate.with_commas(),
-      show(plan.pounds_of(product)),
-    ])
+    rows.push([plan.field.name, show(plan.field.acres), show(rate), show(plan.pounds_of(product))])
   }
 
-  rows.push(["Total", "", "", show(line.pounds)])
+  rows.push(["Total", "", "", line.pounds.show()])
 
   list.heading("{product}, by field")
   list.table(rows)
   rounding = if line.left_over() > 0 { ", rounded up" } else { "" }
   bags = "{line.bags.with_commas()} {if line.bags == 1 { "bag" } else { "bags" }}"
-  list.say("{show(line.pounds)} lb / {show(line.product.bag_pounds)} lb a bag = {bags}{rounding}")
+  list.say("{line.pounds.show()} lb / {show(line.product.bag_pounds)} lb a bag = {bags}{rounding}")
 }

@@ -9,19 +9,32 @@ pub type Figure = Hundredths where 0 <= it <= 100_000
 pub type PositiveFigure = Hundredths where 0 < it <= 100_000
 pub type Percent = Hundredths where 0 <= it <= 100
 
-// Pounds of a nutrient per acre. Four places hold the product of two figures exactly.
-pub type Pounds = Decimal(4)
+// Pounds of a nutrient per acre. Six places hold a percent of a rate exactly.
+pub type Pounds = Decimal(6)
 pub type Need = Pounds where 0 <= it <= 100_000
 
-// Whole pounds of a product per acre, up to what the largest need takes of the weakest product.
-pub type Rate = Int where 0 <= it <= 1_000_000_000
+// Pounds of a product per acre, up to what the largest need takes of the weakest product.
+pub type Rate = Hundredths where 0 <= it <= 1_000_000_000
 
-pub fn pounds(figure: Figure) -> Need { Pounds.units(figure.units * 100) }
+// Pounds of a product. Four places hold a rate times an acreage exactly.
+pub type Weight = Decimal(4)
+
+// A sum of weights, in their units, which can be too large for a Decimal.
+pub data TotalWeight { units: i128 } where units >= 0
+
+pub fn pounds(figure: Figure) -> Need { Pounds.units(figure.units * 10_000) }
 
 // Writes a number for people to read, as in 1,234.5.
 pub fn show<D: Decimal>(number: D) -> Text { number.text().without_trailing_zeros().with_commas() }
 
+// Writes a total as `show` would.
+pub fn TotalWeight.show(self) -> Text {
+  "{@units / 10_000}.{Int(@units % 10_000).zero_pad(4)}".without_trailing_zeros().with_commas()
+}
+
 expect pounds(12.5) == 12.5
 expect show(Pounds(1200)) == "1,200"
-expect show(Pounds.units(12_345_600)) == "1,234.56"
+expect show(Pounds.units(1_234_560_000)) == "1,234.56"
 expect show(Pounds(0)) == "0"
+expect TotalWeight { units: 12_000_000 }.show() == "1,200"
+expect TotalWeight { units: 90_000_000_000_000_000_050 }.show() == "9,000,000,000,000,000.005"
