@@ -1,13 +1,14 @@
 // Generates tables as CSV, and checks the printed pages against a slow model of the rules. The
-// model counts up to each rate and number of bags, in ten-thousandths of a pound, and calls none of
-// the code.
+// model counts up to each rate and number of bags, and calls none of the code. It counts a rate in
+// hundredths of a pound, and other pounds in millionths.
 import ./county
 import ./farms
 import ./report
 import ./samples { day }
 
 const nutrients: List<Text> = ["N", "P", "K", "S", "Zn"]
-const unit = 10_000
+const unit = 1_000_000
+const hundredth = 10_000
 
 // `percents` and `target` follow the order of `nutrients`.
 table Bag | target: Int | percents: [Int; 5] | pounds: Int {
@@ -120,32 +121,45 @@ fn World.products(self) -> List<Listing> { Map.of(@listed, each => (each.bag, ea
 
 fn Plot.advice(self, n: Int) -> Int {
   if @is_oats {
-    return [if @level <= 20 { 605_000 } else { 400_000 }, 30 * unit, 0, 0, 0][n]
+    return [if @level <= 20 { 6050 * hundredth } else { 40 * unit }, 30 * unit, 0, 0, 0][n]
   }
 
   phosphate = if @level < 16 { 90 } else if @level < 31 { 45 } else { 0 }
-  [160 * unit, phosphate * unit, 70 * unit, 12 * unit, 7500][n]
+  [160 * unit, phosphate * unit, 70 * unit, 12 * unit, 75 * hundredth][n]
 }
 
 fn Plot.credit(self, n: Int) -> Int {
   beans = if n == 0 { beans_nitrogen[@beans_years_ago] } else { 0 }
-  beans * unit + @history.sum(past => past.tons * manure_per_ton[past.years_ago][n])
+  beans * unit + @history.sum(past => past.tons * manure_per_ton[past.years_ago][n] * 100)
 }
 
 fn Plot.need(self, n: Int) -> Int { max(@advice(n) - @credit(n), 0) }
-fn Plot.cap(self, n: Int) -> Int? { @caps[n].map(((whole, part)) => whole * unit + part * 100) }
+
+fn Plot.cap(self, n: Int) -> Int? {
+  @caps[n].map(((whole, part)) => whole * unit + part * hundredth)
+}
 
 // Returns the largest number that passes, of those that pass up to a point.
 fn count_up(passes: fn(Int) -> Bool) -> Int {
   var count = 0
-  for step in [1_000_000, 100_000, 10_000, 1000, 100, 10, 1] {
-    while passes(count + step) { count += step }
+  for stride in [1_000_000, 100_000, 10_000, 1000, 100, 10, 1] {
+    while passes(count + stride) { count += stride }
   }
 
   count
 }
 
-// `stopped_by` is the first cap that a pound more would break, if the need isn't met.
+// The step goes by how many digits the exact rate has before its point.
+fn step_for(lacking: Int, share: Int) -> Int {
+  whole_pounds = count_up(pounds => pounds * 100 * share <= lacking)
+  match "{whole_pounds}".size {
+    1 => 1
+    2 => 10
+    else => 100
+  }
+}
+
+// `stopped_by` is the first cap that a step more would break, if the need isn't met.
 data Turn { product: Listing, rate: Int, stopped_by: Int? }
 
 fn supply(turns: [Turn], n: Int) -> Int { turns.sum(turn => turn.rate * turn.product.share(n)) }
@@ -170,13 +184,14 @@ fn turns_for(plot: Plot, products: [Listing]) -> List<Turn> {
       if waits_for_blends(products, at) != is_second_pass { continue }
       target = product.bag.target
       lacking = plot.need(target) - supply(turns, target)
-      var rate = count_up(rate => {
-        (rate - 1) * product.share(target) < lacking
-          and broken_cap(plot, turns, product, rate) is none
+      step = step_for(lacking, product.share(target))
+      var rate = step * count_up(steps => {
+        (steps - 1) * step * product.share(target) < lacking
+          and broken_cap(plot, turns, product, steps * step) is none
       })
 
       is_met = rate * product.share(target) >= lacking
-      stopped_by = if is_met { none } else { broken_cap(plot, turns, product, rate + 1) }
+      stopped_by = if is_met { none } else { broken_cap(plot, turns, product, rate + step) }
       is_fallback = turns.any(
         turn => turn.product.bag.target == target
           and turn.rate > 0
@@ -192,9 +207,9 @@ fn turns_for(plot: Plot, products: [Listing]) -> List<Turn> {
 
 fn hundredths(n: Int) -> Text { "{n / 100}.{(n % 100).zero_pad(2)}" }
 
-// Writes ten-thousandths as a page does.
+// Writes millionths as a page does.
 fn shown(n: Int) -> Text {
-  var fraction = ".{(n % unit).zero_pad(4)}"
+  var fraction = ".{(n % unit).zero_pad(6)}"
   while fraction.ends_with("0") or fraction == "." { _ = fraction.pop() }
   "{(n / unit).with_commas()}{fraction}"
 }
@@ -225,7 +240,9 @@ pub fn World.tables(self) -> Map<Text, Text> {
     name = "{plot.owner.name},f{at}"
     crop = if plot.is_oats { "Oats" } else { "Corn" }
     level = if plot.test is :incomplete { "" } else { "{plot.level}" }
-    caps = [0, 1, 2, 3, 4].map(n => plot.cap(n).map(cap => hundredths(cap / 100)) else "").join(",")
+    caps = [0, 1, 2, 3, 4]
+      .map(n => plot.cap(n).map(cap => hundredths(cap / hundredth)) else "")
+      .join(",")
     fields.add("\n{name},{hundredths(plot.acres)},{crop},{@sampled(plot.test)},{level},{caps}")
     if plot.beans_years_ago > 0 {
       history.add("\n{name},{@year - plot.beans_years_ago},Beans,1")
@@ -278,7 +295,7 @@ fn check_sheet(sheet: Str, plot: Plot, turns: [Turn]) {
   expect [0, 1, 2, 3, 4].all(n => plot.cap(n).map(cap => supply(turns, n) <= cap) else true)
 
   rows = turns.filter(turn => turn.rate > 0).map(turn => {
-    "{turn.product.bag.name} {turn.rate.with_commas()} {shown(turn.rate * plot.acres * 100)}"
+    "{turn.product.bag.name} {shown(turn.rate * hundredth)} {shown(turn.rate * plot.acres * 100)}"
   })
 
   expect section(sheet, "WHAT TO SPREAD")
@@ -337,9 +354,9 @@ fn credits_working(plot: Plot, year: Int) -> Text {
       "Manure, {year - past.years_ago}{if past.years_ago == 3 { ", faded out" } else { "" }}"
     )
     for n, per_ton in manure_per_ton[past.years_ago] {
-      factors = "{shown(past.tons * 100)} ton x {shown(per_ton * 100)} lb"
+      factors = "{shown(past.tons * hundredth)} ton x {shown(per_ton * hundredth)} lb"
       if per_ton > 0 {
-        lines.push("{nutrients[n]}: {factors} = {shown(past.tons * per_ton)} lb/acre")
+        lines.push("{nutrients[n]}: {factors} = {shown(past.tons * per_ton * 100)} lb/acre")
       }
     }
   }
@@ -348,7 +365,7 @@ fn credits_working(plot: Plot, year: Int) -> Text {
 }
 
 fn division(amount: Int, share: Int, rate: Int, rounding: Str) -> Text {
-  "{shown(amount)} / {shown(share * 100)}% = {rate.with_commas()} lb/acre"
+  "{shown(amount)} / {shown(share * hundredth)}% = {shown(rate * hundredth)} lb/acre"
     + if rate * share == amount { "" } else { ", rounded {rounding}" }
 }
 
@@ -359,7 +376,8 @@ fn products_working(plot: Plot, turns: [Turn]) -> Text {
     target = product.bag.target
     lacking = plot.need(target) - supply(turns[..at], target)
     if lacking <= 0 { continue }
-    full_rate = count_up(rate => (rate - 1) * product.share(target) < lacking)
+    step = step_for(lacking, product.share(target))
+    full_rate = step * count_up(steps => (steps - 1) * step * product.share(target) < lacking)
     lines.push(
       "{product.bag.name}, for the {shown(lacking)} lb/acre of {nutrients[target]} still needed"
     )
@@ -378,7 +396,7 @@ fn products_working(plot: Plot, turns: [Turn]) -> Text {
     }
 
     for n, name in nutrients {
-      factors = "{turn.rate.with_commas()} x {shown(product.share(n) * 100)}%"
+      factors = "{shown(turn.rate * hundredth)} x {shown(product.share(n) * hundredth)}%"
       given = turn.rate * product.share(n)
       if given > 0 {
         lines.push("Supplies {name}: {factors} = {shown(given)} lb/acre")
@@ -412,7 +430,7 @@ fn check_order(order: Str, products: [Listing], portions: [Portion]) {
     rows.push("{bag.name} {bags.with_commas()} {size} {shown(needed)} {shown(left)}")
 
     fields = taken.map(portion => {
-      "f{portion.field} {shown(portion.acres * 100)} {portion.rate.with_commas()} {shown(portion.pounds())}"
+      "f{portion.field} {shown(portion.acres * hundredth)} {shown(portion.rate * hundredth)} {shown(portion.pounds())}"
     })
 
     expect working

@@ -2,7 +2,9 @@
 import time { Date }
 import ./advice { Advice, Crop, Lookup, is_advised }
 import ./credits { Credit, credited, left_in_soil }
-import ./mix { Dose, Products, is_blamed_cap_full, is_chosen_for, is_within_caps, spread, supplied }
+import ./mix {
+  Dose, Products, is_blamed_cap_full, is_chosen_for, is_within_caps, label_units, spread, supplied,
+}
 import ./soil { Months, SoilTest, TestProblem, is_current }
 import ./units { Figure, Hundredths, Need, PositiveFigure, Pounds, Weight, pounds }
 
@@ -107,6 +109,12 @@ pub type Plan {
 }
   claim is_outcome_for(@outcome, @field, @season)
 
+// An amount of the dose's nutrient is under 1% of what was still needed, or is less than 0.01 lb of
+// the product gives.
+spec fn is_slight(units: Int, dose: Dose) -> Bool {
+  units * 100 < dose.lacking.units or units < label_units(dose.product, dose.product.target)
+}
+
 // What must never happen to the farmer, whichever way the products are chosen.
 pub proof fn plan_does_no_harm(plan: Plan) {
   // I get rates exactly when my soil test can be used.
@@ -121,6 +129,26 @@ pub proof fn plan_does_no_harm(plan: Plan) {
       any balance in balances {
         balance.nutrient == dose.product.target
           and spread(doses[..at], balance.nutrient) < balance.need.units
+      }
+    }
+  }
+
+  // However small my need, rounding makes me buy only slightly more than it takes.
+  claim if plan.outcome is :rates(_, doses) {
+    every dose in doses {
+      is_slight(
+        dose.rate.units * label_units(dose.product, dose.product.target) - dose.lacking.units,
+        dose,
+      )
+    }
+  }
+
+  // If I spread a product that's cut by its own nutrient's cap, I get all but slightly of that cap.
+  claim if plan.outcome is :rates(_, doses) {
+    every dose in doses {
+      if dose.rate > 0 and dose.cut_by == dose.product.target {
+        plan.field.caps.get(dose.product.target) is some(cap)
+          and is_slight(cap.units * 10_000 - spread(doses, dose.product.target), dose)
       }
     }
   }
