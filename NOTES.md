@@ -1,7 +1,6 @@
 # Notes
 
 ## Open questions about the spec
-- **Does "rounded up once" allow whole-pound rates?** Here each sheet's rate is rounded up to a whole lb/acre, and the order adds up the sheets and rounds to bags, so it rounds twice from the nutrient need. On 1,000 acres, 150 lb of N takes 6,540 bags of urea where the exact need is 6,522, and 0.75 lb of zinc takes 60 bags of a 35.5% product where it's 43. Rates in tenths or hundredths of a pound would close most of that. Ordering the exact need would leave too little to spread the sheets' rates.
 - **May a run use the folder beside its output?** Rule 6 still has a gap. A file that someone saves in the output folder after a run's last look at it, while the new pages are flushed to the disk, is deleted with the old folder. That moment is about a fifth of a run, or 10 ms for 300 fields. Closing it means keeping the old folder beside the new one until it has been checked, so package.stet would have to let the program edit the parent folder (`$2/..`), and so everything in it, which often includes the tables.
 - **Do credits count against a cap?** Here a cap limits the fertilizer that a sheet prescribes, and credits aren't counted against it. Where a permit limits manure and fertilizer together, the adviser has to enter what is left of it.
 - **When is a soil test outdated?** The spec gives no age, so the county states one, in months, and there is no default.
@@ -16,11 +15,15 @@
 5. My farm's order covers what its sheets add up to, with less than one bag of each product left over.
 6. A run never leaves me a mix of old and new sheets, and never deletes a file that it didn't write or that I've edited, apart from a Mac's .DS_Store and empty folders.
 7. The style of a quote or a dash never makes another name, in any table.
+8. Rounding up adds less than one step to a rate.
 
 ## Other rules that a user would notice
 - A soil test is good through the same day of the month, `test_valid_months` later, or that month's last day if it's shorter.
 - A field with no usable test gets no flat rates either.
-- Rounding down can leave a shortfall of under a pound, even when the cap equals the need. It's shown like any other.
+- "Rounded up once" means that a farm's order adds up the exact pounds on its sheets, and then rounds to bags.
+- A rate's step goes by its exact rate, before any rounding or cap. So a product whose exact rate is 300 is left out if a cap has room for only 0.04 lb of it.
+- Figures on the sheets, the orders and the summary are exact, with as many decimals as they take and no trailing zeros. A sheet says "rounded up" or "rounded down" only where it was.
+- Rounding down can leave a shortfall of less than one step gives, even when the cap equals the need. It's shown like any other.
 - A second product for a nutrient isn't used if the same cap that cut the first one cuts it to under 1 lb/acre of that nutrient.
 - A blend that's listed after a one-nutrient product for the same nutrient is sized after that product.
 - An earlier blend isn't cut back when a later one supplies its nutrient too. The sheet shows the excess as "Above the need".
@@ -30,7 +33,7 @@
 - All six files are required, though credits.csv and history.csv may have only their headings. Two history rows for the same field, year and source both count.
 - Names and headings match whatever their case, the number or kind of spaces between their words, and any invisible characters. ‘ and ’ match ', “ and ” match ", and – and — match a hyphen. The spelling that's shown is the first one listed.
 - Dates are written as 2026-10-31.
-- Numbers have up to two decimals and are at most 100,000, and so is one history row's credit in lb/acre. They're refused, and never rounded. `test_valid_months` is from 1 to 1,200.
+- Numbers in the tables have up to two decimals and are at most 100,000, and so is one history row's credit in lb/acre. They're refused, and never rounded. `test_valid_months` is from 1 to 1,200.
 - File names keep a name's letters and the digits 0 to 9, in lower case, up to 100 bytes. If two come out the same, the later gets `-2`, and so on.
 - Each file ends with a check code of its text and its place in the output folder. A run refuses a folder in which any file's code is missing or doesn't match, as on a sheet that's been edited, copied or renamed. The whole folder may be moved or copied.
 - The output folder's parent has to exist, and the folder can't be a link or `.`. If two runs write it at once, one may refuse as busy. Each run makes the files and folders afresh, so permissions that were set on them may be lost, such as a group's right to write.

@@ -34,8 +34,8 @@ Names and headings match whatever their case, their spacing, or the style of the
 ## How a sheet is worked out
 1. A soil test that's missing, undated, too old, dated in the future or without a reading that the crop needs gets a request for a new one, and no rates.
 2. The need is the county's advice less the credits, and never below 0.
-3. Products are taken in your order, each at the rate that covers what's still needed of its nutrient, rounded up to a whole pound per acre. Everything else in it counts too. Products with one nutrient, such as urea, are sized last, so that they only top up the blends.
-4. If that rate would break any cap, it's cut and rounded down, and the next product for that nutrient is tried. What remains is shown as a shortfall. A cap limits the fertilizer alone, and credits don't count against it.
+3. Products are taken in your order, each at the rate that covers what's still needed of its nutrient, rounded up to its step. The step is 1 lb if the exact rate is 100 lb/acre or more, 0.1 lb from 10 to under 100, and 0.01 lb under 10. Everything else in it counts too. Products with one nutrient, such as urea, are sized last, so that they only top up the blends.
+4. If that rate would break any cap, it's cut to the most of those steps that fit, and the next product for that nutrient is tried. What remains is shown as a shortfall. A cap limits the fertilizer alone, and credits don't count against it.
 5. The farm's pounds of each product are added up exactly, and then rounded up to whole bags.
 
 ## What's proved and what's tested
@@ -43,10 +43,11 @@ These are proved of every field's plan, which is what its sheet and the order ar
 - Its products together never supply more of a nutrient than the field's cap.
 - It has rates exactly when the soil test is current and has the readings that the crop needs. The reason that a request gives is only tested.
 - Each need is the table's rate for the soil's band, less the field's credits and never below 0.
-- Each product is one of yours, is used once, and is for a need that the products before it left open. Its rate is the fewest whole pounds that cover that need, unless a cap cuts it.
+- Each product is one of yours, is used once, and is for a need that the products before it left open. Its rate is a whole number of steps, and is the fewest that cover that need, unless a cap cuts it.
+- Rounding up adds less than 1% to a rate, or less than 0.01 lb/acre.
 - Products take their turns in your order, with the one-nutrient ones last as above. One is used only if a cap cut each that you prefer for its nutrient.
-- A rate is cut only if it would break a cap, and then to the most whole pounds that fit. The one exception is that a second product for a nutrient may be left out if the cap that cut the first keeps it from giving 1 lb/acre. That it always is left out then is only tested.
-- A cap that's blamed for a cut is full. It has no room for one more pound of that product, or of one that's being spread for the same nutrient.
+- A rate is cut only if it would break a cap, and then to the most whole steps that fit. The one exception is that a second product for a nutrient may be left out if the cap that cut the first keeps it from giving 1 lb/acre. That it always is left out then is only tested.
+- A cap that's blamed for a cut is full. It has no room for one more step of that product, or of one that's being spread for the same nutrient.
 - Each shortfall is exactly what the products leave of the need, and there is one only if a cap cut every product for that nutrient.
 
 These are proved of the rest of a run:

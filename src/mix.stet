@@ -55,13 +55,40 @@ pub spec fn is_within_caps(doses: [Dose], caps: Map<Text, Figure>) -> Bool {
   every nutrient, cap in caps { spread(doses, nutrient) <= cap.units * 10_000 }
 }
 
-// The dose is for a need that the earlier ones left open, and a pound less wouldn't cover it.
+// The dose's step in hundredths of a pound. It goes by the exact rate, before any rounding or cap.
+spec fn step_units(dose: Dose) -> Int {
+  per_pound = 100 * label_units(dose.product, dose.product.target)
+  if dose.lacking.units >= 100 * per_pound {
+    100
+  } else if dose.lacking.units >= 10 * per_pound {
+    10
+  } else {
+    1
+  }
+}
+
+// What one step of the dose's product gives of a nutrient.
+spec fn step_gives(dose: Dose, nutrient: Str) -> Int {
+  step_units(dose) * label_units(dose.product, nutrient)
+}
+
+// Both rates are whole steps, and the full one is the exact rate rounded up.
+pub spec fn is_in_steps(dose: Dose) -> Bool {
+  excess =
+    dose.full_rate.units * label_units(dose.product, dose.product.target) - dose.lacking.units
+  dose.rate.units % step_units(dose) == 0
+    and dose.full_rate.units % step_units(dose) == 0
+    and 0 <= excess < step_gives(dose, dose.product.target)
+}
+
+// The dose is for a need that the earlier ones left open, and a step less wouldn't cover it.
 pub spec fn is_called_for(dose: Dose, earlier: [Dose], needs: Map<Text, Need>) -> Bool {
   target = dose.product.target
   need = needs.get(target) else return false
   dose.lacking.units == need.units - spread(earlier, target)
     and dose.lacking > 0
-    and (dose.rate.units - 100) * label_units(dose.product, target) < dose.lacking.units
+    and dose.rate.units * label_units(dose.product, target) - step_gives(dose, target)
+      < dose.lacking.units
 }
 
 // The dose covers what was lacking, or else it names a cap that its full rate would have broken.
@@ -71,12 +98,10 @@ pub spec fn is_cut_only_by_cap(dose: Dose, earlier: [Dose], caps: Map<Text, Figu
       >= dose.lacking.units
   cap = caps.get(nutrient) else return false
   spread(earlier, nutrient) + dose.full_rate.units * label_units(dose.product, nutrient)
-      > cap.units * 10_000
-    and (dose.full_rate.units - 100) * label_units(dose.product, dose.product.target)
-      < dose.lacking.units
+    > cap.units * 10_000
 }
 
-// A cut dose names a cap that the next higher rate would break. That's a pound more, unless the
+// A cut dose names a cap that the next higher rate would break. That's a step more, unless the
 // same cap cut an earlier product for the nutrient and this one isn't used, when it's the first
 // rate that gives 1 lb/acre of the nutrient.
 pub spec fn is_cut_no_deeper(dose: Dose, earlier: [Dose], caps: Map<Text, Figure>) -> Bool {
@@ -88,24 +113,24 @@ pub spec fn is_cut_no_deeper(dose: Dose, earlier: [Dose], caps: Map<Text, Figure
   }
 
   next_rate = if is_second and dose.rate == 0 {
-    100 * one_pound.ceil_div(100 * label_units(dose.product, target))
+    step_units(dose) * one_pound.ceil_div(step_gives(dose, target))
   } else {
-    dose.rate.units + 100
+    dose.rate.units + step_units(dose)
   }
 
   spread(earlier, nutrient) + next_rate * label_units(dose.product, nutrient) > cap.units * 10_000
 }
 
-// A cap that's blamed for a cut is full: it has no room for one more pound of that product, or of
+// A cap that's blamed for a cut is full: it has no room for one more step of that product, or of
 // one that's being spread for the same nutrient.
 pub spec fn is_blamed_cap_full(dose: Dose, doses: [Dose], caps: Map<Text, Figure>) -> Bool {
   nutrient = dose.cut_by else return true
   cap = caps.get(nutrient) else return false
   room = cap.units * 10_000 - spread(doses, nutrient)
-  room < 100 * label_units(dose.product, nutrient) or any other in doses {
+  room < step_gives(dose, nutrient) or any other in doses {
     other.product.target == dose.product.target
       and other.rate > 0
-      and room < 100 * label_units(other.product, nutrient)
+      and room < step_gives(other, nutrient)
   }
 }
 
@@ -178,7 +203,8 @@ pub spec fn is_chosen_for(
     and (every dose in doses { is_blamed_cap_full(dose, doses, caps) })
     and (every product in products { is_met_or_cut(product, doses, needs) })
     and every at, dose in doses {
-      is_in_turn(dose, doses[..at], products, needs)
+      is_in_steps(dose)
+        and is_in_turn(dose, doses[..at], products, needs)
         and is_preferred(dose, doses[..at], products)
         and is_called_for(dose, doses[..at], needs)
         and is_cut_only_by_cap(dose, doses[..at], caps)
@@ -191,6 +217,7 @@ pub spec fn is_chosen_for(
 pub fn choose(products: Products, needs: Map<Text, Need>, caps: Map<Text, Figure>) -> List<Dose> {
   claim is_within_caps(result, caps)
   claim is_from(result, products)
+  claim every dose in result { is_in_steps(dose) }
   claim every at, dose in result { is_in_turn(dose, result[..at], products, needs) }
   claim every at, dose in result { is_preferred(dose, result[..at], products) }
   claim every at, dose in result { is_called_for(dose, result[..at], needs) }
@@ -203,6 +230,7 @@ pub fn choose(products: Products, needs: Map<Text, Need>, caps: Map<Text, Figure
   var doses = List<Dose>()
   for turn, position in ordered {
     invariant is_within_caps(doses, caps)
+    invariant every dose in doses { is_in_steps(dose) }
     invariant every at, dose in doses { is_called_for(dose, doses[..at], needs) }
     invariant every at, dose in doses { is_cut_only_by_cap(dose, doses[..at], caps) }
     invariant every at, dose in doses { is_cut_no_deeper(dose, doses[..at], caps) }
@@ -259,11 +287,11 @@ fn sizing_order(products: [Product]) -> List<Size> {
   first + last
 }
 
-// A need rounds the rate up to a whole pound, and a cap rounds it down.
+// A need rounds the rate up to a whole step, and a cap rounds it down.
 fn size_dose(product: Product, lacking: Need, earlier: [Dose], caps: Map<Text, Figure>) -> Dose {
   proved require lacking > 0 and is_within_caps(earlier, caps)
   claim identical(result.product, product) and result.lacking == lacking
-  claim (result.rate.units - 100) * label_units(product, product.target) < lacking.units
+  claim is_in_steps(result) and result.rate <= result.full_rate
   claim is_cut_only_by_cap(result, earlier, caps)
   claim is_cut_no_deeper(result, earlier, caps)
   claim every nutrient, cap in caps {
@@ -271,20 +299,28 @@ fn size_dose(product: Product, lacking: Need, earlier: [Dose], caps: Map<Text, F
       <= cap.units * 10_000
   }
 
-  step: Rate = 1
-  full_rate = step * lacking.units.ceil_div(product.supplies(product.target, step).units)
-  var rate = full_rate, cut_by: Text? = none
+  step = step_for(product, lacking)
+  full_steps = lacking.units.ceil_div(product.supplies(product.target, step).units)
+  var steps = full_steps, cut_by: Text? = none
   for nutrient, cap in caps {
+    per_step = product.supplies(nutrient, step)
     room = pounds(cap) - supplied(earlier, nutrient)
-    if product.supplies(nutrient, rate) > room {
-      rate = step * (room.units / product.supplies(nutrient, step).units)
+    if per_step * steps > room {
+      steps = room.units / per_step.units
       cut_by = nutrient
     }
   }
 
-  if cut_by is some(cap) and is_crumb(product, rate, cap, earlier) { rate = 0 }
+  if cut_by is some(cap) and is_crumb(product, step * steps, cap, earlier) { steps = 0 }
 
-  Dose { product, lacking, full_rate, rate, cut_by }
+  Dose { product, lacking, full_rate: step * full_steps, rate: step * steps, cut_by }
+}
+
+// Smaller rates have finer steps. Comparing what a rate would supply keeps this exact.
+fn step_for(product: Product, lacking: Need) -> Rate {
+  if lacking >= product.supplies(product.target, 100) { return 1 }
+  if lacking >= product.supplies(product.target, 10) { return 0.1 }
+  0.01
 }
 
 // Rounding down leaves a sliver of room under the cap that cut a product. Nobody buys a second

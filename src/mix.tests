@@ -10,9 +10,22 @@ fn rates(products: Products, needs: [(Text, Need)], caps: [(Text, Figure)] = [])
     .join(", ")
 }
 
-test "a rate is rounded up to a whole pound" {
+test "a rate of 100 or more is rounded up to a whole pound" {
   expect rates([urea()], [("N", 46)]) == "Urea 100"
   expect rates([urea()], [("N", 46.0001)]) == "Urea 101"
+}
+
+test "a smaller rate is rounded up to a tenth, and under 10 to a hundredth" {
+  expect rates([urea()], [("N", 45.9999)]) == "Urea 100"
+  expect rates([urea()], [("N", 45.95)]) == "Urea 99.9"
+  expect rates([urea()], [("N", 4.6001)]) == "Urea 10.1"
+  expect rates([urea()], [("N", 4.6)]) == "Urea 10"
+  expect rates([urea()], [("N", 4.595)]) == "Urea 9.99"
+  expect rates([urea()], [("N", 0.0001)]) == "Urea 0.01"
+}
+
+test "the step goes by what the earlier products leave of the need" {
+  expect rates([dap(), urea()], [("N", 19), ("P", 46)]) == "DAP 100, Urea 2.18"
 }
 
 test "nothing is chosen for a need that's met" {
@@ -37,6 +50,11 @@ test "a cap rounds the rate down" {
   expect rates([urea()], [("N", 150)], [("N", 0)]) == "Urea 0 (cap N)"
 }
 
+test "a product is left out if its cap has no room for one step" {
+  expect rates([urea()], [("N", 138)], [("N", 0.02)]) == "Urea 0 (cap N)"
+  expect rates([urea()], [("N", 1.38)], [("N", 0.02)]) == "Urea 0.04 (cap N)"
+}
+
 test "the next product takes over when another nutrient's cap cuts a blend" {
   expect rates([dap(), tsp()], [("P", 91)], [("N", 18)]) == "DAP 100 (cap N), TSP 100"
   expect rates([dap(), tsp()], [("P", 90)], [("N", 0)]) == "DAP 0 (cap N), TSP 200"
@@ -59,6 +77,17 @@ test "a second product fills the sliver once it can give a pound" {
   expect rates(products, [("P", 90)], [("N", 0.09)]) == "DAP 0 (cap N), Weak 9 (cap N)"
 }
 
+test "the sliver is still 1 lb/acre of the nutrient when the steps are finer" {
+  products = [dap(), product("Weak", [("P", 30), ("N", 3)])]
+  expect rates(products, [("P", 50)], [("N", 18.11)]) == "DAP 100 (cap N), Weak 3.6 (cap N)"
+  expect rates(products, [("P", 50)], [("N", 18.1)]) == "DAP 100 (cap N), Weak 0 (cap N)"
+}
+
+test "a second product that no cap cuts is used, however little is left to do" {
+  weak = product("Weak", [("N", 10)])
+  expect rates([urea(), weak], [("N", 150)], [("N", 150)]) == "Urea 326 (cap N), Weak 0.4"
+}
+
 test "a second product takes all the room under a different cap" {
   weak = product("Weak", [("P", 10), ("K", 10)])
   products = [dap(), weak]
@@ -69,12 +98,13 @@ test "a second product takes all the room under a different cap" {
 
 test "a second product supplies most of a small need, if the cap has room for it" {
   products = [product("Blend", [("B", 1), ("N", 20)]), product("Borate", [("B", 14.3)])]
-  expect rates(products, [("B", 1)], [("N", 2), ("B", 1)]) == "Blend 10 (cap N), Borate 6 (cap B)"
+  expect rates(products, [("B", 1)], [("N", 2), ("B", 1)])
+    == "Blend 10 (cap N), Borate 6.29 (cap B)"
 }
 
 test "a small rate of the only product is kept" {
   boron = product("Borate", [("B", 20)])
-  expect rates([boron], [("B", 1)], [("B", 0.5)]) == "Borate 2 (cap B)"
+  expect rates([boron], [("B", 1)], [("B", 0.5)]) == "Borate 2.5 (cap B)"
 }
 
 test "the largest need fits, with the weakest product" {

@@ -2,10 +2,15 @@ import ./advice { Advice, Crop }
 import ./plan { Field, Season }
 import ./samples { north, product, spring }
 import ./soil { SoilTest }
-import ./units { PositiveFigure, show }
+import ./units { Figure, PositiveFigure, show }
 
 // Each acre takes 100 lb of DAP and 309 lb of urea.
 fn plan_for(acres: PositiveFigure) -> Plan { Plan(Field { ..north(), acres }, spring()) }
+
+fn plan_needing(acres: PositiveFigure, nitrogen: Figure, season: Season) -> Plan {
+  crop = Crop { name: "Corn", advice: [Advice { nutrient: "N", rule: :flat(nitrogen) }] }
+  Plan(Field { ..north(), acres, crop }, season)
+}
 
 fn order_for(plans: [Plan]) -> Text {
   combine(plans, spring().products)
@@ -31,10 +36,16 @@ test "a field that needs a soil test adds nothing" {
   expect order_for([untested, plan_for(1)]) == order_for([plan_for(1)])
 }
 
+test "the smallest amounts add up exactly, and the least bit more takes another bag" {
+  season = Season { ..spring(), products: [product("Pure", [("N", 100)])] }
+  plans = [plan_needing(0.01, 0.01, season), plan_needing(5, 10, season)]
+  line = combine(plans, season.products)[0]
+  expect (line.pounds.show(), line.bags, line.left_over()) == ("50.0001", 2, 49.9999)
+}
+
 test "an order that's too large to add up fails" {
   season = Season { ..spring(), products: [product("Trace", [("N", 0.01)])] }
-  crop = Crop { name: "Corn", advice: [Advice { nutrient: "N", rule: :flat(100_000) }] }
-  largest = Plan(Field { ..north(), acres: 100_000, crop }, season)
+  largest = plan_needing(100_000, 100_000, season)
   expect combine(List.filled(922, largest), season.products)[0].bags == 1_844_000_000_000_000
   expect combine(List.filled(923, largest), season.products) fails TooLarge { .. }
 }
