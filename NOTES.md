@@ -1,11 +1,8 @@
 # Notes
 
 ## Open questions about the spec
-- **May a run use the folder beside its output?** Rule 6 still has a gap. A file that someone saves in the output folder after a run's last look at it, while the new pages are flushed to the disk, is deleted with the old folder. That moment is about a fifth of a run, or 10 ms for 300 fields. Closing it means keeping the old folder beside the new one until it has been checked, so package.stet would have to let the program edit the parent folder (`$2/..`), and so everything in it, which often includes the tables.
-- **Do credits count against a cap?** Here a cap limits the fertilizer that a sheet prescribes, and credits aren't counted against it. Where a permit limits manure and fertilizer together, the adviser has to enter what is left of it.
-- **When is a soil test outdated?** The spec gives no age, so the county states one, in months, and there is no default.
-- **What does "preferred order" decide?** Here it decides which product is used for each nutrient. A product with one nutrient is sized after the blends wherever it's listed, or else the nitrogen in a phosphate blend would land on top of a full rate of urea.
-- **Should an earlier blend make room for a later one?** Here it doesn't. If ammonium sulfate is listed for N ahead of DAP, it can fill the N cap, and the field gets no phosphate at all, which the sheet shows as a shortfall. With no cap, DAP's nitrogen lands on top, as "Above the need". Listing DAP first avoids both. The alternative is to size all the blends together, which is harder to check by hand.
+- **Should the sliver rule also skip a second product that fits under the cap?** Here it only skips one that the cap cuts, and with finer steps more of them fit. With a need and a cap of 150 lb of N, urea is cut to 326 lb and leaves 0.04. A 10% product then meets the need at 0.4 lb/acre, so the order has a bag of it. Skipping it would leave a shortfall that the cap has room for.
+- **Does rule 7 cover rarer quotes and dashes?** Here just the six marks that are listed below match the plain ones. Others, such as „ or the minus sign −, count as misspellings.
 
 ## Rules that must always hold
 1. No sheet tells me to spread more of a nutrient than my field's cap, counting every product that contains it.
@@ -13,18 +10,21 @@
 3. If my soil test is missing or outdated, I'm asked for a new one, and get no rate and no order for that field.
 4. My need is the county's advice less my manure and bean credits, and I'm not told to buy for a need that is already met.
 5. My farm's order covers what its sheets add up to, with less than one bag of each product left over.
-6. A run never leaves me a mix of old and new sheets, and never deletes a file that it didn't write or that I've edited, apart from a Mac's .DS_Store and empty folders.
+6. A run never leaves me a mix of old and new sheets, and never deletes a file that it didn't write or that I've edited, apart from a Mac's .DS_Store, empty folders, and a file that's saved in the output folder in the run's last moment, after its last look there.
 7. The style of a quote or a dash never makes another name, in any table.
 8. Rounding up adds less than one step to a rate.
+9. The program has no access to the folder beside its output, which often holds the tables. It only reads the tables' folder that it's given.
 
 ## Other rules that a user would notice
-- A soil test is good through the same day of the month, `test_valid_months` later, or that month's last day if it's shorter.
+- The county states how long a soil test is good, with no default. A test is good through the same day of the month, `test_valid_months` later, or that month's last day if it's shorter.
 - A field with no usable test gets no flat rates either.
+- A cap limits the fertilizer alone, and credits don't count against it.
 - "Rounded up once" means that a farm's order adds up the exact pounds on its sheets, and then rounds to bags.
 - A rate's step goes by its exact rate, before any rounding or cap. So a product whose exact rate is 300 is left out if a cap has room for only 0.04 lb of it.
 - Figures on the sheets, the orders and the summary are exact, with as many decimals as they take and no trailing zeros. A sheet says "rounded up" or "rounded down" only where it was.
 - Rounding down can leave a shortfall of less than one step gives, even when the cap equals the need. It's shown like any other.
 - A second product for a nutrient isn't used if the same cap that cut the first one cuts it to under 1 lb/acre of that nutrient.
+- Products are sized in the adviser's order, with the one-nutrient ones after the blends. An earlier blend doesn't make room under a cap for a later one.
 - A blend that's listed after a one-nutrient product for the same nutrient is sized after that product.
 - An earlier blend isn't cut back when a later one supplies its nutrient too. The sheet shows the excess as "Above the need".
 - A product is only chosen for its `for` nutrient. A need that no product is for becomes a shortfall, less what blends happen to supply.

@@ -15,7 +15,7 @@ That reads the tables in `example/`, writes `sheets/FARM/field-NAME.txt` and `sh
 
 `--date` is the day to plan for, and is today if you leave it out. Its year is the crop year, so to work ahead in the fall, give next spring's date.
 
-Each run replaces the whole output folder, and refuses one that holds anyone else's files, or a sheet that's been edited, copied or renamed. It exits with 1 for mistakes in the tables, which it lists by row, with 2 for a wrong option or a file that can't be read, and with 3 if the output can't be written.
+Each run replaces the whole output folder, and refuses one that holds anyone else's files, or a sheet that's been edited, copied or renamed. **Keep your own files elsewhere,** since one that's saved there in a run's last moment is lost. It exits with 1 for mistakes in the tables, which it lists by row, with 2 for a wrong option or a file that can't be read, and with 3 if the output can't be written.
 
 ## The tables
 Copy `example/`, **whose figures are made up**, and edit its six files in a spreadsheet. Save them as CSV UTF-8. Any file may also have a `notes` column. Nutrient amounts are in pounds per acre.
@@ -28,6 +28,8 @@ Copy `example/`, **whose figures are made up**, and edit its six files in a spre
 | credits.csv | `source`, `unit`, `years_ago`, and the pounds of each nutrient per unit | One for each year that a manure or a bean crop still counts. It has faded out after its last row. |
 | fields.csv | `farm`, `field`, `acres`, `crop`, `test_date`, `soil_P` and so on for each reading, and optionally `cap_N` and so on | One for each field. A blank cap means no cap. |
 | history.csv | `farm`, `field`, `year`, `source`, `amount` | `amount` is units per acre, so 1 for a bean crop. `year` is a crop year, so manure from fall 2026 for the 2027 crop is 2027. |
+
+List a phosphate blend, such as DAP, ahead of a blend that's chosen for N, such as ammonium sulfate. An earlier blend doesn't make room for a later one, so the other way round it can fill the N cap and leave the field with no phosphate.
 
 Names and headings match whatever their case, their spacing, or the style of their quotes and dashes. **Any other misspelling makes a new farm or source.** If a row of fields.csv has OBrien for O'Brien, that field gets an order of its own, so check the farms in the summary. If a row of credits.csv misspells its source, that year is missing from the real one, and may read as faded out.
 
@@ -59,4 +61,4 @@ These are proved of the rest of a run:
 
 The proofs are about runs that finish. That no two products share a name, and that no crop has two rules for a nutrient, is checked on every run.
 
-The wording and numbers on the pages, and the files' names, are only tested. A slow model checks each line of arithmetic, the warnings and the summary on generated farms, both in memory and through the command, and other tests have long tables. Names are tested in generated mixes of case, spacing, quotes and dashes. Saving is tested with generated copies and edits of the sheets, simulated crashes, disk failures, two runs at once, and a file that's saved in the output folder while the pages are being written. **One that's saved there in the last moment, as the new pages are flushed to the disk, is still lost** (see NOTES.md). `test/run.sh` runs the built program on 5,000 fields.
+The wording and numbers on the pages, and the files' names, are only tested. A slow model checks each line of arithmetic, the warnings and the summary on generated farms, both in memory and through the command, and other tests have long tables. Names are tested in generated mixes of case, spacing, quotes and dashes. Saving is tested with generated copies and edits of the sheets, simulated crashes, disk failures, two runs at once, and a file that's saved in the output folder while the pages are being written. One that's saved there in the last moment, as the new pages are flushed to the disk, is lost. `test/run.sh` runs the built program on 5,000 fields.
