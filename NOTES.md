@@ -13,7 +13,7 @@
 6. A run never leaves me a mix of old and new sheets, and never deletes a file that it didn't write or that I've edited, apart from a Mac's .DS_Store, empty folders, and a file that's saved in the output folder in the run's last moment, after its last look there.
 7. The style of a quote or a dash never makes another name, in any table.
 8. Rounding up adds less than one step to a rate.
-9. The program has no access to the folder beside its output, which often holds the tables. It only reads the tables' folder that it's given.
+9. The program can change only its output folder, and gets no access to the folder that holds it, where the tables often are.
 
 ## Other rules that a user would notice
 - The county states how long a soil test is good, with no default. A test is good through the same day of the month, `test_valid_months` later, or that month's last day if it's shorter.
