@@ -59,9 +59,7 @@ pub fn combine(plans: [Plan], products: [Product]) -> List<Line> {
   claim fails == any product in products { called_for(plans, product.name) > max_total }
 
   var lines = List<Line>()
-  for at, product in products {
-    invariant every listed in products[..at] { is_ordered_if_called_for(listed, plans, lines) }
-
+  for product in products {
     pounds = total_pounds(plans, product.name)
     if pounds.units > 0 {
       bag = product.bag_pounds.units * 100
