@@ -1,19 +1,20 @@
 # Notes
 
 ## Open questions about the spec
-- **Should the sliver rule also skip a second product that fits under the cap?** Here it only skips one that the cap cuts, and with finer steps more of them fit. With a need and a cap of 150 lb of N, urea is cut to 326 lb and leaves 0.04. A 10% product then meets the need at 0.4 lb/acre, so the order has a bag of it. Skipping it would leave a shortfall that the cap has room for.
-- **Does rule 7 cover rarer quotes and dashes?** Here just the six marks that are listed below match the plain ones. Others, such as „ or the minus sign −, count as misspellings.
+- **Should a pass skip a crumb that no cut left?** Here it skips one only if a product for that nutrient was cut in an earlier pass, as the ticket says. If DAP at planting happens to supply all but 0.2 lb of the N, a sidedress pass still goes out for that 0.2 lb.
+- **Should a pass skip a crumb when it makes the trip anyway?** Here it does, even if it's spreading something for another nutrient.
 
 ## Rules that must always hold
-1. No sheet tells me to spread more of a nutrient than my field's cap, counting every product that contains it.
-2. If my crop gets less than it needs, the sheet says how much less.
+1. No sheet tells me to spread more of a nutrient than my field's cap, counting every product that contains it, in all my passes together.
+2. If my crop gets less than it needs from all my passes, the sheet says how much less.
 3. If my soil test is missing or outdated, I'm asked for a new one, and get no rate and no order for that field.
 4. My need is the county's advice less my manure and bean credits, and I'm not told to buy for a need that is already met.
-5. My farm's order covers what its sheets add up to, with less than one bag of each product left over.
+5. My farm's order covers what its sheets add up to, over every pass, with less than one bag of each product left over.
 6. A run never leaves me a mix of old and new sheets, and never deletes a file that it didn't write or that I've edited, apart from a Mac's .DS_Store, empty folders, and a file that's saved in the output folder in the run's last moment, after its last look there.
 7. The style of a quote or a dash never makes another name, in any table.
 8. Rounding up adds less than one step to a rate.
 9. The program can change only its output folder, and gets no access to the folder that holds it, where the tables often are.
+10. No pass tells me to spread more of a nutrient than its limit, or a product that it doesn't allow.
 
 ## Other rules that a user would notice
 - The county states how long a soil test is good, with no default. A test is good through the same day of the month, `test_valid_months` later, or that month's last day if it's shorter.
@@ -23,15 +24,21 @@
 - A rate's step goes by its exact rate, before any rounding or cap. So a product whose exact rate is 300 is left out if a cap has room for only 0.04 lb of it.
 - Figures on the sheets, the orders and the summary are exact, with as many decimals as they take and no trailing zeros. A sheet says "rounded up" or "rounded down" only where it was.
 - Rounding down can leave a shortfall of less than one step gives, even when the cap equals the need. It's shown like any other.
-- A second product for a nutrient isn't used if the same cap that cut the first one cuts it to under 1 lb/acre of that nutrient.
+- The sliver rule: a second product for a nutrient isn't used if the same cap or limit that cut the first one cuts it to under 1 lb/acre of that nutrient. That holds for a limit within its pass, and for a cap across passes, even for the same product. It doesn't skip a product that fits uncut.
 - Products are sized in the adviser's order, with the one-nutrient ones after the blends. An earlier blend doesn't make room under a cap for a later one.
 - A blend that's listed after a one-nutrient product for the same nutrient is sized after that product.
 - An earlier blend isn't cut back when a later one supplies its nutrient too. The sheet shows the excess as "Above the need".
 - A product is only chosen for its `for` nutrient. A need that no product is for becomes a shortfall, less what blends happen to supply.
+- Passes are sized in turn, each for what the earlier ones left, as if products.csv held only its products. So the order within a `products` cell doesn't matter. An earlier pass doesn't make room for a later one.
+- A limit cuts a rate as a cap does, and credits don't count against it. If both allow the same steps, the cap is the one that cut it, for the sliver rule too.
+- A pass skips the products for a nutrient if one was cut in an earlier pass, even to 0, and under 1% of that need is left as the pass starts. What its other products supply of that nutrient still counts.
+- A shortfall blames what cut its products in the last pass that tried any, with caps first. A pass that skipped them didn't try them. If no pass has a product for it, it blames the schedule, even if products.csv has none either.
+- An order shows pounds by pass name if any of the farm's sheets has a schedule. A soil test request isn't a sheet, and shows no schedule. Passes of different schedules whose names match are added together, and fields with no schedule count as a pass named "Any time". The names are spelled and ordered as they first come on the farm's sheets.
+- In passes.csv, an unknown product, a blank schedule or pass, and a pass that's repeated within a schedule are mistakes, even if no field has that schedule. In `products`, a spare semicolon or a repeated product is harmless, but semicolons alone are a mistake. A product whose name has a semicolon can't be listed there.
 - Any mistake in the tables stops the whole run, and the earlier sheets stay. A run lists the mistakes of the first file that has any.
-- An unknown column, crop, source, farm or field is a mistake, and is never skipped. So is history after the crop year, or in a year that its source's table skips.
-- All six files are required, though credits.csv and history.csv may have only their headings. Two history rows for the same field, year and source both count.
-- Names and headings match whatever their case, the number or kind of spaces between their words, and any invisible characters. ‘ and ’ match ', “ and ” match ", and – and — match a hyphen. The spelling that's shown is the first one listed.
+- An unknown column, crop, source, schedule, farm or field is a mistake, and is never skipped. So is history after the crop year, or in a year that its source's table skips.
+- Every file but passes.csv is required, though credits.csv and history.csv may have only their headings. Two history rows for the same field, year and source both count.
+- Names and headings match whatever their case, the number or kind of spaces between their words, and any invisible characters. ‘ and ’ match ', “ and ” match ", and – and — match a hyphen. Only those six marks do, so „ or the minus sign − makes another name. The spelling that's shown is the first one listed.
 - Dates are written as 2026-10-31.
 - Numbers in the tables have up to two decimals and are at most 100,000, and so is one history row's credit in lb/acre. They're refused, and never rounded. `test_valid_months` is from 1 to 1,200.
 - File names keep a name's letters and the digits 0 to 9, in lower case, up to 100 bytes. If two come out the same, the later gets `-2`, and so on.
