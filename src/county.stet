@@ -1,10 +1,12 @@
-// Reads the county's own tables: its settings, products, advice and credits.
+// Reads the county's own tables: its settings, products, advice, credits and schedules.
+import unicode
 import ./advice { Advice, Band, Bands, Crop, Rule }
 import ./credits { Source }
 import ./mix { Product, Products }
 import ./names { name_key }
+import ./passes { Pass, Schedule }
 import ./soil { Months }
-import ./spreadsheet { Invalid, Row, Table, find_name, is_one_line }
+import ./spreadsheet { Invalid, Row, Table, find_name, is_one_line, prefixed }
 import ./units { Figure, Percent }
 
 // Every nutrient and reading is spelled one way throughout, however the tables spell it.
@@ -12,18 +14,41 @@ pub data County {
   name: Text,
   test_valid_months: Months,
   nutrients: List<Text>,
-  readings: List<Text>,        // The soil readings that the advice depends on.
-  products: Products,          // In the adviser's order of preference.
-  crops: Map<Text, Crop>,      // By `name_key`.
-  sources: Map<Text, Source>,  // By `name_key`.
+  readings: List<Text>,            // The soil readings that the advice depends on.
+  products: Products,              // In the adviser's order of preference.
+  crops: Map<Text, Crop>,          // By `name_key`.
+  sources: Map<Text, Source>,      // By `name_key`.
+  schedules: Map<Text, Schedule>,  // By `name_key`.
 }
 
-pub fn read(settings: [u8], products: [u8], advice: [u8], credits: [u8]) -> County {
+// `passes` is none if the county has no such file.
+pub fn read(
+  settings: [u8],
+  products: [u8],
+  advice: [u8],
+  credits: [u8],
+  passes: [u8]? = none,
+) -> County {
   (name, test_valid_months) = read_settings(settings)
   (nutrients, preferred) = read_products(products)
   (readings, crops) = read_advice(advice, nutrients)
   sources = read_credits(credits, nutrients)
-  County { name, test_valid_months, nutrients, readings, products: preferred, crops, sources }
+  schedules = if passes is some(bytes) {
+    read_schedules(bytes, nutrients, preferred)
+  } else {
+    Map()
+  }
+
+  County {
+    name,
+    test_valid_months,
+    nutrients,
+    readings,
+    products: preferred,
+    crops,
+    sources,
+    schedules,
+  }
 }
 
 fn read_settings(bytes: [u8]) -> (Text, Months) {
@@ -181,4 +206,60 @@ fn read_credits(bytes: [u8], nutrients: [Text]) -> Map<Text, Source> {
   })
 
   sources
+}
+
+fn read_schedules(bytes: [u8], nutrients: [Text], products: [Product]) -> Map<Text, Schedule> {
+  fixed: List<Text> = ["schedule", "pass", "products"]
+  table = Table.parse("passes.csv", bytes, fixed)
+  table.allow_only(fixed + nutrients.map(nutrient => "limit_{nutrient}"))
+
+  product_names = products.map(product => product.name)
+  var schedules = Map<Text, Schedule>(), seen = Set<(Text, Text)>()
+  table.each_row(row => {
+    name = row.text("schedule")
+    pass_name = row.text("pass")
+    if not seen.add((name_key(name), name_key(pass_name))) {
+      fail Invalid { message: "{name} has two passes named {pass_name}" }
+    }
+
+    pass = read_pass(row, nutrients, product_names)
+    schedules.get_or_insert(name_key(name), Schedule { name, passes: [] }).passes.push(pass)
+  })
+
+  schedules
+}
+
+fn read_pass(row: Row, nutrients: [Text], products: [Text]) -> Pass {
+  // No limit is dropped, and none is made up for a blank cell.
+  claim if succeeds {
+    every nutrient in nutrients {
+      row.says(prefixed("limit_", nutrient), result.limits.get(nutrient))
+    }
+  }
+
+  claim if succeeds { (result.products is none) == (row.cell("products") is none) }
+
+  Pass {
+    name: row.text("pass"),
+    products: if row.has("products") { read_allowed(row.text("products"), products) } else { none },
+    limits: row.figures("limit_", nutrients),
+  }
+}
+
+// Returns the products that a cell lists, as products.csv spells them.
+fn read_allowed(cell: Str, products: [Text]) -> Set<Text> {
+  var allowed = Set<Text>()
+  for part in cell.split(';') {
+    if name_key(part).is_empty() { continue }
+    name = find_name(products, part)
+      else fail Invalid { message: "products.csv has no product named {unicode.trim(part)}" }
+    _ = allowed.add(name)
+  }
+
+  // Taking this as "all" or as "none" would be a guess.
+  if allowed.is_empty() {
+    fail Invalid { message: "products is \"{cell}\", but should name a product or be blank" }
+  }
+
+  allowed
 }

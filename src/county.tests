@@ -102,3 +102,52 @@ test "a misspelled nutrient in the credits is refused and not skipped" {
     "source,unit,years_ago,Nit\nManure,ton,0,3",
   ) fails Mistakes { .. }
 }
+
+fn schedules_in(passes_csv: Str) -> Map<Text, Schedule> {
+  read(settings_csv, products_csv, advice_csv, credits_csv, passes_csv.bytes).schedules
+}
+
+fn pass_mistakes(rows: Str, headings: Str = "schedule,pass,products,limit_N") -> List<Text> {
+  _ = schedules_in("{headings}\n{rows}") catch e { return e.messages }
+  []
+}
+
+test "a schedule's passes go in the order of their rows, wherever those are" {
+  schedules = schedules_in("schedule,pass,products\nSplit,Late,\nOnce,LATE,\nSPLIT,Early,")
+  expect schedules.map((_, each) => "{each.name}: {each.passes.map(pass => pass.name).join(" ")}")
+    == ["Split: Late Early", "Once: LATE"]
+}
+
+test "a pass allows the products that it lists, or all if it lists none" {
+  (cell, allows_dap, allows_urea) = each(
+    ("", true, true),
+    ("dap", true, false),
+    ("Urea; ; UREA;", false, true),
+    (" urea ;DAP", true, true),
+  )
+  pass = schedules_in("schedule,pass,products\nA,Early,{cell}")["a"].passes[0]
+  expect (pass.allows("DAP"), pass.allows("Urea")) == (allows_dap, allows_urea)
+}
+
+test "a blank limit isn't a 0" {
+  limits = schedules_in("schedule,pass,products,LIMIT_p,limit_N\nA,Early,,0,")["a"].passes[0].limits
+  expect limits.size == 1 and limits["P"] == 0
+}
+
+test "every mistake in the passes is listed by row" {
+  rows = "A,One,Urea; Ammonia,\n,Two,,\nA,,,\na,ONE,,\nA,Three,;,\nA,Four,,30 lb\nB,One,,"
+  expect pass_mistakes(rows) == [
+    "passes.csv, row 2: products.csv has no product named Ammonia",
+    "passes.csv, row 3: schedule is blank",
+    "passes.csv, row 4: pass is blank",
+    "passes.csv, row 5: a has two passes named ONE",
+    `passes.csv, row 6: products is ";", but should name a product or be blank`,
+    `passes.csv, row 7: limit_N is "30 lb", but should be a number from 0 to 100000, with up to 2 decimals`,
+  ]
+}
+
+test "a misspelled limit is refused and not skipped" {
+  expect pass_mistakes("A,One,,30", "schedule,pass,products,limit N") == [
+    `passes.csv: the column "limit N" isn't one of schedule, pass, products, limit_N, limit_P, notes`,
+  ]
+}

@@ -18,7 +18,8 @@ const program = "fertilizer-sheets"
 
 // Writes a fertilizer sheet for each field and an order for each farm.
 data Options {
-  // the folder with county.csv, products.csv, advice.csv, credits.csv, fields.csv and history.csv
+  // the folder with county.csv, products.csv, advice.csv, credits.csv, fields.csv, history.csv
+  // and any passes.csv
   tables: cli.File,
   out: cli.File,  // the folder to write, which replaces an earlier run's
   date: Date?,    // the day to plan for, which sets the crop year (default: today)
@@ -61,12 +62,17 @@ claim never uses unicode.name_key except [names.name_key]
 
 fn today() -> Date { zone.local(system.time_zone()).to_local(Clock.now()).date }
 
+fn read_if_there(file: Path) -> List<u8>? {
+  io.read(file) catch io.Error { reason: :missing, .. } { return none }
+}
+
 fn build_report(tables: Path, date: Date) -> Report {
   county_tables = county.read(
     settings: io.read("{tables}/county.csv"),
     products: io.read("{tables}/products.csv"),
     advice: io.read("{tables}/advice.csv"),
     credits: io.read("{tables}/credits.csv"),
+    passes: read_if_there("{tables}/passes.csv"),
   )
   all_farms = farms.read(
     fields: io.read("{tables}/fields.csv"),

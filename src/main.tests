@@ -218,6 +218,14 @@ test "a missing history isn't taken for an empty one" with scenarios {
   })
 }
 
+test "a passes.csv that can't be read isn't taken for a missing one" with scenarios {
+  with_example(() => {
+    write_file("in/passes.csv/inside", "")
+    run = run_command(this_spring)
+    expect run.exit_code == 2 and run.stderr.contains("in/passes.csv")
+  })
+}
+
 test "whatever fails, the sheets are all old or all new" with scenarios {
   set_time_limit(120s)
   with_example(() => {
