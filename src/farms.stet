@@ -79,6 +79,7 @@ fn read_field(row: Row, county: County) -> Field {
     },
     caps: row.figures("cap_", county.nutrients),
     credits: [],
+    schedule: none,
   }
 }
 

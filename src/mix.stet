@@ -1,4 +1,5 @@
 // Chooses products and rates that meet a field's needs without going over its caps.
+import ./passes { Pass }
 import ./units { Figure, Need, Percent, PositiveFigure, Pounds, Rate, pounds }
 
 // The claims count a nutrient in millionths of a pound, and a product in hundredths.
@@ -20,6 +21,7 @@ pub type Products = List<Product>
 // How one product's rate was worked out.
 pub data Dose {
   product: Product,
+  pass: Size,       // The position of its pass in the field's schedule.
   lacking: Need,    // What was still needed of the product's target nutrient.
   full_rate: Rate,  // The rate that covers `lacking`.
   rate: Rate,       // The rate to spread, which a cap may cut to 0.
@@ -45,6 +47,15 @@ pub fn supplied(doses: [Dose], nutrient: Str) -> Pounds {
 // What the doses put on an acre, in millionths of a pound, straight from the products' labels.
 pub spec fn spread(doses: [Dose], nutrient: Str) -> Int {
   doses.sum(dose => dose.rate.units * label_units(dose.product, nutrient))
+}
+
+// The same, from just the passes before this one.
+pub spec fn spread_before(doses: [Dose], pass: Int, nutrient: Str) -> Int {
+  doses.sum(dose => if dose.pass < pass {
+    dose.rate.units * label_units(dose.product, nutrient)
+  } else {
+    0
+  })
 }
 
 pub spec fn label_units(product: Product, nutrient: Str) -> Int {
@@ -134,140 +145,225 @@ pub spec fn is_blamed_cap_full(dose: Dose, doses: [Dose], caps: Map<Text, Figure
   }
 }
 
-// The product's nutrient is fully supplied, or else the product was tried and a cap cut it.
-pub spec fn is_met_or_cut(product: Product, doses: [Dose], needs: Map<Text, Need>) -> Bool {
+// By the end of the pass the product's nutrient is fully supplied, or else the product was tried
+// in that pass and was cut.
+pub spec fn is_met_or_cut(
+  product: Product,
+  pass: Int,
+  doses: [Dose],
+  needs: Map<Text, Need>,
+) -> Bool {
   need = needs.get(product.target) else return true
-  spread(doses, product.target) >= need.units or any dose in doses {
-    dose.product.name == product.name and dose.cut_by is not none
+  spread_before(doses, pass + 1, product.target) >= need.units or any dose in doses {
+    dose.pass == pass and dose.product.name == product.name and dose.cut_by is not none
   }
 }
 
-// Each dose is of one of the adviser's products, and no product has two.
-pub spec fn is_from(doses: [Dose], products: [Product]) -> Bool {
-  doses.all_distinct(dose => dose.product.name) and every dose in doses {
-    any product in products { identical(dose.product, product) }
+// Every product that one of the first `count` passes allows has had its turn in that pass.
+pub spec fn are_passes_done(
+  count: Int,
+  doses: [Dose],
+  products: [Product],
+  passes: [Pass],
+  needs: Map<Text, Need>,
+) -> Bool {
+  every at, pass in passes {
+    every product in products {
+      if at < count and pass.allows(product.name) { is_met_or_cut(product, at, doses, needs) }
+    }
   }
 }
 
-// The product has only one nutrient, or is listed after such a product for the same nutrient.
-spec fn is_top_up(products: [Product], at: Int) -> Bool {
+// The dose is of one of the adviser's products, which its pass allows.
+pub spec fn is_from(dose: Dose, products: [Product], passes: [Pass]) -> Bool {
+  dose.pass < passes.size
+    and passes[dose.pass].allows(dose.product.name)
+    and any product in products { identical(dose.product, product) }
+}
+
+// The doses go pass by pass, and no product has two in one pass.
+pub spec fn are_by_pass(doses: [Dose]) -> Bool {
+  every at, dose in doses {
+    every other in doses[..at] {
+      other.pass < dose.pass
+        or (other.pass == dose.pass and other.product.name != dose.product.name)
+    }
+  }
+}
+
+// The product has only one nutrient, or is listed after such a product for the same nutrient that
+// the pass allows.
+spec fn is_top_up(products: [Product], pass: Pass, at: Int) -> Bool {
   0 <= at < products.size and any other in products[..at + 1] {
-    other.target == products[at].target
+    pass.allows(other.name)
+      and other.target == products[at].target
       and other.contents.entry_list().count(entry => entry.value > 0) == 1
   }
 }
 
 // The blends go before the top-ups, and otherwise the adviser's order holds.
-spec fn goes_before(products: [Product], a: Int, b: Int) -> Bool {
-  if is_top_up(products, a) == is_top_up(products, b) { a < b } else { is_top_up(products, b) }
+spec fn goes_before(products: [Product], pass: Pass, a: Int, b: Int) -> Bool {
+  if is_top_up(products, pass, a) == is_top_up(products, pass, b) {
+    a < b
+  } else {
+    is_top_up(products, pass, b)
+  }
 }
 
-// Every product that goes before the dose's has had its turn.
-pub spec fn is_in_turn(
+// Every product that goes before the dose's in its pass has had its turn.
+spec fn is_in_turn(
   dose: Dose,
   earlier: [Dose],
   products: [Product],
+  pass: Pass,
   needs: Map<Text, Need>,
 ) -> Bool {
   every at, product in products {
     every other in 0..products.size {
-      if product.name == dose.product.name and goes_before(products, other, at) {
-        is_met_or_cut(products[other], earlier, needs)
+      if product.name == dose.product.name
+          and pass.allows(products[other].name)
+          and goes_before(products, pass, other, at) {
+        is_met_or_cut(products[other], dose.pass, earlier, needs)
       }
     }
   }
 }
 
-// A product gets a dose only if a cap cut each one that the adviser prefers for its nutrient.
-pub spec fn is_preferred(dose: Dose, earlier: [Dose], products: [Product]) -> Bool {
+// A product gets a dose only if each one that the adviser prefers for its nutrient, and that the
+// pass allows, was cut in that pass.
+spec fn is_preferred(dose: Dose, earlier: [Dose], products: [Product], pass: Pass) -> Bool {
   every at, product in products {
     every preferred in products[..at] {
-      if product.name == dose.product.name and preferred.target == product.target {
+      if product.name == dose.product.name
+          and preferred.target == product.target
+          and pass.allows(preferred.name) {
         any tried in earlier {
-          tried.product.name == preferred.name and tried.cut_by is not none
+          tried.pass == dose.pass
+            and tried.product.name == preferred.name
+            and tried.cut_by is not none
         }
       }
     }
   }
 }
 
-// All that `choose` promises, for the claims of its callers.
-pub spec fn is_chosen_for(
+// Each dose keeps the rules, whatever doses come after these.
+pub spec fn are_sized_for(
   doses: [Dose],
   products: [Product],
+  passes: [Pass],
   needs: Map<Text, Need>,
   caps: Map<Text, Figure>,
 ) -> Bool {
   is_within_caps(doses, caps)
-    and is_from(doses, products)
+    and are_by_pass(doses)
     and (every dose in doses { is_blamed_cap_full(dose, doses, caps) })
-    and (every product in products { is_met_or_cut(product, doses, needs) })
     and every at, dose in doses {
-      is_in_steps(dose)
-        and is_in_turn(dose, doses[..at], products, needs)
-        and is_preferred(dose, doses[..at], products)
+      is_from(dose, products, passes)
+        and is_in_steps(dose)
+        and is_in_turn(dose, doses[..at], products, passes[dose.pass], needs)
+        and is_preferred(dose, doses[..at], products, passes[dose.pass])
         and is_called_for(dose, doses[..at], needs)
         and is_cut_only_by_cap(dose, doses[..at], caps)
         and is_cut_no_deeper(dose, doses[..at], caps)
     }
 }
 
-// Returns a dose for each product whose nutrient was still lacking when its turn came. `needs` and
-// `caps` are by nutrient.
-pub fn choose(products: Products, needs: Map<Text, Need>, caps: Map<Text, Figure>) -> List<Dose> {
-  claim is_within_caps(result, caps)
-  claim is_from(result, products)
-  claim every dose in result { is_in_steps(dose) }
-  claim every at, dose in result { is_in_turn(dose, result[..at], products, needs) }
-  claim every at, dose in result { is_preferred(dose, result[..at], products) }
-  claim every at, dose in result { is_called_for(dose, result[..at], needs) }
-  claim every at, dose in result { is_cut_only_by_cap(dose, result[..at], caps) }
-  claim every at, dose in result { is_cut_no_deeper(dose, result[..at], caps) }
-  claim every dose in result { is_blamed_cap_full(dose, result, caps) }
-  claim every product in products { is_met_or_cut(product, result, needs) }
+// All that `choose` promises.
+pub spec fn is_chosen_for(
+  doses: [Dose],
+  products: [Product],
+  passes: [Pass],
+  needs: Map<Text, Need>,
+  caps: Map<Text, Figure>,
+) -> Bool {
+  are_sized_for(doses, products, passes, needs, caps)
+    and are_passes_done(passes.size, doses, products, passes, needs)
+}
 
-  ordered = sizing_order(products)
+// Returns, pass by pass, a dose for each product whose nutrient was still lacking when its turn
+// came. `needs` and `caps` are by nutrient.
+pub fn choose(
+  products: Products,
+  passes: [Pass],
+  needs: Map<Text, Need>,
+  caps: Map<Text, Figure>,
+) -> List<Dose> {
+  claim is_chosen_for(result, products, passes, needs, caps)
+
   var doses = List<Dose>()
-  for turn, position in ordered {
-    invariant is_within_caps(doses, caps)
-    invariant every dose in doses { is_in_steps(dose) }
-    invariant every at, dose in doses { is_called_for(dose, doses[..at], needs) }
-    invariant every at, dose in doses { is_cut_only_by_cap(dose, doses[..at], caps) }
-    invariant every at, dose in doses { is_cut_no_deeper(dose, doses[..at], caps) }
-    invariant every dose in doses { is_blamed_cap_full(dose, doses, caps) }
-    invariant every tried in ordered[..turn] { is_met_or_cut(products[tried], doses, needs) }
-    invariant doses.all_distinct(dose => dose.product.name)
-    invariant every dose in doses {
-      any tried in ordered[..turn] { identical(dose.product, products[tried]) }
-    }
+  for at in 0..passes.size {
+    invariant are_sized_for(doses, products, passes, needs, caps)
+    invariant are_passes_done(at, doses, products, passes, needs)
+    invariant every dose in doses { dose.pass < at }
 
-    invariant every at, dose in doses { is_in_turn(dose, doses[..at], products, needs) }
-    invariant every at, dose in doses { is_preferred(dose, doses[..at], products) }
-
-    product = products[position]
-    need = needs.get(product.target) else continue
-    lacking = need - supplied(doses, product.target)
-    if lacking > 0 { doses.push(size_dose(product, lacking, doses, caps)) }
+    add_pass(edit doses, at, products, passes, needs, caps)
   }
 
   doses
 }
 
-// Returns the products' positions in the order that they're sized. Each product that has only one
-// nutrient moves to the end, so that it tops up what the blends supply. Later products for the same
-// nutrient move with it, which keeps the adviser's preference.
-fn sizing_order(products: [Product]) -> List<Size> {
-  claim every at in result { at < products.size }
-  claim every at in 0..products.size { result.has(at) }
+// Adds the doses of the pass at `at` to those of the passes before it.
+fn add_pass(
+  edit doses: List<Dose>,
+  at: Size,
+  products: Products,
+  passes: [Pass],
+  needs: Map<Text, Need>,
+  caps: Map<Text, Figure>,
+) {
+  proved require at < passes.size and every dose in doses { dose.pass < at }
+  proved require are_sized_for(doses, products, passes, needs, caps)
+  proved require are_passes_done(at, doses, products, passes, needs)
+  claim every dose in doses { dose.pass <= at }
+  claim are_sized_for(doses, products, passes, needs, caps)
+  claim are_passes_done(at + 1, doses, products, passes, needs)
+
+  ordered = sizing_order(products, passes[at])
+  for turn, position in ordered {
+    invariant are_sized_for(doses, products, passes, needs, caps)
+    invariant are_passes_done(at, doses, products, passes, needs)
+    invariant every tried in ordered[..turn] { is_met_or_cut(products[tried], at, doses, needs) }
+    invariant every dose in doses {
+      dose.pass < at
+        or (dose.pass == at
+          and any tried in ordered[..turn] { identical(dose.product, products[tried]) })
+    }
+
+    product = products[position]
+    need = needs.get(product.target) else continue
+    lacking = need - supplied(doses, product.target)
+    if lacking > 0 { doses.push(size_dose(product, at, lacking, doses, caps)) }
+  }
+}
+
+// Returns the positions of the pass's products, in the order that they're sized. Each product that
+// has only one nutrient moves to the end, so that it tops up what the blends supply. Later products
+// for the same nutrient move with it, which keeps the adviser's preference.
+fn sizing_order(products: [Product], pass: Pass) -> List<Size> {
+  claim every at in result { at < products.size and pass.allows(products[at].name) }
+  claim every at in 0..products.size {
+    if pass.allows(products[at].name) { result.has(at) }
+  }
+
   claim every turn in 0..result.size {
-    every earlier in 0..turn { goes_before(products, result[earlier], result[turn]) }
+    every earlier in 0..turn { goes_before(products, pass, result[earlier], result[turn]) }
   }
 
   var first = List<Size>(), last = List<Size>()
   for at, product in products {
-    invariant every placed in first { placed < at and not is_top_up(products, placed) }
-    invariant every placed in last { placed < at and is_top_up(products, placed) }
-    invariant every placed in 0..at { first.has(placed) or last.has(placed) }
+    invariant every placed in first {
+      placed < at and pass.allows(products[placed].name) and not is_top_up(products, pass, placed)
+    }
+
+    invariant every placed in last {
+      placed < at and pass.allows(products[placed].name) and is_top_up(products, pass, placed)
+    }
+
+    invariant every placed in 0..at {
+      if pass.allows(products[placed].name) { first.has(placed) or last.has(placed) }
+    }
+
     invariant every j in 0..first.size {
       every i in 0..j { first[i] < first[j] }
     }
@@ -276,6 +372,7 @@ fn sizing_order(products: [Product]) -> List<Size> {
       every i in 0..j { last[i] < last[j] }
     }
 
+    if not pass.allows(product.name) { continue }
     is_straight = product.contents.count((_, percent) => percent > 0) == 1
     if is_straight or last.any(earlier => products[earlier].target == product.target) {
       last.push(at)
@@ -288,9 +385,15 @@ fn sizing_order(products: [Product]) -> List<Size> {
 }
 
 // A need rounds the rate up to a whole step, and a cap rounds it down.
-fn size_dose(product: Product, lacking: Need, earlier: [Dose], caps: Map<Text, Figure>) -> Dose {
+fn size_dose(
+  product: Product,
+  pass: Size,
+  lacking: Need,
+  earlier: [Dose],
+  caps: Map<Text, Figure>,
+) -> Dose {
   proved require lacking > 0 and is_within_caps(earlier, caps)
-  claim identical(result.product, product) and result.lacking == lacking
+  claim identical(result.product, product) and result.pass == pass and result.lacking == lacking
   claim is_in_steps(result) and result.rate <= result.full_rate
   claim is_cut_only_by_cap(result, earlier, caps)
   claim is_cut_no_deeper(result, earlier, caps)
@@ -313,7 +416,7 @@ fn size_dose(product: Product, lacking: Need, earlier: [Dose], caps: Map<Text, F
 
   if cut_by is some(cap) and is_crumb(product, step * steps, cap, earlier) { steps = 0 }
 
-  Dose { product, lacking, full_rate: step * full_steps, rate: step * steps, cut_by }
+  Dose { product, pass, lacking, full_rate: step * full_steps, rate: step * steps, cut_by }
 }
 
 // Smaller rates have finer steps. Comparing what a rate would supply keeps this exact.

@@ -1,13 +1,22 @@
-import ./samples { dap, potash, product, tsp, urea }
+import ./passes { any_time }
+import ./samples { dap, pass, potash, product, tsp, urea }
 import ./units { show }
 
-fn rates(products: Products, needs: [(Text, Need)], caps: [(Text, Figure)] = []) -> Text {
-  doses = choose(products, Map.of_pairs(needs), Map.of_pairs(caps))
-  doses
-    .map(
-      dose => "{dose.product.name} {show(dose.rate)}{dose.cut_by.map(cap => " (cap {cap})") else ""}"
-    )
-    .join(", ")
+// A bar comes between one pass and the next.
+fn rates(
+  products: Products,
+  needs: [(Text, Need)],
+  caps: [(Text, Figure)] = [],
+  passes: [Pass] = any_time,
+) -> Text {
+  doses = choose(products, passes, Map.of_pairs(needs), Map.of_pairs(caps))
+  List
+    .filled_by(passes.size, at => doses.filter(dose => dose.pass == at).map(described).join(", "))
+    .join(" | ")
+}
+
+fn described(dose: Dose) -> Text {
+  "{dose.product.name} {show(dose.rate)}{dose.cut_by.map(cap => " (cap {cap})") else ""}"
 }
 
 test "a rate of 100 or more is rounded up to a whole pound" {
@@ -110,4 +119,34 @@ test "a small rate of the only product is kept" {
 test "the largest need fits, with the weakest product" {
   weakest = product("Trace", [("P", 0.01), ("N", 100)])
   expect rates([weakest, urea()], [("P", 100_000), ("N", 100_000)]) == "Trace 1,000,000,000"
+}
+
+test "each pass uses its own products, for what the earlier ones left" {
+  passes = [pass("Early", ["DAP"]), pass("Late"), pass("Last")]
+  expect rates([urea(), tsp(), dap()], [("N", 64), ("P", 46)], [], passes)
+    == "DAP 100 | Urea 100 | "
+}
+
+test "an earlier pass doesn't make room for a later one" {
+  passes = [pass("Early", ["Urea"]), pass("Late", ["DAP"])]
+  expect rates([dap(), urea()], [("N", 46), ("P", 46)], [("N", 46)], passes)
+    == "Urea 100 | DAP 0 (cap N)"
+}
+
+test "a pass takes its products in the adviser's order, as if there were no others" {
+  expect rates([dap(), tsp()], [("P", 46)], [], [pass("Only", ["TSP", "DAP"])]) == "DAP 100"
+
+  // DAP would wait behind TSP, and so behind urea, if the pass allowed TSP.
+  expect rates([urea(), tsp(), dap()], [("N", 64), ("P", 46)], [], [pass("Only", ["Urea", "DAP"])])
+    == "DAP 100, Urea 100"
+}
+
+test "a later pass doesn't fill the sliver under a cap, even with the same product" {
+  weak = product("Weak", [("N", 10)])
+  expect rates([urea(), weak], [("N", 150)], [("N", 46.4)], [pass("Early", ["Urea"]), pass("Late")])
+    == "Urea 100 (cap N) | Urea 0 (cap N), Weak 0 (cap N)"
+
+  // The second try has a finer step, and 0.8 lb of it would fit.
+  expect rates([urea()], [("N", 60)], [("N", 46.4)], [pass("Early"), pass("Late")])
+    == "Urea 100 (cap N) | Urea 0 (cap N)"
 }

@@ -10,6 +10,9 @@ pub data Pass {
 
 pub data Schedule { name: Text, passes: List<Pass> }
 
+// A field with no schedule gets everything in this one pass.
+pub const any_time: List<Pass> = [Pass { name: "Any time", products: none, limits: Map() }]
+
 pub fn Pass.allows(self, product: Str) -> Bool {
   if @products is some(names) { names.has(product) } else { true }
 }

@@ -5,6 +5,7 @@ import ./credits { Credit, credited, left_in_soil }
 import ./mix {
   Dose, Products, is_blamed_cap_full, is_chosen_for, is_within_caps, label_units, spread, supplied,
 }
+import ./passes { Pass, Schedule, any_time }
 import ./soil { Months, SoilTest, TestProblem, is_current }
 import ./units { Figure, Hundredths, Need, PositiveFigure, Pounds, Weight, pounds }
 
@@ -15,6 +16,11 @@ pub data Field {
   soil: SoilTest,
   caps: Map<Text, Figure>,  // The most fertilizer allowed, in pounds of each nutrient per acre.
   credits: List<Credit>,
+  schedule: Schedule?,
+}
+
+pub fn Field.passes(self) -> [Pass] {
+  if @schedule is some(schedule) { schedule.passes } else { any_time }
 }
 
 // What's the same for every field in a run.
@@ -68,7 +74,8 @@ pub spec fn is_outcome_for(outcome: Outcome, field: Field, season: Season) -> Bo
       is_need_right(balance, field.crop.advice[at], field) and is_shortfall_right(balance, doses)
     })
     and any needs: Map<Text, Need> {
-      are_needs_of(needs, balances) and is_chosen_for(doses, season.products, needs, field.caps)
+      are_needs_of(needs, balances)
+        and is_chosen_for(doses, season.products, field.passes(), needs, field.caps)
     }
 }
 
@@ -82,7 +89,7 @@ fn work_out(field: Field, season: Season) -> Outcome {
 
   unfertilized = field.crop.advice.map(advice => balance_before_fertilizer(advice, field))
   needs = Map.of(unfertilized, balance => (balance.nutrient, balance.need))
-  doses = mix.choose(season.products, needs, field.caps)
+  doses = mix.choose(season.products, field.passes(), needs, field.caps)
   balances = unfertilized.map(balance => balance.with_doses(doses))
   :rates(balances, doses)
 }
@@ -158,8 +165,16 @@ pub proof fn plan_does_no_harm(plan: Plan) {
     every dose in doses { is_blamed_cap_full(dose, doses, plan.field.caps) }
   }
 
-  // I'm only left short of a nutrient if a cap cut every product for it.
-  claim if plan.outcome is :rates(balances, doses) {
+  // No pass has a product that it doesn't allow.
+  claim if plan.outcome is :rates(_, doses) and plan.field.schedule is some(schedule) {
+    every dose in doses {
+      dose.pass < schedule.passes.size
+        and if schedule.passes[dose.pass].products is some(names) { names.has(dose.product.name) }
+    }
+  }
+
+  // With no schedule, I'm only left short of a nutrient if a cap cut every product for it.
+  claim if plan.outcome is :rates(balances, doses) and plan.field.schedule is none {
     every balance in balances {
       every product in plan.season.products {
         if balance.shortfall > 0 and product.target == balance.nutrient {
@@ -177,7 +192,7 @@ pub fn Plan.new(take field: Field, season: Season) -> Plan {
   Plan { field, outcome, season: proof_only(season) }
 }
 
-// Returns the pounds per acre of a product that the plan says to spread.
+// Returns the pounds per acre of a product that the plan says to spread, in all its passes.
 pub fn Plan.rate_of(self, product: Str) -> Hundredths {
   claim result.units == planned_rate(self, product) and result >= 0
 
@@ -191,27 +206,16 @@ pub spec fn planned_rate(plan: Plan, product: Str) -> Int {
   doses.sum(dose => if dose.product.name == product { dose.rate.units } else { 0 })
 }
 
-// The order counts each product at the rate on the field's sheet.
+// The order counts each product at the rate on the field's sheet, where just one pass has it, and
+// never at less.
 pub proof fn planned_rate_is_the_doses(plan: Plan) {
   claim if plan.outcome is :rates(_, doses) {
-    every dose in doses { planned_rate(plan, dose.product.name) == dose.rate.units }
-  }
-
-  if plan.outcome is :rates(_, doses) {
-    prove every at in 0..doses.size {
-      planned_rate(plan, doses[at].product.name) == doses[at].rate.units
-    } by {
-      only_dose_of_its_product(doses, at)
+    every dose in doses {
+      if doses.all(other => other.product.name != dose.product.name or other.pass == dose.pass) {
+        planned_rate(plan, dose.product.name) == dose.rate.units
+      }
     }
   }
-}
-
-proof fn only_dose_of_its_product(doses: [Dose], at: Int) {
-  require doses.all_distinct(dose => dose.product.name), 0 <= at < doses.size
-
-  spec name = doses[at].product.name
-  claim doses.sum(dose => if dose.product.name == name { dose.rate.units } else { 0 })
-    == doses[at].rate.units
 }
 
 // Returns the pounds of a product that the whole field takes.
@@ -219,4 +223,11 @@ pub fn Plan.pounds_of(self, product: Str) -> Weight {
   claim result.units == @field.acres.units * planned_rate(self, product) and result >= 0
 
   Weight.units(@field.acres.units * @rate_of(product).units)
+}
+
+// Returns the pounds of one dose that the whole field takes.
+pub fn Field.pounds_of(self, dose: Dose) -> Weight {
+  claim result.units == @acres.units * dose.rate.units
+
+  Weight.units(@acres.units * dose.rate.units)
 }

@@ -3,6 +3,7 @@ import time { Date }
 import ./advice { Advice, Band, Crop }
 import ./credits { Source }
 import ./mix { Product }
+import ./passes { Pass, Schedule }
 import ./plan { Field, Season }
 import ./soil { SoilTest }
 import ./units { Figure, Percent }
@@ -53,5 +54,16 @@ pub fn spring() -> Season {
 // Ten acres of corn that are advised 160 lb of N and 46 lb of P.
 pub fn north() -> Field {
   soil = SoilTest { sampled: day("2026-10-01"), readings: Map.of_pairs([("P", 20)]) }
-  Field { name: "North", acres: 10, crop: corn(), soil, caps: Map(), credits: [] }
+  Field { name: "North", acres: 10, crop: corn(), soil, caps: Map(), credits: [], schedule: none }
+}
+
+// A pass that lists no products may use them all.
+pub fn pass(name: Str, products: [Text] = [], limits: [(Text, Figure)] = []) -> Pass {
+  allowed: Set<Text>? = if products.is_empty() { none } else { Set.of(products) }
+  Pass { name, products: allowed, limits: Map.of_pairs(limits) }
+}
+
+// The north field, on a schedule of these passes.
+pub fn split(passes: List<Pass>, caps: [(Text, Figure)] = []) -> Field {
+  Field { ..north(), caps: Map.of_pairs(caps), schedule: Schedule { name: "Split", passes } }
 }

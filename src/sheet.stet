@@ -24,7 +24,7 @@ pub fn write(plan: Plan, farm: Str, county: Str, season: Season) -> Text {
   match plan.outcome {
     :needs_test(problem) => add_request(edit sheet, field, problem, season)
     :rates(balances, doses) => {
-      add_rates(edit sheet, plan, doses)
+      add_rates(edit sheet, field, doses)
       add_shortfalls(edit sheet, plan)
       add_balances(edit sheet, field, balances)
       add_advice(edit sheet, balances)
@@ -63,13 +63,12 @@ fn add_request(edit sheet: Page, field: Field, problem: TestProblem, season: Sea
   sheet.say("Send the results to your adviser. Until then, this field isn't in the farm's order.")
 }
 
-fn add_rates(edit sheet: Page, plan: Plan, doses: [Dose]) {
+fn add_rates(edit sheet: Page, field: Field, doses: [Dose]) {
   sheet.heading("WHAT TO SPREAD")
   var rows: List<List<Text>> = [["Product", "lb/acre", "lb for the field"]]
   for dose in doses {
-    name = dose.product.name
     if dose.rate > 0 {
-      rows.push([name, show(dose.rate), show(plan.pounds_of(name))])
+      rows.push([dose.product.name, show(dose.rate), show(field.pounds_of(dose))])
     }
   }
 
