@@ -1,4 +1,5 @@
-// Chooses products and rates that meet a field's needs without going over its caps.
+// Chooses products and rates that meet a field's needs without going over its caps or its passes'
+// limits.
 import ./passes { Pass }
 import ./units { Figure, Need, Percent, PositiveFigure, Pounds, Rate, pounds }
 
@@ -18,14 +19,18 @@ pub type Products = List<Product>
     every earlier in it[..at] { earlier.name != product.name }
   }
 
+// What can cut a rate: the limit on a nutrient in the pass at this position, or else the field's
+// cap on it, which covers all passes.
+pub data Bound { nutrient: Text, pass: Size? }
+
 // How one product's rate was worked out.
 pub data Dose {
   product: Product,
   pass: Size,       // The position of its pass in the field's schedule.
   lacking: Need,    // What was still needed of the product's target nutrient.
   full_rate: Rate,  // The rate that covers `lacking`.
-  rate: Rate,       // The rate to spread, which a cap may cut to 0.
-  cut_by: Text?,    // The nutrient whose cap cut the rate.
+  rate: Rate,       // The rate to spread, which may be cut to 0.
+  cut_by: Bound?,
 }
 
 // Returns the pounds of a nutrient that the product gives at this rate.
@@ -44,9 +49,24 @@ pub fn supplied(doses: [Dose], nutrient: Str) -> Pounds {
   doses.sum(dose => dose.supplies(nutrient))
 }
 
+pub fn supplied_in(doses: [Dose], pass: Size, nutrient: Str) -> Pounds {
+  claim result.units == spread_in(doses, pass, nutrient)
+
+  doses.sum(dose => if dose.pass == pass { dose.supplies(nutrient) } else { 0 })
+}
+
 // What the doses put on an acre, in millionths of a pound, straight from the products' labels.
 pub spec fn spread(doses: [Dose], nutrient: Str) -> Int {
   doses.sum(dose => dose.rate.units * label_units(dose.product, nutrient))
+}
+
+// The same, from just one pass.
+pub spec fn spread_in(doses: [Dose], pass: Int, nutrient: Str) -> Int {
+  doses.sum(dose => if dose.pass == pass {
+    dose.rate.units * label_units(dose.product, nutrient)
+  } else {
+    0
+  })
 }
 
 // The same, from just the passes before this one.
@@ -64,6 +84,26 @@ pub spec fn label_units(product: Product, nutrient: Str) -> Int {
 
 pub spec fn is_within_caps(doses: [Dose], caps: Map<Text, Figure>) -> Bool {
   every nutrient, cap in caps { spread(doses, nutrient) <= cap.units * 10_000 }
+}
+
+pub spec fn is_within_limits(doses: [Dose], passes: [Pass]) -> Bool {
+  every at, pass in passes {
+    every nutrient, limit in pass.limits { spread_in(doses, at, nutrient) <= limit.units * 10_000 }
+  }
+}
+
+// What the doses leave under the cap or the limit that's blamed for a cut. It's none unless the
+// field has that cap, or the cut dose's own pass has that limit.
+pub spec fn room_under(cut: Dose, doses: [Dose], passes: [Pass], caps: Map<Text, Figure>) -> Int? {
+  bound = cut.cut_by else return none
+  if bound.pass is none {
+    cap = caps.get(bound.nutrient) else return none
+    return cap.units * 10_000 - spread(doses, bound.nutrient)
+  }
+
+  if bound.pass != cut.pass or cut.pass >= passes.size { return none }
+  limit = passes[cut.pass].limits.get(bound.nutrient) else return none
+  limit.units * 10_000 - spread_in(doses, cut.pass, bound.nutrient)
 }
 
 // The dose's step in hundredths of a pound. It goes by the exact rate, before any rounding or cap.
@@ -102,22 +142,31 @@ pub spec fn is_called_for(dose: Dose, earlier: [Dose], needs: Map<Text, Need>) -
       < dose.lacking.units
 }
 
-// The dose covers what was lacking, or else it names a cap that its full rate would have broken.
-pub spec fn is_cut_only_by_cap(dose: Dose, earlier: [Dose], caps: Map<Text, Figure>) -> Bool {
-  nutrient = dose.cut_by
+// The dose covers what was lacking, or else it names a bound that its full rate would have broken.
+pub spec fn is_cut_only_by_bound(
+  dose: Dose,
+  earlier: [Dose],
+  passes: [Pass],
+  caps: Map<Text, Figure>,
+) -> Bool {
+  bound = dose.cut_by
     else return dose.rate.units * label_units(dose.product, dose.product.target)
       >= dose.lacking.units
-  cap = caps.get(nutrient) else return false
-  spread(earlier, nutrient) + dose.full_rate.units * label_units(dose.product, nutrient)
-    > cap.units * 10_000
+  room = room_under(dose, earlier, passes, caps) else return false
+  dose.full_rate.units * label_units(dose.product, bound.nutrient) > room
 }
 
-// A cut dose names a cap that the next higher rate would break. That's a step more, unless the
-// same cap cut an earlier product for the nutrient and this one isn't used, when it's the first
+// A cut dose names a bound that the next higher rate would break. That's a step more, unless the
+// same bound cut an earlier dose for the nutrient and this one isn't used, when it's the first
 // rate that gives 1 lb/acre of the nutrient.
-pub spec fn is_cut_no_deeper(dose: Dose, earlier: [Dose], caps: Map<Text, Figure>) -> Bool {
-  nutrient = dose.cut_by else return dose.rate == dose.full_rate
-  cap = caps.get(nutrient) else return false
+pub spec fn is_cut_no_deeper(
+  dose: Dose,
+  earlier: [Dose],
+  passes: [Pass],
+  caps: Map<Text, Figure>,
+) -> Bool {
+  bound = dose.cut_by else return dose.rate == dose.full_rate
+  room = room_under(dose, earlier, passes, caps) else return false
   target = dose.product.target
   is_second = any other in earlier {
     other.product.target == target and other.rate > 0 and other.cut_by == dose.cut_by
@@ -129,19 +178,37 @@ pub spec fn is_cut_no_deeper(dose: Dose, earlier: [Dose], caps: Map<Text, Figure
     dose.rate.units + step_units(dose)
   }
 
-  spread(earlier, nutrient) + next_rate * label_units(dose.product, nutrient) > cap.units * 10_000
+  next_rate * label_units(dose.product, bound.nutrient) > room
 }
 
-// A cap that's blamed for a cut is full: it has no room for one more step of that product, or of
-// one that's being spread for the same nutrient.
-pub spec fn is_blamed_cap_full(dose: Dose, doses: [Dose], caps: Map<Text, Figure>) -> Bool {
-  nutrient = dose.cut_by else return true
-  cap = caps.get(nutrient) else return false
-  room = cap.units * 10_000 - spread(doses, nutrient)
-  room < step_gives(dose, nutrient) or any other in doses {
+// A limit is blamed only if every cap has room for a step more.
+spec fn is_cap_blamed_first(dose: Dose, earlier: [Dose], caps: Map<Text, Figure>) -> Bool {
+  if dose.cut_by is some(bound) and bound.pass is not none {
+    every nutrient, cap in caps {
+      spread(earlier, nutrient)
+          + (dose.rate.units + step_units(dose)) * label_units(dose.product, nutrient)
+        <= cap.units * 10_000
+    }
+  } else {
+    true
+  }
+}
+
+// A bound that's blamed for a cut is full: it has no room for one more step of that product, or of
+// one that's being spread under it for the same nutrient.
+pub spec fn is_blamed_bound_full(
+  dose: Dose,
+  doses: [Dose],
+  passes: [Pass],
+  caps: Map<Text, Figure>,
+) -> Bool {
+  bound = dose.cut_by else return true
+  room = room_under(dose, doses, passes, caps) else return false
+  room < step_gives(dose, bound.nutrient) or any other in doses {
     other.product.target == dose.product.target
       and other.rate > 0
-      and room < step_gives(other, nutrient)
+      and other.cut_by == dose.cut_by
+      and room < step_gives(other, bound.nutrient)
   }
 }
 
@@ -256,16 +323,18 @@ pub spec fn are_sized_for(
   caps: Map<Text, Figure>,
 ) -> Bool {
   is_within_caps(doses, caps)
+    and is_within_limits(doses, passes)
     and are_by_pass(doses)
-    and (every dose in doses { is_blamed_cap_full(dose, doses, caps) })
+    and (every dose in doses { is_blamed_bound_full(dose, doses, passes, caps) })
     and every at, dose in doses {
       is_from(dose, products, passes)
         and is_in_steps(dose)
         and is_in_turn(dose, doses[..at], products, passes[dose.pass], needs)
         and is_preferred(dose, doses[..at], products, passes[dose.pass])
         and is_called_for(dose, doses[..at], needs)
-        and is_cut_only_by_cap(dose, doses[..at], caps)
-        and is_cut_no_deeper(dose, doses[..at], caps)
+        and is_cut_only_by_bound(dose, doses[..at], passes, caps)
+        and is_cut_no_deeper(dose, doses[..at], passes, caps)
+        and is_cap_blamed_first(dose, doses[..at], caps)
     }
 }
 
@@ -333,7 +402,9 @@ fn add_pass(
     product = products[position]
     need = needs.get(product.target) else continue
     lacking = need - supplied(doses, product.target)
-    if lacking > 0 { doses.push(size_dose(product, at, lacking, doses, caps)) }
+    if lacking > 0 {
+      doses.push(size_dose(product, at, lacking, doses, passes, caps))
+    }
   }
 }
 
@@ -384,37 +455,55 @@ fn sizing_order(products: [Product], pass: Pass) -> List<Size> {
   first + last
 }
 
-// A need rounds the rate up to a whole step, and a cap rounds it down.
+// A need rounds the rate up to a whole step, and a cap or a limit rounds it down.
 fn size_dose(
   product: Product,
   pass: Size,
   lacking: Need,
   earlier: [Dose],
+  passes: [Pass],
   caps: Map<Text, Figure>,
 ) -> Dose {
-  proved require lacking > 0 and is_within_caps(earlier, caps)
+  proved require lacking > 0 and pass < passes.size
+  proved require is_within_caps(earlier, caps) and is_within_limits(earlier, passes)
   claim identical(result.product, product) and result.pass == pass and result.lacking == lacking
   claim is_in_steps(result) and result.rate <= result.full_rate
-  claim is_cut_only_by_cap(result, earlier, caps)
-  claim is_cut_no_deeper(result, earlier, caps)
+  claim is_cut_only_by_bound(result, earlier, passes, caps)
+  claim is_cut_no_deeper(result, earlier, passes, caps)
+  claim is_cap_blamed_first(result, earlier, caps)
   claim every nutrient, cap in caps {
     spread(earlier, nutrient) + result.rate.units * label_units(product, nutrient)
       <= cap.units * 10_000
   }
 
+  claim every nutrient, limit in passes[pass].limits {
+    spread_in(earlier, pass, nutrient) + result.rate.units * label_units(product, nutrient)
+      <= limit.units * 10_000
+  }
+
   step = step_for(product, lacking)
   full_steps = lacking.units.ceil_div(product.supplies(product.target, step).units)
-  var steps = full_steps, cut_by: Text? = none
+  var steps = full_steps, cut_by: Bound? = none
   for nutrient, cap in caps {
     per_step = product.supplies(nutrient, step)
     room = pounds(cap) - supplied(earlier, nutrient)
     if per_step * steps > room {
       steps = room.units / per_step.units
-      cut_by = nutrient
+      cut_by = Bound { nutrient, pass: none }
     }
   }
 
-  if cut_by is some(cap) and is_crumb(product, step * steps, cap, earlier) { steps = 0 }
+  // The limits go second, so that one takes the blame only if it allows fewer steps than the caps.
+  for nutrient, limit in passes[pass].limits {
+    per_step = product.supplies(nutrient, step)
+    room = pounds(limit) - supplied_in(earlier, pass, nutrient)
+    if per_step * steps > room {
+      steps = room.units / per_step.units
+      cut_by = Bound { nutrient, pass }
+    }
+  }
+
+  if cut_by is some(bound) and is_sliver(product, step * steps, bound, earlier) { steps = 0 }
 
   Dose { product, pass, lacking, full_rate: step * full_steps, rate: step * steps, cut_by }
 }
@@ -426,11 +515,11 @@ fn step_for(product: Product, lacking: Need) -> Rate {
   0.01
 }
 
-// Rounding down leaves a sliver of room under the cap that cut a product. Nobody buys a second
+// Rounding down leaves a sliver of room under the bound that cut a product. Nobody buys a second
 // product to fill that.
-fn is_crumb(product: Product, rate: Rate, cap: Text, earlier: [Dose]) -> Bool {
+fn is_sliver(product: Product, rate: Rate, bound: Bound, earlier: [Dose]) -> Bool {
   product.supplies(product.target, rate) < 1
     and earlier.any(
-      dose => dose.product.target == product.target and dose.rate > 0 and dose.cut_by == cap
+      dose => dose.product.target == product.target and dose.rate > 0 and dose.cut_by == bound
     )
 }

@@ -16,7 +16,9 @@ fn rates(
 }
 
 fn described(dose: Dose) -> Text {
-  "{dose.product.name} {show(dose.rate)}{dose.cut_by.map(cap => " (cap {cap})") else ""}"
+  sized = "{dose.product.name} {show(dose.rate)}"
+  bound = dose.cut_by else return sized
+  "{sized} ({if bound.pass is none { "cap" } else { "limit" }} {bound.nutrient})"
 }
 
 test "a rate of 100 or more is rounded up to a whole pound" {
@@ -149,4 +151,30 @@ test "a later pass doesn't fill the sliver under a cap, even with the same produ
   // The second try has a finer step, and 0.8 lb of it would fit.
   expect rates([urea()], [("N", 60)], [("N", 46.4)], [pass("Early"), pass("Late")])
     == "Urea 100 (cap N) | Urea 0 (cap N)"
+}
+
+test "a limit covers all the products of its own pass, and no other pass" {
+  passes = [pass("Early", [], [("N", 41)]), pass("Late", [], [("N", 46)]), pass("Last")]
+  expect rates([dap(), urea()], [("N", 133), ("P", 46)], [], passes)
+    == "DAP 100, Urea 50 (limit N) | Urea 100 (limit N) | Urea 100"
+}
+
+test "a limit is blamed only if it allows fewer steps than the cap" {
+  passes = [pass("Only", [], [("N", 46)])]
+  expect rates([urea()], [("N", 92)], [("N", 45.99)], passes) == "Urea 99 (cap N)"
+  expect rates([urea()], [("N", 92)], [("N", 46.45)], passes) == "Urea 100 (cap N)"
+  expect rates([urea()], [("N", 92)], [("N", 46.46)], passes) == "Urea 100 (limit N)"
+}
+
+test "the sliver under a limit is left alone only within its pass" {
+  products = [urea(), product("Weak", [("N", 10)])]
+  passes = [pass("Early", [], [("N", 46.4)]), pass("Late", ["Weak"], [("N", 0.4)])]
+  expect rates(products, [("N", 150)], [], passes)
+    == "Urea 100 (limit N), Weak 0 (limit N) | Weak 4 (limit N)"
+}
+
+test "a cut by a limit doesn't make a sliver under the cap" {
+  passes = [pass("Early", [], [("N", 46)]), pass("Late")]
+  expect rates([urea()], [("N", 150)], [("N", 46.5)], passes)
+    == "Urea 100 (limit N) | Urea 1 (cap N)"
 }

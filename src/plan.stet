@@ -3,7 +3,8 @@ import time { Date }
 import ./advice { Advice, Crop, Lookup, is_advised }
 import ./credits { Credit, credited, left_in_soil }
 import ./mix {
-  Dose, Products, is_blamed_cap_full, is_chosen_for, is_within_caps, label_units, spread, supplied,
+  Dose, Products, is_blamed_bound_full, is_chosen_for, is_within_caps, is_within_limits,
+  label_units, room_under, spread, supplied,
 }
 import ./passes { Pass, Schedule, any_time }
 import ./soil { Months, SoilTest, TestProblem, is_current }
@@ -130,6 +131,11 @@ pub proof fn plan_does_no_harm(plan: Plan) {
   // I stay within my caps.
   claim if plan.outcome is :rates(_, doses) { is_within_caps(doses, plan.field.caps) }
 
+  // Each pass stays within its limits.
+  claim if plan.outcome is :rates(_, doses) and plan.field.schedule is some(schedule) {
+    is_within_limits(doses, schedule.passes)
+  }
+
   // Each product is for a need on my sheet that the products above it haven't met.
   claim if plan.outcome is :rates(balances, doses) {
     every at, dose in doses {
@@ -150,19 +156,22 @@ pub proof fn plan_does_no_harm(plan: Plan) {
     }
   }
 
-  // If I spread a product that's cut by its own nutrient's cap, I get all but slightly of that cap.
+  // If I spread a product that's cut by its own nutrient's cap or limit, I get all but slightly of
+  // what that allows.
   claim if plan.outcome is :rates(_, doses) {
     every dose in doses {
-      if dose.rate > 0 and dose.cut_by == dose.product.target {
-        plan.field.caps.get(dose.product.target) is some(cap)
-          and is_slight(cap.units * 10_000 - spread(doses, dose.product.target), dose)
+      if dose.rate > 0 and dose.cut_by is some(bound) and bound.nutrient == dose.product.target {
+        room_under(dose, doses, plan.field.passes(), plan.field.caps) is some(room)
+          and is_slight(room, dose)
       }
     }
   }
 
-  // No product is held back for a cap that still has room.
+  // No product is held back for a cap or a limit that still has room.
   claim if plan.outcome is :rates(_, doses) {
-    every dose in doses { is_blamed_cap_full(dose, doses, plan.field.caps) }
+    every dose in doses {
+      is_blamed_bound_full(dose, doses, plan.field.passes(), plan.field.caps)
+    }
   }
 
   // No pass has a product that it doesn't allow.
@@ -178,7 +187,9 @@ pub proof fn plan_does_no_harm(plan: Plan) {
     every balance in balances {
       every product in plan.season.products {
         if balance.shortfall > 0 and product.target == balance.nutrient {
-          any dose in doses { identical(dose.product, product) and dose.cut_by is not none }
+          any dose in doses {
+            identical(dose.product, product) and dose.cut_by is some(bound) and bound.pass is none
+          }
         }
       }
     }

@@ -1,7 +1,7 @@
 // Writes one field's sheet: first what to do, and then the arithmetic behind it.
 import ./advice { Lookup }
 import ./credits { Credit }
-import ./mix { Dose, supplied }
+import ./mix { Bound, Dose, supplied, supplied_in }
 import ./page { Page }
 import ./plan { Balance, Field, Plan, Season }
 import ./shortfalls
@@ -142,7 +142,7 @@ fn add_doses(edit sheet: Page, field: Field, doses: [Dose]) {
       "{product.name}, for the {show(dose.lacking)} lb/acre of {product.target} still needed"
     )
     sheet.say("Rate: {division(dose.lacking, dose, product.target, dose.full_rate)}", indent: 4)
-    if dose.cut_by is some(nutrient) { add_cut(edit sheet, field, dose, nutrient, doses[..at]) }
+    if dose.cut_by is some(bound) { add_cut(edit sheet, field, dose, bound, doses[..at]) }
 
     for nutrient, percent in product.contents {
       if dose.supplies(nutrient) == 0 { continue }
@@ -155,12 +155,17 @@ fn add_doses(edit sheet: Page, field: Field, doses: [Dose]) {
   }
 }
 
-fn add_cut(edit sheet: Page, field: Field, dose: Dose, nutrient: Str, earlier: [Dose]) {
-  cap = field.caps[nutrient]
-  used = supplied(earlier, nutrient)
-  room = pounds(cap) - used
+fn add_cut(edit sheet: Page, field: Field, dose: Dose, bound: Bound, earlier: [Dose]) {
+  nutrient = bound.nutrient
+  (kind, most, used) = if bound.pass is some(at) {
+    ("limit", field.passes()[at].limits[nutrient], supplied_in(earlier, at, nutrient))
+  } else {
+    ("cap", field.caps[nutrient], supplied(earlier, nutrient))
+  }
+
+  room = pounds(most) - used
   sheet.say(
-    "Room under the {nutrient} cap: {show(cap)} - {show(used)} already supplied = {show(room)} lb/acre",
+    "Room under the {nutrient} {kind}: {show(most)} - {show(used)} already supplied = {show(room)} lb/acre",
     indent: 4,
   )
   if dose.rate == 0 {

@@ -1,29 +1,42 @@
 // Finds what a field's plan leaves its crop short of, and why.
-import ./mix { Dose }
-import ./plan { Balance, Plan }
+import ./mix { Bound, Dose }
+import ./plan { Balance, Field, Plan }
 import ./units { Pounds, show }
 
-pub type Cause = no_product | caps(nutrients: List<Text>)
+// `pass` is the name of the last pass that tried a product for the nutrient.
+pub type Cause = no_product | not_scheduled | cut(pass: Text, bounds: List<Bound>)
 pub data Shortfall { nutrient: Text, amount: Pounds, cause: Cause }
 
-spec fn was_cut_by(cap: Str, nutrient: Str, doses: [Dose]) -> Bool {
+spec fn was_cut_by(bound: Bound, nutrient: Str, pass: Int, doses: [Dose]) -> Bool {
   any dose in doses {
-    dose.product.target == nutrient and dose.cut_by is some(name) and name == cap
+    dose.product.target == nutrient and dose.pass == pass and dose.cut_by == bound
   }
 }
 
-// The caps are just those that cut a product for the nutrient.
-spec fn are_to_blame(caps: [Text], nutrient: Str, doses: [Dose]) -> Bool {
-  (every cap in caps { was_cut_by(cap, nutrient, doses) }) and every dose in doses {
-    if dose.product.target == nutrient and dose.cut_by is some(cap) { caps.has(cap) }
+// The bounds are just those that cut a product for the nutrient in this pass.
+spec fn are_to_blame(bounds: [Bound], nutrient: Str, pass: Int, doses: [Dose]) -> Bool {
+  (every bound in bounds { was_cut_by(bound, nutrient, pass, doses) }) and every dose in doses {
+    if dose.product.target == nutrient and dose.pass == pass and dose.cut_by is some(bound) {
+      bounds.has(bound)
+    }
   }
 }
 
 spec fn is_true_cause(cause: Cause, nutrient: Str, plan: Plan) -> Bool {
   :rates(_, doses) = plan.outcome else return false
   match cause {
-    :no_product => every product in plan.season.products { product.target != nutrient }
-    :caps(caps) => caps.size > 0 and are_to_blame(caps, nutrient, doses)
+    :no_product => plan.field.schedule is none
+      and every product in plan.season.products { product.target != nutrient }
+    :not_scheduled => plan.field.schedule is some(schedule) and every pass in schedule.passes {
+      every product in plan.season.products {
+        product.target != nutrient or not pass.allows(product.name)
+      }
+    }
+    :cut(name, bounds) => bounds.size > 0 and any at, pass in plan.field.passes() {
+      pass.name == name
+        and are_to_blame(bounds, nutrient, at, doses)
+        and every dose in doses { dose.product.target != nutrient or dose.pass <= at }
+    }
   }
 }
 
@@ -44,32 +57,47 @@ pub fn of(plan: Plan) -> List<Shortfall> {
     Shortfall {
       nutrient: balance.nutrient,
       amount: balance.shortfall,
-      cause: cause_for(balance.nutrient, doses),
+      cause: cause_for(balance.nutrient, plan.field, doses),
     }
   })
 }
 
-fn cause_for(nutrient: Str, doses: [Dose]) -> Cause {
-  claim match result {
-    :no_product => every dose in doses { dose.product.target != nutrient or dose.cut_by is none }
-    :caps(caps) => caps.size > 0 and are_to_blame(caps, nutrient, doses)
-  }
+fn cause_for(nutrient: Str, field: Field, doses: [Dose]) -> Cause {
+  last = doses.last_where(dose => dose.product.target == nutrient)
+    else return if field.schedule is none { :no_product } else { :not_scheduled }
+  :cut(field.passes()[last.pass].name, bounds_that_cut(nutrient, last.pass, doses))
+}
 
-  var caps = List<Text>()
+fn bounds_that_cut(nutrient: Str, pass: Size, doses: [Dose]) -> List<Bound> {
+  claim are_to_blame(result, nutrient, pass, doses)
+
+  var bounds = List<Bound>()
   for at, dose in doses {
-    invariant are_to_blame(caps, nutrient, doses[..at])
+    invariant are_to_blame(bounds, nutrient, pass, doses[..at])
 
-    if dose.product.target == nutrient and dose.cut_by is some(cap) { _ = caps.push_unique(cap) }
+    if dose.product.target == nutrient and dose.pass == pass and dose.cut_by is some(bound) {
+      _ = bounds.push_unique(bound)
+    }
   }
 
-  if caps.is_empty() { :no_product } else { :caps(caps) }
+  bounds
 }
 
 pub fn Shortfall.describe(self) -> Text {
   cause = match @cause {
     :no_product => "no product is listed for it"
-    :caps(nutrients) => "of the cap on {nutrients.join(" and ")}"
+    :not_scheduled => "its schedule has no product for it"
+    :cut(pass, bounds) => "of {describe_bounds(pass, bounds)}"
   }
 
   "{@nutrient} is {show(@amount)} lb/acre short, because {cause}"
+}
+
+fn describe_bounds(pass: Str, bounds: [Bound]) -> Text {
+  caps = bounds.filter(bound => bound.pass is none).map(bound => bound.nutrient)
+  limits = bounds.filter(bound => bound.pass is not none).map(bound => bound.nutrient)
+  var parts = List<Text>()
+  if not caps.is_empty() { parts.push("the cap on {caps.join(" and ")}") }
+  if not limits.is_empty() { parts.push("the {pass} limit on {limits.join(" and ")}") }
+  parts.join(" and ")
 }

@@ -1,6 +1,6 @@
 import ./mix { Products }
 import ./plan { Field, Season }
-import ./samples { dap, north, spring, tsp, urea }
+import ./samples { dap, north, pass, product, split, spring, tsp, urea }
 import ./units { Figure }
 
 // The field needs 160 lb of N and 46 lb of P.
@@ -29,4 +29,32 @@ test "a cut that the next product makes up for leaves no shortfall" {
 test "a shortfall of under a pound is shown" {
   expect described([dap(), urea()], [("N", 160)])
     == ["N is 0.32 lb/acre short, because of the cap on N"]
+}
+
+// Returns the field's shortfall of P.
+fn phosphate(field: Field, products: Products = [dap(), tsp()]) -> Text {
+  of(Plan(field, Season { ..spring(), products }))[1].describe()
+}
+
+test "only the last pass that tried a product is blamed" {
+  passes = [
+    pass("Fall", ["DAP"], [("N", 9)]),
+    pass("Spring", ["TSP"], [("P", 9)]),
+    pass("Late", ["Urea"], [("N", 0)]),
+  ]
+  expect phosphate(split(passes), [dap(), tsp(), urea()])
+    == "P is 14 lb/acre short, because of the Spring limit on P"
+}
+
+test "caps are blamed ahead of limits, whichever cut first" {
+  blends = ["N", "K", "S"].map(other => product("With {other}", [("P", 10), (other, 10)]))
+  field = split([pass("Fall", [], [("N", 1), ("S", 1)])], [("K", 1), ("P", 5)])
+  expect phosphate(field, blends + [tsp()])
+    == "P is 41.02 lb/acre short, because of the cap on K and P and the Fall limit on N and S"
+}
+
+test "a schedule with no product for a nutrient is blamed, whether or not one is listed" {
+  products: Products = if each(false, true) { [dap(), urea()] } else { [urea()] }
+  expect phosphate(split([pass("Fall", ["Urea"], [("N", 9)])]), products)
+    == "P is 46 lb/acre short, because its schedule has no product for it"
 }
