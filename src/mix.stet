@@ -132,12 +132,14 @@ pub spec fn is_in_steps(dose: Dose) -> Bool {
     and 0 <= excess < step_gives(dose, dose.product.target)
 }
 
-// The dose is for a need that the earlier ones left open, and a step less wouldn't cover it.
+// The dose is for a need that the earlier ones left open and that its pass doesn't skip, and a step
+// less wouldn't cover it.
 pub spec fn is_called_for(dose: Dose, earlier: [Dose], needs: Map<Text, Need>) -> Bool {
   target = dose.product.target
   need = needs.get(target) else return false
   dose.lacking.units == need.units - spread(earlier, target)
     and dose.lacking > 0
+    and not is_skipped(target, dose.pass, earlier, need)
     and dose.rate.units * label_units(dose.product, target) - step_gives(dose, target)
       < dose.lacking.units
 }
@@ -212,18 +214,27 @@ pub spec fn is_blamed_bound_full(
   }
 }
 
-// By the end of the pass the product's nutrient is fully supplied, or else the product was tried
-// in that pass and was cut.
-pub spec fn is_met_or_cut(
+// A product for the nutrient was cut before this pass, which starts with under 1% of the need left.
+pub spec fn is_skipped(nutrient: Str, pass: Int, doses: [Dose], need: Need) -> Bool {
+  0 < (need.units - spread_before(doses, pass, nutrient)) * 100 < need.units and any dose in doses {
+    dose.pass < pass and dose.product.target == nutrient and dose.cut_by is not none
+  }
+}
+
+// By the end of the pass the product's nutrient is fully supplied, or else the pass skipped that
+// nutrient, or tried the product and it was cut.
+pub spec fn has_had_turn(
   product: Product,
   pass: Int,
   doses: [Dose],
   needs: Map<Text, Need>,
 ) -> Bool {
   need = needs.get(product.target) else return true
-  spread_before(doses, pass + 1, product.target) >= need.units or any dose in doses {
-    dose.pass == pass and dose.product.name == product.name and dose.cut_by is not none
-  }
+  spread_before(doses, pass + 1, product.target) >= need.units
+    or is_skipped(product.target, pass, doses, need)
+    or any dose in doses {
+      dose.pass == pass and dose.product.name == product.name and dose.cut_by is not none
+    }
 }
 
 // Every product that one of the first `count` passes allows has had its turn in that pass.
@@ -236,7 +247,7 @@ pub spec fn are_passes_done(
 ) -> Bool {
   every at, pass in passes {
     every product in products {
-      if at < count and pass.allows(product.name) { is_met_or_cut(product, at, doses, needs) }
+      if at < count and pass.allows(product.name) { has_had_turn(product, at, doses, needs) }
     }
   }
 }
@@ -290,7 +301,7 @@ spec fn is_in_turn(
       if product.name == dose.product.name
           and pass.allows(products[other].name)
           and goes_before(products, pass, other, at) {
-        is_met_or_cut(products[other], dose.pass, earlier, needs)
+        has_had_turn(products[other], dose.pass, earlier, needs)
       }
     }
   }
@@ -351,7 +362,7 @@ pub spec fn is_chosen_for(
 }
 
 // Returns, pass by pass, a dose for each product whose nutrient was still lacking when its turn
-// came. `needs` and `caps` are by nutrient.
+// came, unless the pass skips it. `needs` and `caps` are by nutrient.
 pub fn choose(
   products: Products,
   passes: [Pass],
@@ -392,7 +403,7 @@ fn add_pass(
   for turn, position in ordered {
     invariant are_sized_for(doses, products, passes, needs, caps)
     invariant are_passes_done(at, doses, products, passes, needs)
-    invariant every tried in ordered[..turn] { is_met_or_cut(products[tried], at, doses, needs) }
+    invariant every tried in ordered[..turn] { has_had_turn(products[tried], at, doses, needs) }
     invariant every dose in doses {
       dose.pass < at
         or (dose.pass == at
@@ -402,10 +413,26 @@ fn add_pass(
     product = products[position]
     need = needs.get(product.target) else continue
     lacking = need - supplied(doses, product.target)
-    if lacking > 0 {
+    if lacking > 0 and crumb_left(product.target, need, at, doses) is none {
       doses.push(size_dose(product, at, lacking, doses, passes, caps))
     }
   }
+}
+
+// Nobody makes a trip for a crumb. Returns what's left of the need as the pass starts, if the pass
+// skips the nutrient for that reason.
+pub fn crumb_left(nutrient: Str, need: Need, pass: Size, doses: [Dose]) -> Pounds? {
+  claim (result is not none) == is_skipped(nutrient, pass, doses, need)
+  claim if result is some(left) {
+    left.units == need.units - spread_before(doses, pass, nutrient)
+  }
+
+  was_cut = doses.any(
+    dose => dose.pass < pass and dose.product.target == nutrient and dose.cut_by is not none
+  )
+  if not was_cut { return none }
+  left = need - doses.sum(dose => if dose.pass < pass { dose.supplies(nutrient) } else { 0 })
+  if left > 0 and left * 100 < need { left } else { none }
 }
 
 // Returns the positions of the pass's products, in the order that they're sized. Each product that

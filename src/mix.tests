@@ -178,3 +178,29 @@ test "a cut by a limit doesn't make a sliver under the cap" {
   expect rates([urea()], [("N", 150)], [("N", 46.5)], passes)
     == "Urea 100 (limit N) | Urea 1 (cap N)"
 }
+
+test "a pass skips a nutrient if a cut left under 1% of its need" {
+  passes = [pass("Early", [], [("N", 99.82)]), pass("Late"), pass("Last")]
+  expect rates([urea()], [("N", 100.82)], [], passes) == "Urea 217 (limit N) |  | "
+
+  exact = [pass("Early", [], [("N", 99)]), pass("Late")]
+  expect rates([product("Half", [("N", 50)])], [("N", 100)], [], exact)
+    == "Half 198 (limit N) | Half 2"
+}
+
+test "a crumb that no cut left is spread" {
+  passes = [pass("Early", ["DAP"]), pass("Late")]
+  expect rates([dap(), urea()], [("N", 18.1), ("P", 46)], [], passes) == "DAP 100 | Urea 0.22"
+}
+
+test "a crumb goes by what's left as the pass starts" {
+  passes = [pass("Early", ["Urea"], [("N", 46)]), pass("Late")]
+  expect rates([dap(), urea()], [("N", 64.1), ("P", 46)], [], passes)
+    == "Urea 100 (limit N) | DAP 100, Urea 0.22"
+}
+
+test "a pass that skips one nutrient still spreads the others" {
+  passes = [pass("Early", ["Urea"], [("N", 46)]), pass("Late")]
+  expect rates([urea(), potash()], [("N", 46.1), ("K", 60)], [], passes)
+    == "Urea 100 (limit N) | Potash 100"
+}

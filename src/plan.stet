@@ -182,6 +182,25 @@ pub proof fn plan_does_no_harm(plan: Plan) {
     }
   }
 
+  // I'm only left short by 1% of a need or more if each pass tried all its products for it, and
+  // they were cut.
+  claim if plan.outcome is :rates(balances, doses) {
+    every balance in balances {
+      every at, pass in plan.field.passes() {
+        every product in plan.season.products {
+          if balance.shortfall > 0
+              and balance.shortfall.units * 100 >= balance.need.units
+              and product.target == balance.nutrient
+              and pass.allows(product.name) {
+            any dose in doses {
+              identical(dose.product, product) and dose.pass == at and dose.cut_by is not none
+            }
+          }
+        }
+      }
+    }
+  }
+
   // With no schedule, I'm only left short of a nutrient if a cap cut every product for it.
   claim if plan.outcome is :rates(balances, doses) and plan.field.schedule is none {
     every balance in balances {

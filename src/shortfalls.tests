@@ -58,3 +58,8 @@ test "a schedule with no product for a nutrient is blamed, whether or not one is
   expect phosphate(split([pass("Fall", ["Urea"], [("N", 9)])]), products)
     == "P is 46 lb/acre short, because its schedule has no product for it"
 }
+
+test "a pass that skips a crumb isn't blamed for it" {
+  expect phosphate(split([pass("Fall", ["TSP"], [("P", 45.9)]), pass("Spring", [], [("P", 0)])]))
+    == "P is 0.1 lb/acre short, because of the Fall limit on P"
+}
