@@ -1,35 +1,45 @@
 // Writes one field's sheet: first what to do, and then the arithmetic behind it.
 import ./advice { Lookup }
 import ./credits { Credit }
-import ./mix { Bound, Dose, supplied, supplied_in }
+import ./mix { Bound, Dose, Product, crumb_left, supplied, supplied_in }
 import ./page { Page }
 import ./plan { Balance, Field, Plan, Season }
 import ./shortfalls
 import ./soil { SoilTest, TestProblem }
-import ./units { Pounds, Rate, pounds, show }
+import ./units { Figure, Pounds, Rate, pounds, show }
 
 pub fn write(plan: Plan, farm: Str, county: Str, season: Season) -> Text {
   proved require identical(plan.season, season)
 
   field = plan.field
   title = if plan.outcome is :needs_test(_) { "SOIL TEST REQUEST" } else { "FERTILIZER SHEET" }
-  var sheet = Page("{title}: {field.name}", [
+  var facts: List<List<Text>> = [
     ["Farm", farm],
     ["Acres", show(field.acres)],
     ["Crop", "{field.crop.name}, {season.date.year}"],
-    ["Soil test", describe_test(field.soil)],
-    ["Prepared", "{season.date}, from the tables of {county}"],
-  ])
+  ]
+  if plan.outcome is :rates(_, _) and field.schedule is some(schedule) {
+    facts.push(["Schedule", schedule.name])
+  }
 
+  facts.push(["Soil test", describe_test(field.soil)])
+  facts.push(["Prepared", "{season.date}, from the tables of {county}"])
+
+  var sheet = Page("{title}: {field.name}", facts)
   match plan.outcome {
     :needs_test(problem) => add_request(edit sheet, field, problem, season)
     :rates(balances, doses) => {
-      add_rates(edit sheet, field, doses)
+      for pass in 0..field.passes().size { add_rates(edit sheet, field, pass, doses) }
       add_shortfalls(edit sheet, plan)
       add_balances(edit sheet, field, balances)
+      add_passes(edit sheet, field, balances, doses)
       add_advice(edit sheet, balances)
       add_credits(edit sheet, field.credits, balances)
-      add_doses(edit sheet, field, doses)
+      for pass in 0..field.passes().size {
+        sheet.heading(for_pass("3. PRODUCTS", field, pass))
+        add_skips(edit sheet, field, pass, balances, doses, season.products)
+        add_doses(edit sheet, field, pass, doses)
+      }
     }
   }
 
@@ -63,11 +73,17 @@ fn add_request(edit sheet: Page, field: Field, problem: TestProblem, season: Sea
   sheet.say("Send the results to your adviser. Until then, this field isn't in the farm's order.")
 }
 
-fn add_rates(edit sheet: Page, field: Field, doses: [Dose]) {
-  sheet.heading("WHAT TO SPREAD")
+// A field that has a schedule gets the heading once for each pass.
+fn for_pass(heading: Str, field: Field, pass: Size) -> Text {
+  schedule = field.schedule else return heading
+  "{heading}, PASS {pass + 1}: {schedule.passes[pass].name}"
+}
+
+fn add_rates(edit sheet: Page, field: Field, pass: Size, doses: [Dose]) {
+  sheet.heading(for_pass("WHAT TO SPREAD", field, pass))
   var rows: List<List<Text>> = [["Product", "lb/acre", "lb for the field"]]
   for dose in doses {
-    if dose.rate > 0 {
+    if dose.pass == pass and dose.rate > 0 {
       rows.push([dose.product.name, show(dose.rate), show(field.pounds_of(dose))])
     }
   }
@@ -88,13 +104,35 @@ fn add_balances(edit sheet: Page, field: Field, balances: [Balance]) {
     row("County advice (1)", balances, balance => show(balance.advice.rate)),
     row("Less credits (2)", balances, balance => show(balance.credit)),
     row("Need", balances, balance => show(balance.need)),
-    row("Cap on fertilizer", balances, balance => {
-      field.caps.get(balance.nutrient).map(cap => show(cap)) else "none"
-    }),
+    row("Cap on fertilizer", balances, balance => show_most(field.caps, balance.nutrient)),
     row("Supplied (3)", balances, balance => show(balance.supplied)),
     row("Shortfall", balances, balance => show(balance.shortfall)),
     row("Above the need", balances, balance => show(max(balance.supplied - balance.need, 0))),
   ])
+}
+
+fn add_passes(edit sheet: Page, field: Field, balances: [Balance], doses: [Dose]) {
+  schedule = field.schedule else return
+  var rows: List<List<Text>> = [row("", balances, balance => balance.nutrient)]
+  for at, pass in schedule.passes {
+    rows.push(
+      row("{pass.name} limit", balances, balance => show_most(pass.limits, balance.nutrient))
+    )
+    rows.push(
+      row(
+        "{pass.name} supplies",
+        balances,
+        balance => show(supplied_in(doses, at, balance.nutrient)),
+      )
+    )
+  }
+
+  sheet.heading("EACH PASS, IN LB/ACRE")
+  sheet.table(rows)
+}
+
+fn show_most(bounds: Map<Text, Figure>, nutrient: Str) -> Text {
+  bounds.get(nutrient).map(most => show(most)) else "none"
 }
 
 fn row(label: Str, balances: [Balance], cell: fn(Balance) -> Text) -> List<Text> {
@@ -133,10 +171,34 @@ fn add_credits(edit sheet: Page, history: [Credit], balances: [Balance]) {
   }
 }
 
-fn add_doses(edit sheet: Page, field: Field, doses: [Dose]) {
-  sheet.heading("3. PRODUCTS")
-  if doses.is_empty() { sheet.say("None chosen.") }
+fn add_skips(
+  edit sheet: Page,
+  field: Field,
+  pass: Size,
+  balances: [Balance],
+  doses: [Dose],
+  products: [Product],
+) {
+  for balance in balances {
+    (nutrient, need) = (balance.nutrient, balance.need)
+    left = crumb_left(nutrient, need, pass, doses) else continue
+    if products.any(
+      product => product.target == nutrient and field.passes()[pass].allows(product.name)
+    ) {
+      sheet.say("Products for {nutrient} are skipped, because one was cut in an earlier pass")
+      sheet.say(
+        "Left: {show(need)} - {show(need - left)} already supplied = {show(left)} lb/acre",
+        indent: 4,
+      )
+      sheet.say("That's under 1% of {show(need)}, which is too little for a trip.", indent: 4)
+    }
+  }
+}
+
+fn add_doses(edit sheet: Page, field: Field, pass: Size, doses: [Dose]) {
+  if not doses.any(dose => dose.pass == pass) { sheet.say("None chosen.") }
   for at, dose in doses {
+    if dose.pass != pass { continue }
     product = dose.product
     sheet.say(
       "{product.name}, for the {show(dose.lacking)} lb/acre of {product.target} still needed"

@@ -1,5 +1,5 @@
 import ./advice { Advice, Band, Crop }
-import ./samples { day, manure, north, spring, urea }
+import ./samples { day, manure, north, pass, split, spring, urea }
 
 fn sheet_for(field: Field, season: Season = spring()) -> Text {
   write(Plan(field, season), "Ash Farm", "Pine County", season)
@@ -106,4 +106,101 @@ test "a request names each reading that's lacking, and all that the lab should m
   request = sheet_for(Field { ..north(), crop: Crop { name: "Corn", advice } })
   expect request.contains("because the soil test has no reading for OM, K, S.\n")
   expect request.contains("Ask the lab for: OM, P, K, S.\n")
+}
+
+test "a sheet with a schedule shows each pass, and each cut and skip" {
+  passes = [
+    pass("Planting", [], [("N", 30)]),
+    pass("Sidedress", ["Urea"], [("N", 130), ("P", 0)]),
+    pass("Late", ["Urea"]),
+  ]
+  expect sheet_for(split(passes)) == """
+    FERTILIZER SHEET: North
+    ============================================================================
+    Farm       Ash Farm
+    Acres      10
+    Crop       Corn, 2027
+    Schedule   Split
+    Soil test  2026-10-01 (P 20)
+    Prepared   2027-03-15, from the tables of Pine County
+
+    WHAT TO SPREAD, PASS 1: Planting
+      Product  lb/acre  lb for the field
+      DAP          100             1,000
+      Urea          26               260
+
+    WHAT TO SPREAD, PASS 2: Sidedress
+      Product  lb/acre  lb for the field
+      Urea         282             2,820
+
+    WHAT TO SPREAD, PASS 3: Late
+      Nothing.
+
+    SHORTFALL
+      N is 0.32 lb/acre short, because of the Sidedress limit on N.
+
+    NUTRIENTS, IN LB/ACRE
+                              N     P
+      County advice (1)     160    46
+      Less credits (2)        0     0
+      Need                  160    46
+      Cap on fertilizer    none  none
+      Supplied (3)       159.68    46
+      Shortfall            0.32     0
+      Above the need          0     0
+
+    EACH PASS, IN LB/ACRE
+                               N     P
+      Planting limit          30  none
+      Planting supplies    29.96    46
+      Sidedress limit        130     0
+      Sidedress supplies  129.72     0
+      Late limit            none  none
+      Late supplies            0     0
+
+    1. COUNTY ADVICE
+      N: 160 lb/acre on any soil
+      P: 46 lb/acre for soil P of 20, in the band 16 to under 31
+
+    2. CREDITS
+      None on file.
+
+    3. PRODUCTS, PASS 1: Planting
+      DAP, for the 46 lb/acre of P still needed
+        Rate: 46 / 46% = 100 lb/acre
+        Supplies P: 100 x 46% = 46 lb/acre
+        Supplies N: 100 x 18% = 18 lb/acre
+      Urea, for the 142 lb/acre of N still needed
+        Rate: 142 / 46% = 309 lb/acre, rounded up
+        Room under the N limit: 30 - 18 already supplied = 12 lb/acre
+        Cut to: 12 / 46% = 26 lb/acre, rounded down
+        Supplies N: 26 x 46% = 11.96 lb/acre
+
+    3. PRODUCTS, PASS 2: Sidedress
+      Urea, for the 130.04 lb/acre of N still needed
+        Rate: 130.04 / 46% = 283 lb/acre, rounded up
+        Room under the N limit: 130 - 0 already supplied = 130 lb/acre
+        Cut to: 130 / 46% = 282 lb/acre, rounded down
+        Supplies N: 282 x 46% = 129.72 lb/acre
+
+    3. PRODUCTS, PASS 3: Late
+      Products for N are skipped, because one was cut in an earlier pass
+        Left: 160 - 159.68 already supplied = 0.32 lb/acre
+        That's under 1% of 160, which is too little for a trip.
+      None chosen.
+
+    ----------------------------------------------------------------------------
+    Written by fertilizer-sheets. The next run replaces this file.
+
+    """
+}
+
+test "a pass with no product for a crumb has nothing to skip" {
+  sheet = sheet_for(split([pass("Planting", [], [("N", 160)]), pass("Late", ["DAP"])]))
+  expect sheet.contains("3. PRODUCTS, PASS 2: Late\n  None chosen.\n")
+}
+
+test "a schedule doesn't change a request for a soil test" {
+  season = Season { ..spring(), date: day("2030-01-01") }
+  expect sheet_for(split([pass("Planting")]), season) == sheet_for(north(), season)
 }
