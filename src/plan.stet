@@ -222,6 +222,11 @@ pub fn Plan.new(take field: Field, season: Season) -> Plan {
   Plan { field, outcome, season: proof_only(season) }
 }
 
+// A request for a soil test has no passes to show, whatever the field's schedule.
+pub fn Plan.shows_schedule(self) -> Bool {
+  @outcome is :rates(_, _) and @field.schedule is not none
+}
+
 // Returns the pounds per acre of a product that the plan says to spread, in all its passes.
 pub fn Plan.rate_of(self, product: Str) -> Hundredths {
   claim result.units == planned_rate(self, product) and result >= 0

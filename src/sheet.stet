@@ -18,7 +18,7 @@ pub fn write(plan: Plan, farm: Str, county: Str, season: Season) -> Text {
     ["Acres", show(field.acres)],
     ["Crop", "{field.crop.name}, {season.date.year}"],
   ]
-  if plan.outcome is :rates(_, _) and field.schedule is some(schedule) {
+  if plan.shows_schedule() and field.schedule is some(schedule) {
     facts.push(["Schedule", schedule.name])
   }
 

@@ -1,4 +1,5 @@
 // Writes a farm's order: first the bags to buy, and then how they add up from its fields.
+import ./deliveries { Delivery }
 import ./order { Line }
 import ./page { Page }
 import ./plan { Plan, Season }
@@ -20,6 +21,7 @@ pub fn write(plans: [Plan], farm: Str, county: Str, season: Season) -> Text {
   notes = warnings(plans, season)
   if not notes.is_empty() { list.heading("PLEASE NOTE") }
   for note in notes { list.say(note) }
+  for delivery in deliveries.of(plans) { add_delivery(edit list, delivery, lines) }
   for line in lines { add_shares(edit list, line, plans) }
 
   list.finish()
@@ -75,6 +77,17 @@ fn add_bags(edit list: Page, lines: [Line]) {
 
   list.table(rows)
   list.say("Spread only the rates on each field's sheet, and keep what is left over.")
+}
+
+fn add_delivery(edit list: Page, delivery: Delivery, lines: [Line]) {
+  var rows: List<List<Text>> = [["Product", "lb needed"]]
+  for line in lines {
+    name = line.product.name
+    if delivery.pounds.get(name) is some(pounds) { rows.push([name, pounds.show()]) }
+  }
+
+  list.heading("TO DELIVER: {delivery.pass}")
+  if rows.size > 1 { list.table(rows) } else { list.say("Nothing.") }
 }
 
 fn add_shares(edit list: Page, line: Line, plans: [Plan]) {

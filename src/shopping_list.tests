@@ -1,5 +1,5 @@
 import ./plan { Field }
-import ./samples { north, spring }
+import ./samples { north, pass, split, spring }
 import ./soil { SoilTest }
 
 fn list_for(fields: [Field]) -> Text {
@@ -54,4 +54,70 @@ test "a farm with no usable tests has nothing to buy, and is told why" {
 test "an order notes a shortfall of under a pound" {
   expect list_for([Field { ..north(), caps: Map.of_pairs([("N", 160)]) }])
     .contains("PLEASE NOTE\n  North: N is 0.32 lb/acre short, because of the cap on N.\n")
+}
+
+test "an order rounds once over all passes, and shows the pounds for each pass name" {
+  twice = split([pass("Planting", [], [("N", 30)]), pass("Sidedress"), pass("Late")])
+  once = Field { ..split([pass("SIDEDRESS")]), name: "Creek", acres: 2.55 }
+  plain = Field { ..north(), name: "Plain", acres: 1 }
+  expect list_for([twice, once, plain]) == """
+    FERTILIZER ORDER: Ash Farm
+    ============================================================================
+    Fields    3
+    Prepared  2027-03-15, from the tables of Pine County
+
+    WHAT TO BUY
+      Product  Bags  lb a bag  lb needed  lb left over
+      DAP        28        50      1,355            45
+      Urea       84        50   4,186.95         13.05
+      Spread only the rates on each field's sheet, and keep what is left over.
+
+    TO DELIVER: Planting
+      Product  lb needed
+      DAP          1,000
+      Urea           260
+
+    TO DELIVER: Sidedress
+      Product  lb needed
+      DAP            255
+      Urea      3,617.95
+
+    TO DELIVER: Late
+      Nothing.
+
+    TO DELIVER: Any time
+      Product  lb needed
+      DAP            100
+      Urea           309
+
+    DAP, by field
+      Field  Acres  x lb/acre   = lb
+      North     10        100  1,000
+      Creek   2.55        100    255
+      Plain      1        100    100
+      Total                    1,355
+      1,355 lb / 50 lb a bag = 28 bags, rounded up
+
+    Urea, by field
+      Field  Acres  x lb/acre      = lb
+      North     10        309     3,090
+      Creek   2.55        309    787.95
+      Plain      1        309       309
+      Total                    4,186.95
+      4,186.95 lb / 50 lb a bag = 84 bags, rounded up
+
+    ----------------------------------------------------------------------------
+    Written by fertilizer-sheets. The next run replaces this file.
+
+    """
+}
+
+test "a pass that's named Any time shares a delivery with the fields that have no schedule" {
+  expect list_for([north(), split([pass("any time")])])
+    .contains("TO DELIVER: Any time\n  Product  lb needed\n  DAP          2,000\n")
+}
+
+test "the schedule of a field that needs a soil test doesn't change the order" {
+  waiting = Field { ..untested(), schedule: split([pass("Planting")]).schedule }
+  expect list_for([north(), waiting]) == list_for([north(), untested()])
 }
