@@ -23,7 +23,7 @@ fn read_fields(bytes: [u8], county: County) -> Map<Text, Farm> {
   fixed: List<Text> = ["farm", "field", "acres", "crop", "test_date"]
   required = fixed + county.readings.map(reading => "soil_{reading}")
   table = Table.parse("fields.csv", bytes, required)
-  table.allow_only(required + county.nutrients.map(nutrient => "cap_{nutrient}"))
+  table.allow_only(required + ["schedule"] + county.nutrients.map(nutrient => "cap_{nutrient}"))
 
   var farms = Map<Text, Farm>()
   table.each_row(row => {
@@ -69,6 +69,15 @@ fn read_field(row: Row, county: County) -> Field {
     }
   }
 
+  claim if succeeds {
+    if row.cell("schedule") is some(name) {
+      result.schedule is not none
+        and identical(county.schedules.get(name_key(name)), result.schedule)
+    } else {
+      result.schedule is none
+    }
+  }
+
   Field {
     name: row.text("field"),
     acres: row.positive_figure("acres"),
@@ -79,7 +88,15 @@ fn read_field(row: Row, county: County) -> Field {
     },
     caps: row.figures("cap_", county.nutrients),
     credits: [],
-    schedule: none,
+    schedule: if row.has("schedule") {
+      row.value(
+        "schedule",
+        "a schedule in passes.csv",
+        cell => county.schedules.get(name_key(cell)),
+      )
+    } else {
+      none
+    },
   }
 }
 

@@ -52,8 +52,13 @@ fn example_in(styles: Styles) -> Map<Text, Text> {
 
 // Returns the summary, and each page with its path.
 fn pages_of(csv: Map<Text, Text>) -> List<Text> {
-  tables =
-    county.read(csv["county.csv"], csv["products.csv"], csv["advice.csv"], csv["credits.csv"])
+  tables = county.read(
+    csv["county.csv"],
+    csv["products.csv"],
+    csv["advice.csv"],
+    csv["credits.csv"],
+    csv.get("passes.csv")?.bytes,
+  )
   all_farms = farms.read(csv["fields.csv"], csv["history.csv"], tables, 2027)
   built = report.build(tables, all_farms, day("2027-03-15"))
 
@@ -87,8 +92,14 @@ const marked_tables: List<(Text, Text)> = [
   ("credits.csv", "source|unit|years_ago|N#\nManure#|ton#|0|3\nManure#|ton#|1|1"),
   (
     "fields.csv",
-    "farm|field|acres|crop|test_date|soil_Bray#|cap_N#\n"
-      + "Ash#|Hill#|10|Corn#|2026-10-12|20|90\nAsh#|Low#|5|Corn#|2026-10-12|9|",
+    "farm|field|acres|crop|test_date|soil_Bray#|cap_N#|schedule\n"
+      + "Ash#|Hill#|10|Corn#|2026-10-12|20|90|\nAsh#|Low#|5|Corn#|2026-10-12|9||\n"
+      + "Ash#|Top#|7|Corn#|2026-10-12|9||Split#\nAsh#|End#|3|Corn#|2026-10-12|9||Once#",
+  ),
+  (
+    "passes.csv",
+    "schedule|pass|products|limit_N#\n"
+      + "Split#|Early#|Blend#;Urea#|30\nOnce#|Late#||\nSplit#|Late#|Urea#|100",
   ),
   ("history.csv", "farm|field|year|source|amount\nAsh#|Hill#|2026|Manure#|10"),
 ]
@@ -151,6 +162,7 @@ test "a repeat is refused, whatever the style of its quotes and dashes" (marks: 
     ("advice.csv", "Bray#|16", "Bray#|0", "an earlier row already gives this rate"),
     ("credits.csv", "ton#|1", "ton#|0", "already has a row with years_ago 0"),
     ("fields.csv", "Low#", "Hill#", "has two fields named"),
+    ("passes.csv", "Early#", "Late#", "has two passes named"),
   )
   repeated = marked_tables.map(((name, text)) => {
     (name, if name == file { text.replace(from, to) } else { text })
