@@ -51,6 +51,16 @@ data Spreading { years_ago: Age, tons: Hundredths }
 type History = List<Spreading> where it.size <= 3
 type Owner = ash | oak
 
+// A limit that's `near` is so many thousandths under corn's top advice, to leave crumbs and
+// slivers.
+type Limit = plain(Cap, Fraction) | near(Level)
+
+// A trip allows every product if `barred` has all of the county's, or none of them.
+type Stage = fall | planting | sidedress | late
+data Trip { stage: Stage, barred: List<Bag>, limits: [Limit?; 5] }
+type Trips = List<Trip> where 1 <= it.size <= 6
+type Pick = Int where 0 <= it <= 1
+
 data Plot {
   owner: Owner,
   acres: Hundredths,
@@ -60,6 +70,7 @@ data Plot {
   caps: [(Cap, Fraction)?; 5],
   history: History,
   beans_years_ago: Age,  // 0 if there were no beans.
+  schedule: Pick?,
 }
 
 type Plots = List<Plot> where 1 <= it.size <= 4
@@ -71,6 +82,7 @@ type Months = Int where 1 <= it <= 120
 pub data World {
   plots: Plots,
   listed: List<Listing>,
+  schedules: [Trips; 2],
   year: Year,
   month: Month,
   day: Day,
@@ -119,6 +131,27 @@ fn Listing.share(self, n: Int) -> Int {
 
 fn World.products(self) -> List<Listing> { Map.of(@listed, each => (each.bag, each)).values() }
 
+fn World.trips(self, schedule: Int) -> List<Trip> {
+  Map.of(@schedules[schedule], trip => (trip.stage, trip)).values()
+}
+
+// Returns none for a field with no schedule.
+fn World.trips_for(self, plot: Plot) -> List<Trip>? {
+  plot.schedule.map(schedule => @trips(schedule))
+}
+
+fn Trip.products(self, listed: [Listing]) -> List<Listing> {
+  allowed = listed.filter(product => not @barred.has(product.bag))
+  if allowed.is_empty() { copy listed } else { allowed }
+}
+
+fn Trip.limit(self, n: Int) -> Int? {
+  match try @limits[n] {
+    :plain(whole, part) => whole * unit + part * hundredth
+    :near(under) => [16_000, 9000, 7000, 1200, 75][n] * (1000 - under) / 1000 * hundredth
+  }
+}
+
 fn Plot.advice(self, n: Int) -> Int {
   if @is_oats {
     return [if @level <= 20 { 6050 * hundredth } else { 40 * unit }, 30 * unit, 0, 0, 0][n]
@@ -159,14 +192,40 @@ fn step_for(lacking: Int, share: Int) -> Int {
   }
 }
 
-// `stopped_by` is the first cap that a step more would break, if the need isn't met.
-data Turn { product: Listing, rate: Int, stopped_by: Int? }
+// A cap on nutrient `n`, or the limit on it in one pass.
+data Stop { n: Int, pass: Int? }
+
+// `stopped_by` is the first cap that a step more would break, or else the first such limit, if the
+// need isn't met.
+data Turn { product: Listing, pass: Int, rate: Int, stopped_by: Stop? }
 
 fn supply(turns: [Turn], n: Int) -> Int { turns.sum(turn => turn.rate * turn.product.share(n)) }
 
-fn broken_cap(plot: Plot, turns: [Turn], product: Listing, rate: Int) -> Int? {
-  [0, 1, 2, 3, 4].find_where(n => {
-    plot.cap(n) is some(cap) and supply(turns, n) + rate * product.share(n) > cap
+fn in_pass(turns: [Turn], pass: Int) -> List<Turn> { turns.filter(turn => turn.pass == pass) }
+
+fn broken(plot: Plot, trip: Trip, pass: Int, turns: [Turn], product: Listing, rate: Int) -> Stop? {
+  for n in 0..5 {
+    if plot.cap(n) is some(cap) and supply(turns, n) + rate * product.share(n) > cap {
+      return Stop { n, pass: none }
+    }
+  }
+
+  this_pass = in_pass(turns, pass)
+  for n in 0..5 {
+    if trip.limit(n) is some(limit) and supply(this_pass, n) + rate * product.share(n) > limit {
+      return Stop { n, pass }
+    }
+  }
+
+  none
+}
+
+// Returns the nutrients whose products a pass skips, after these turns.
+fn crumbs(plot: Plot, earlier: [Turn]) -> List<Int> {
+  [0, 1, 2, 3, 4].filter(n => {
+    left = plot.need(n) - supply(earlier, n)
+    earlier.any(turn => turn.product.bag.target == n and turn.stopped_by is not none)
+      and 0 < left < plot.need(n).ceil_div(100)
   })
 }
 
@@ -177,32 +236,43 @@ fn waits_for_blends(products: [Listing], at: Int) -> Bool {
   })
 }
 
-fn turns_for(plot: Plot, products: [Listing]) -> List<Turn> {
+fn turns_for(plot: Plot, listed: [Listing], trips: List<Trip>?) -> List<Turn> {
+  all_at_once = Trip { stage: :fall, barred: [], limits: [none; 5] }
   var turns = List<Turn>()
-  for is_second_pass in [false, true] {
-    for at, product in products {
-      if waits_for_blends(products, at) != is_second_pass { continue }
-      target = product.bag.target
-      lacking = plot.need(target) - supply(turns, target)
-      step = step_for(lacking, product.share(target))
-      var rate = step * count_up(steps => {
-        (steps - 1) * step * product.share(target) < lacking
-          and broken_cap(plot, turns, product, steps * step) is none
-      })
-
-      is_met = rate * product.share(target) >= lacking
-      stopped_by = if is_met { none } else { broken_cap(plot, turns, product, rate + step) }
-      is_fallback = turns.any(
-        turn => turn.product.bag.target == target
-          and turn.rate > 0
-          and turn.stopped_by == stopped_by
-      )
-      if not is_met and is_fallback and rate * product.share(target) < unit { rate = 0 }
-      turns.push(Turn { product, rate, stopped_by })
+  for pass, trip in trips else [all_at_once] {
+    products = trip.products(listed)
+    skipped = crumbs(plot, turns)
+    for is_topping_up in [false, true] {
+      for at, product in products {
+        target = product.bag.target
+        if waits_for_blends(products, at) == is_topping_up
+            and plot.need(target) > supply(turns, target)
+            and not skipped.has(target) {
+          turns.push(turn_of(product, plot, trip, pass, turns))
+        }
+      }
     }
   }
 
   turns
+}
+
+fn turn_of(product: Listing, plot: Plot, trip: Trip, pass: Int, turns: [Turn]) -> Turn {
+  target = product.bag.target
+  lacking = plot.need(target) - supply(turns, target)
+  step = step_for(lacking, product.share(target))
+  var rate = step * count_up(steps => {
+    (steps - 1) * step * product.share(target) < lacking
+      and broken(plot, trip, pass, turns, product, steps * step) is none
+  })
+
+  is_met = rate * product.share(target) >= lacking
+  stopped_by = if is_met { none } else { broken(plot, trip, pass, turns, product, rate + step) }
+  is_fallback = turns.any(
+    turn => turn.product.bag.target == target and turn.rate > 0 and turn.stopped_by == stopped_by
+  )
+  if not is_met and is_fallback and rate * product.share(target) < unit { rate = 0 }
+  Turn { product, pass, rate, stopped_by }
 }
 
 fn hundredths(n: Int) -> Text { "{n / 100}.{(n % 100).zero_pad(2)}" }
@@ -225,6 +295,10 @@ fn World.sampled(self, test: Test) -> Text {
   if test is :undated { "" } else { @date_of(@months * test.halves / 2, test.days) }
 }
 
+fn cells(most: fn(Int) -> Int?) -> Text {
+  [0, 1, 2, 3, 4].map(n => most(n).map(pounds => hundredths(pounds / hundredth)) else "").join(",")
+}
+
 // Returns each table's text by its name.
 pub fn World.tables(self) -> Map<Text, Text> {
   var products = "product,for,bag_lb,N,P,K,S,Zn"
@@ -234,16 +308,27 @@ pub fn World.tables(self) -> Map<Text, Text> {
     products.add("\n{bag.name},{nutrients[bag.target]},{bag.pounds},{percents}")
   }
 
-  var fields = "farm,field,acres,crop,test_date,soil_P,cap_N,cap_P,cap_K,cap_S,cap_Zn"
+  // The schedules' rows alternate, and a cell lists its products backwards.
+  var passes = "schedule,pass,products,limit_N,limit_P,limit_K,limit_S,limit_Zn"
+  for at in 0..Stage.all.size {
+    for schedule in 0..2 {
+      trips = @trips(schedule)
+      trip = trips.get(at) else continue
+      allowed = trip.products(@products()).reversed().map(product => Text(product.bag.name))
+      cell = if trip.barred.is_empty() { "" } else { allowed.join(";") }
+      passes.add("\ns{schedule},{trip.stage.name},{cell},{cells(n => trip.limit(n))}")
+    }
+  }
+
+  var fields = "farm,field,acres,crop,test_date,soil_P,cap_N,cap_P,cap_K,cap_S,cap_Zn,schedule"
   var history = "farm,field,year,source,amount"
   for at, plot in @plots {
     name = "{plot.owner.name},f{at}"
     crop = if plot.is_oats { "Oats" } else { "Corn" }
     level = if plot.test is :incomplete { "" } else { "{plot.level}" }
-    caps = [0, 1, 2, 3, 4]
-      .map(n => plot.cap(n).map(cap => hundredths(cap / hundredth)) else "")
-      .join(",")
-    fields.add("\n{name},{hundredths(plot.acres)},{crop},{@sampled(plot.test)},{level},{caps}")
+    caps = cells(n => plot.cap(n))
+    fields.add("\n{name},{hundredths(plot.acres)},{crop},{@sampled(plot.test)},{level},{caps},")
+    if plot.schedule is some(schedule) { fields.add("s{schedule}") }
     if plot.beans_years_ago > 0 {
       history.add("\n{name},{@year - plot.beans_years_ago},Beans,1")
     }
@@ -258,6 +343,7 @@ pub fn World.tables(self) -> Map<Text, Text> {
     ("products", products),
     ("advice", Text(advice_csv)),
     ("credits", Text(credits_csv)),
+    ("passes", passes),
     ("fields", fields),
     ("history", history),
   ])
@@ -272,11 +358,25 @@ fn World.excuse(self, test: Test) -> Text {
   }
 }
 
-fn shortfalls_of(plot: Plot, turns: [Turn]) -> List<Text> {
+fn cause_of(tried: [Turn], trips: List<Trip>?) -> Text {
+  last = tried.last()
+    else return if trips is none {
+      "no product is listed for it"
+    } else {
+      "its schedule has no product for it"
+    }
+
+  stops = Set.of(in_pass(tried, last.pass).filter_map(turn => turn.stopped_by)).keys()
+  caps = stops.filter(stop => stop.pass is none).map(stop => nutrients[stop.n]).join(" and ")
+  limits = stops.filter(stop => stop.pass is not none).map(stop => nutrients[stop.n]).join(" and ")
+  if limits.is_empty() { return "of the cap on {caps}" }
+  stage = (trips else panic("only a schedule has limits"))[last.pass].stage
+  "of {if caps.is_empty() { "" } else { "the cap on {caps} and " }}the {stage.name} limit on {limits}"
+}
+
+fn shortfalls_of(plot: Plot, trips: List<Trip>?, turns: [Turn]) -> List<Text> {
   [0, 1, 2, 3, 4].filter(n => plot.need(n) > supply(turns, n)).map(n => {
-    tried = turns.filter(turn => turn.product.bag.target == n)
-    caps = Set.of(tried.filter_map(turn => nutrients[try turn.stopped_by])).keys().join(" and ")
-    cause = if tried.is_empty() { "no product is listed for it" } else { "of the cap on {caps}" }
+    cause = cause_of(turns.filter(turn => turn.product.bag.target == n), trips)
     "{nutrients[n]} is {shown(plot.need(n) - supply(turns, n))} lb/acre short, because {cause}."
   })
 }
@@ -291,21 +391,44 @@ fn by_nutrient(label: Str, amount: fn(Int) -> Int?) -> Text {
   "{label} {[0, 1, 2, 3, 4].map(n => amount(n).map(pounds => shown(pounds)) else "none").join(" ")}"
 }
 
-fn check_sheet(sheet: Str, plot: Plot, turns: [Turn]) {
-  expect [0, 1, 2, 3, 4].all(n => plot.cap(n).map(cap => supply(turns, n) <= cap) else true)
-
+fn rates_table(plot: Plot, turns: [Turn]) -> Text {
   rows = turns.filter(turn => turn.rate > 0).map(turn => {
     "{turn.product.bag.name} {shown(turn.rate * hundredth)} {shown(turn.rate * plot.acres * 100)}"
   })
 
-  expect section(sheet, "WHAT TO SPREAD")
-    == if rows.is_empty() {
-      "Nothing."
-    } else {
-      "Product lb/acre lb for the field {rows.join(" ")}"
-    }
+  if rows.is_empty() { "Nothing." } else { "Product lb/acre lb for the field {rows.join(" ")}" }
+}
 
-  expect section(sheet, "SHORTFALL") == shortfalls_of(plot, turns).join(" ")
+fn check_passes(sheet: Str, plot: Plot, listed: [Listing], trips: [Trip], turns: [Turn]) {
+  var table = nutrients.join(" ")
+  for pass, trip in trips {
+    (name, own) = (trip.stage.name, in_pass(turns, pass))
+    expect [0, 1, 2, 3, 4].all(n => trip.limit(n).map(limit => supply(own, n) <= limit) else true)
+    expect section(sheet, "WHAT TO SPREAD, PASS {pass + 1}: {name}") == rates_table(plot, own)
+    expect section(sheet, "3. PRODUCTS, PASS {pass + 1}: {name}")
+      == skips_working(plot, trip.products(listed), turns.filter(turn => turn.pass < pass))
+        + products_working(plot, trips, turns, pass)
+    table.add(" {by_nutrient("{name} limit", n => trip.limit(n))}")
+    table.add(" {by_nutrient("{name} supplies", n => supply(own, n))}")
+  }
+
+  expect section(sheet, "EACH PASS, IN LB/ACRE") == table
+  expect sheet.count("WHAT TO SPREAD") == trips.size
+}
+
+fn check_sheet(sheet: Str, plot: Plot, listed: [Listing], trips: List<Trip>?, turns: [Turn]) {
+  expect [0, 1, 2, 3, 4].all(n => plot.cap(n).map(cap => supply(turns, n) <= cap) else true)
+
+  if trips is some(passes) and plot.schedule is some(schedule) {
+    expect sheet.contains("\nSchedule   s{schedule}\n")
+    check_passes(sheet, plot, listed, passes, turns)
+  } else {
+    expect not sheet.contains("Schedule") and not sheet.contains("PASS")
+    expect section(sheet, "WHAT TO SPREAD") == rates_table(plot, turns)
+    expect section(sheet, "3. PRODUCTS") == products_working(plot, [], turns, 0)
+  }
+
+  expect section(sheet, "SHORTFALL") == shortfalls_of(plot, trips, turns).join(" ")
   expect section(sheet, "NUTRIENTS, IN LB/ACRE")
     == [
       nutrients.join(" "),
@@ -369,28 +492,52 @@ fn division(amount: Int, share: Int, rate: Int, rounding: Str) -> Text {
     + if rate * share == amount { "" } else { ", rounded {rounding}" }
 }
 
-fn products_working(plot: Plot, turns: [Turn]) -> Text {
+fn skips_working(plot: Plot, products: [Listing], earlier: [Turn]) -> Text {
+  var working = ""
+  for n in crumbs(plot, earlier) {
+    if not products.any(product => product.bag.target == n) { continue }
+    (need, used) = (plot.need(n), supply(earlier, n))
+    working.add("Products for {nutrients[n]} are skipped, because one was cut in an earlier pass ")
+    working.add(
+      "Left: {shown(need)} - {shown(used)} already supplied = {shown(need - used)} lb/acre "
+    )
+    working.add("That's under 1% of {shown(need)}, which is too little for a trip. ")
+  }
+
+  working
+}
+
+fn products_working(plot: Plot, trips: [Trip], turns: [Turn], pass: Int) -> Text {
   var lines = List<Text>()
   for at, turn in turns {
     product = turn.product
     target = product.bag.target
     lacking = plot.need(target) - supply(turns[..at], target)
-    if lacking <= 0 { continue }
+    if turn.pass != pass { continue }
     step = step_for(lacking, product.share(target))
     full_rate = step * count_up(steps => (steps - 1) * step * product.share(target) < lacking)
     lines.push(
       "{product.bag.name}, for the {shown(lacking)} lb/acre of {nutrients[target]} still needed"
     )
     lines.push("Rate: {division(lacking, product.share(target), full_rate, "up")}")
-    if turn.stopped_by is some(n) and plot.cap(n) is some(cap) {
-      used = supply(turns[..at], n)
-      lines.push("Room under the {nutrients[n]} cap: {shown(cap)} - {shown(used)} already supplied")
-      lines.push("= {shown(cap - used)} lb/acre")
+    if turn.stopped_by is some(stop) {
+      n = stop.n
+      (kind, bound, used) = if stop.pass is none {
+        ("cap", plot.cap(n), supply(turns[..at], n))
+      } else {
+        ("limit", trips[pass].limit(n), supply(in_pass(turns[..at], pass), n))
+      }
+
+      most = bound else panic("it stopped the product")
+      lines.push(
+        "Room under the {nutrients[n]} {kind}: {shown(most)} - {shown(used)} already supplied"
+      )
+      lines.push("= {shown(most - used)} lb/acre")
       lines.push(
         if turn.rate == 0 {
           "That's too little, so this product isn't used."
         } else {
-          "Cut to: {division(cap - used, product.share(n), turn.rate, "down")}"
+          "Cut to: {division(most - used, product.share(n), turn.rate, "down")}"
         }
       )
     }
@@ -407,8 +554,8 @@ fn products_working(plot: Plot, turns: [Turn]) -> Text {
   if lines.is_empty() { "None chosen." } else { lines.join(" ") }
 }
 
-// What one field takes of a product.
-data Portion { bag: Bag, field: Int, acres: Hundredths, rate: Int }
+// What one field takes of a product in one pass.
+data Portion { bag: Bag, field: Int, pass: Text, acres: Hundredths, rate: Int }
 
 fn Portion.pounds(self) -> Int { @acres * @rate * 100 }
 
@@ -429,8 +576,10 @@ fn check_order(order: Str, products: [Listing], portions: [Portion]) {
     size = bag.pounds.with_commas()
     rows.push("{bag.name} {bags.with_commas()} {size} {shown(needed)} {shown(left)}")
 
-    fields = taken.map(portion => {
-      "f{portion.field} {shown(portion.acres * hundredth)} {shown(portion.rate * hundredth)} {shown(portion.pounds())}"
+    fields = Set.of(taken.map(portion => portion.field)).map(field => {
+      own = taken.filter(portion => portion.field == field)
+      (rate, pounds) = (own.sum(portion => portion.rate), own.sum(portion => portion.pounds()))
+      "f{field} {shown(own[0].acres * hundredth)} {shown(rate * hundredth)} {shown(pounds)}"
     })
 
     expect working
@@ -447,11 +596,33 @@ fn check_order(order: Str, products: [Listing], portions: [Portion]) {
     }
 }
 
+// `passes` has the names of those on the farm's sheets.
+fn check_deliveries(order: Str, products: [Listing], portions: [Portion], passes: Set<Text>) {
+  is_split = passes.any(name => name != "Any time")
+  expect order.lines().filter_map(line => Text(try line.strip_prefix("TO DELIVER: ")))
+    == passes.keys().filter(_ => is_split)
+  if not is_split { return }
+
+  for pass in passes {
+    var rows = List<Text>()
+    for product in products {
+      taken = portions.filter(portion => portion.bag == product.bag and portion.pass == pass)
+      if not taken.is_empty() {
+        rows.push("{product.bag.name} {shown(taken.sum(portion => portion.pounds()))}")
+      }
+    }
+
+    expect section(order, "TO DELIVER: {pass}")
+      == if rows.is_empty() { "Nothing." } else { "Product lb needed {rows.join(" ")}" }
+  }
+}
+
 // Checks all of a run's pages, which `page` finds by their paths, and its summary.
 pub fn World.check(self, summary: Str, page: fn(Str) -> Text) {
   var expected_summary = ""
   for owner in Set.of(@plots.map(plot => plot.owner)) {
     var portions = List<Portion>(), notes = List<Text>(), sheets = 0, requests = 0
+    var passes = Set<Text>()
     for at, plot in @plots {
       if plot.owner != owner { continue }
       sheet = page("{owner.name}/field-f{at}.txt")
@@ -462,16 +633,20 @@ pub fn World.check(self, summary: Str, page: fn(Str) -> Text) {
         continue
       }
 
-      turns = turns_for(plot, @products())
-      check_sheet(sheet, plot, turns)
+      trips = @trips_for(plot)
+      turns = turns_for(plot, @products(), trips)
+      pass_names: List<Text> =
+        trips.map(each => each.map(trip => Text(trip.stage.name))) else ["Any time"]
+      passes.extend(pass_names)
+      check_sheet(sheet, plot, @products(), trips, turns)
       expect section(sheet, "1. COUNTY ADVICE") == advice_working(plot)
       expect section(sheet, "2. CREDITS") == credits_working(plot, @year)
-      expect section(sheet, "3. PRODUCTS") == products_working(plot, turns)
-      for shortfall in shortfalls_of(plot, turns) { notes.push("f{at}: {shortfall}") }
+      for shortfall in shortfalls_of(plot, trips, turns) { notes.push("f{at}: {shortfall}") }
       for turn in turns.filter(turn => turn.rate > 0) {
         portions.push(Portion {
           bag: turn.product.bag,
           field: at,
+          pass: pass_names[turn.pass],
           acres: plot.acres,
           rate: turn.rate,
         })
@@ -482,6 +657,7 @@ pub fn World.check(self, summary: Str, page: fn(Str) -> Text) {
 
     order = page("{owner.name}/order.txt")
     check_order(order, @products(), portions)
+    check_deliveries(order, @products(), portions, passes)
     expect section(order, "PLEASE NOTE") == notes.join(" ")
 
     asked = if requests == 0 {
@@ -499,7 +675,8 @@ pub fn World.check(self, summary: Str, page: fn(Str) -> Text) {
 
 test "the printed sheets, orders and summary match the model" (world: World) {
   csv = world.tables()
-  tables = county.read(csv["county"], csv["products"], csv["advice"], csv["credits"])
+  tables =
+    county.read(csv["county"], csv["products"], csv["advice"], csv["credits"], csv["passes"].bytes)
   all_farms = farms.read(csv["fields"], csv["history"], tables, world.year)
   built = report.build(tables, all_farms, day(world.date()))
 
