@@ -237,7 +237,13 @@ fn read_pass(row: Row, nutrients: [Text], products: [Text]) -> Pass {
     }
   }
 
-  claim if succeeds { (result.products is none) == (row.cell("products") is none) }
+  claim if succeeds {
+    if row.cell("products") is some(cell) {
+      result.products is some(allowed) and are_typed(allowed, names_in(cell), products)
+    } else {
+      result.products is none
+    }
+  }
 
   Pass {
     name: row.text("pass"),
@@ -246,13 +252,34 @@ fn read_pass(row: Row, nutrients: [Text], products: [Text]) -> Pass {
   }
 }
 
+// The products are just those that were typed.
+spec fn are_typed(allowed: Set<Text>, typed: [Text], products: [Text]) -> Bool {
+  (every name in allowed {
+    any each in typed { find_name(products, each) == name }
+  })
+    and every each in typed {
+      find_name(products, each) is some(name) and allowed.has(name)
+    }
+}
+
+// Returns what's between a cell's semicolons, apart from blanks.
+fn names_in(cell: Str) -> List<Text> {
+  cell.split(';')
+    .map(part => Text(unicode.trim(part)))
+    .filter(name => not name_key(name).is_empty())
+}
+
 // Returns the products that a cell lists, as products.csv spells them.
 fn read_allowed(cell: Str, products: [Text]) -> Set<Text> {
+  claim if succeeds { are_typed(result, names_in(cell), products) }
+
+  typed = names_in(cell)
   var allowed = Set<Text>()
-  for part in cell.split(';') {
-    if name_key(part).is_empty() { continue }
-    name = find_name(products, part)
-      else fail Invalid { message: "products.csv has no product named {unicode.trim(part)}" }
+  for at, each in typed {
+    invariant are_typed(allowed, typed[..at], products)
+
+    name = find_name(products, each)
+      else fail Invalid { message: "products.csv has no product named {each}" }
     _ = allowed.add(name)
   }
 

@@ -1,5 +1,7 @@
 // Chooses products and rates that meet a field's needs without going over its caps or its passes'
 // limits.
+part mix_lemmas
+
 import ./passes { Pass }
 import ./units { Figure, Need, Percent, PositiveFigure, Pounds, Rate, pounds }
 
@@ -92,18 +94,23 @@ pub spec fn is_within_limits(doses: [Dose], passes: [Pass]) -> Bool {
   }
 }
 
-// What the doses leave under the cap or the limit that's blamed for a cut. It's none unless the
-// field has that cap, or the cut dose's own pass has that limit.
-pub spec fn room_under(cut: Dose, doses: [Dose], passes: [Pass], caps: Map<Text, Figure>) -> Int? {
-  bound = cut.cut_by else return none
+// What the doses leave under a bound. It's none unless that's one of the field's caps, or one of
+// this pass's limits.
+pub spec fn room_under(
+  bound: Bound,
+  pass: Size,
+  doses: [Dose],
+  passes: [Pass],
+  caps: Map<Text, Figure>,
+) -> Int? {
   if bound.pass is none {
     cap = caps.get(bound.nutrient) else return none
     return cap.units * 10_000 - spread(doses, bound.nutrient)
   }
 
-  if bound.pass != cut.pass or cut.pass >= passes.size { return none }
-  limit = passes[cut.pass].limits.get(bound.nutrient) else return none
-  limit.units * 10_000 - spread_in(doses, cut.pass, bound.nutrient)
+  if bound.pass != pass or pass >= passes.size { return none }
+  limit = passes[pass].limits.get(bound.nutrient) else return none
+  limit.units * 10_000 - spread_in(doses, pass, bound.nutrient)
 }
 
 // The dose's step in hundredths of a pound. It goes by the exact rate, before any rounding or cap.
@@ -154,7 +161,7 @@ pub spec fn is_cut_only_by_bound(
   bound = dose.cut_by
     else return dose.rate.units * label_units(dose.product, dose.product.target)
       >= dose.lacking.units
-  room = room_under(dose, earlier, passes, caps) else return false
+  room = room_under(bound, dose.pass, earlier, passes, caps) else return false
   dose.full_rate.units * label_units(dose.product, bound.nutrient) > room
 }
 
@@ -168,7 +175,7 @@ pub spec fn is_cut_no_deeper(
   caps: Map<Text, Figure>,
 ) -> Bool {
   bound = dose.cut_by else return dose.rate == dose.full_rate
-  room = room_under(dose, earlier, passes, caps) else return false
+  room = room_under(bound, dose.pass, earlier, passes, caps) else return false
   target = dose.product.target
   is_second = any other in earlier {
     other.product.target == target and other.rate > 0 and other.cut_by == dose.cut_by
@@ -205,7 +212,7 @@ pub spec fn is_blamed_bound_full(
   caps: Map<Text, Figure>,
 ) -> Bool {
   bound = dose.cut_by else return true
-  room = room_under(dose, doses, passes, caps) else return false
+  room = room_under(bound, dose.pass, doses, passes, caps) else return false
   room < step_gives(dose, bound.nutrient) or any other in doses {
     other.product.target == dose.product.target
       and other.rate > 0
@@ -325,7 +332,27 @@ spec fn is_preferred(dose: Dose, earlier: [Dose], products: [Product], pass: Pas
   }
 }
 
-// Each dose keeps the rules, whatever doses come after these.
+// The dose is the one that the rules give after the earlier ones.
+pub spec fn is_sized_for(
+  dose: Dose,
+  earlier: [Dose],
+  products: [Product],
+  passes: [Pass],
+  needs: Map<Text, Need>,
+  caps: Map<Text, Figure>,
+) -> Bool {
+  opaque
+  is_from(dose, products, passes)
+    and is_in_steps(dose)
+    and is_in_turn(dose, earlier, products, passes[dose.pass], needs)
+    and is_preferred(dose, earlier, products, passes[dose.pass])
+    and is_called_for(dose, earlier, needs)
+    and is_cut_only_by_bound(dose, earlier, passes, caps)
+    and is_cut_no_deeper(dose, earlier, passes, caps)
+    and is_cap_blamed_first(dose, earlier, caps)
+}
+
+// The doses so far keep the rules, though more may be to come.
 pub spec fn are_sized_for(
   doses: [Dose],
   products: [Product],
@@ -338,14 +365,7 @@ pub spec fn are_sized_for(
     and are_by_pass(doses)
     and (every dose in doses { is_blamed_bound_full(dose, doses, passes, caps) })
     and every at, dose in doses {
-      is_from(dose, products, passes)
-        and is_in_steps(dose)
-        and is_in_turn(dose, doses[..at], products, passes[dose.pass], needs)
-        and is_preferred(dose, doses[..at], products, passes[dose.pass])
-        and is_called_for(dose, doses[..at], needs)
-        and is_cut_only_by_bound(dose, doses[..at], passes, caps)
-        and is_cut_no_deeper(dose, doses[..at], passes, caps)
-        and is_cap_blamed_first(dose, doses[..at], caps)
+      is_sized_for(dose, doses[..at], products, passes, needs, caps)
     }
 }
 
@@ -411,10 +431,27 @@ fn add_pass(
     }
 
     product = products[position]
+    prove spread_before(doses, at + 1, product.target) == spread(doses, product.target)
     need = needs.get(product.target) else continue
     lacking = need - supplied(doses, product.target)
     if lacking > 0 and crumb_left(product.target, need, at, doses) is none {
-      doses.push(size_dose(product, at, lacking, doses, passes, caps))
+      dose = size_dose(product, at, lacking, doses, passes, caps)
+      prove is_called_for(dose, doses, needs)
+      prove is_in_turn(dose, doses, products, passes[at], needs)
+      prove is_preferred(dose, doses, products, passes[at])
+      prove is_sized_for(dose, doses, products, passes, needs, caps)
+      prove is_within_caps(doses + [dose], caps)
+      prove is_within_limits(doses + [dose], passes)
+      proof stay_sized(doses, dose, products, passes, needs, caps)
+      proof passes_stay_done(at, doses, dose, products, passes, needs)
+      prove every tried in ordered[..turn] {
+        has_had_turn(products[tried], at, doses + [dose], needs)
+      } by {
+        turn_is_kept(products[tried], at, doses, dose, needs)
+      }
+
+      prove has_had_turn(product, at, doses + [dose], needs)
+      doses.push(dose)
     }
   }
 }
@@ -512,6 +549,19 @@ fn size_dose(
   full_steps = lacking.units.ceil_div(product.supplies(product.target, step).units)
   var steps = full_steps, cut_by: Bound? = none
   for nutrient, cap in caps {
+    invariant 0 <= steps <= full_steps and (cut_by is none) == (steps == full_steps)
+    invariant if cut_by is some(bound) {
+      bound.pass is none
+        and room_under(bound, pass, earlier, passes, caps) is some(left)
+        and (steps + 1) * (step.units * label_units(product, bound.nutrient)) > left
+    }
+
+    invariant every name, most in caps {
+      _rest.has(name)
+        or spread(earlier, name) + steps * (step.units * label_units(product, name))
+          <= most.units * 10_000
+    }
+
     per_step = product.supplies(nutrient, step)
     room = pounds(cap) - supplied(earlier, nutrient)
     if per_step * steps > room {
@@ -521,7 +571,22 @@ fn size_dose(
   }
 
   // The limits go second, so that one takes the blame only if it allows fewer steps than the caps.
-  for nutrient, limit in passes[pass].limits {
+  limits = passes[pass].limits
+  spec under_caps = steps
+  for nutrient, limit in limits {
+    invariant 0 <= steps <= under_caps and (cut_by is none) == (steps == full_steps)
+    invariant if cut_by is some(bound) {
+      (bound.pass is none or steps < under_caps)
+        and room_under(bound, pass, earlier, passes, caps) is some(left)
+        and (steps + 1) * (step.units * label_units(product, bound.nutrient)) > left
+    }
+
+    invariant every name, most in limits {
+      _rest.has(name)
+        or spread_in(earlier, pass, name) + steps * (step.units * label_units(product, name))
+          <= most.units * 10_000
+    }
+
     per_step = product.supplies(nutrient, step)
     room = pounds(limit) - supplied_in(earlier, pass, nutrient)
     if per_step * steps > room {

@@ -14,5 +14,7 @@ pub data Schedule { name: Text, passes: List<Pass> }
 pub const any_time: List<Pass> = [Pass { name: "Any time", products: none, limits: Map() }]
 
 pub fn Pass.allows(self, product: Str) -> Bool {
+  claim result == (@products is none or (@products is some(listed) and listed.has(product)))
+
   if @products is some(names) { names.has(product) } else { true }
 }

@@ -3,7 +3,7 @@ import time { Date }
 import ./advice { Advice, Crop, Lookup, is_advised }
 import ./credits { Credit, credited, left_in_soil }
 import ./mix {
-  Dose, Products, is_blamed_bound_full, is_chosen_for, is_within_caps, is_within_limits,
+  Dose, Product, Products, is_blamed_bound_full, is_chosen_for, is_within_caps, is_within_limits,
   label_units, room_under, spread, supplied,
 }
 import ./passes { Pass, Schedule, any_time }
@@ -21,6 +21,12 @@ pub data Field {
 }
 
 pub fn Field.passes(self) -> [Pass] {
+  claim if @schedule is some(schedule) {
+    identical(result, schedule.passes)
+  } else {
+    result.size == 1 and result[0].products is none and result[0].limits.is_empty()
+  }
+
   if @schedule is some(schedule) { schedule.passes } else { any_time }
 }
 
@@ -68,6 +74,7 @@ spec fn are_needs_of(needs: Map<Text, Need>, balances: [Balance]) -> Bool {
 
 // The outcome is the one that the rules give for this field in this season.
 pub spec fn is_outcome_for(outcome: Outcome, field: Field, season: Season) -> Bool {
+  opaque
   :rates(balances, doses) = outcome else return not has_usable_test(field, season)
   has_usable_test(field, season)
     and balances.size == field.crop.advice.size
@@ -161,7 +168,7 @@ pub proof fn plan_does_no_harm(plan: Plan) {
   claim if plan.outcome is :rates(_, doses) {
     every dose in doses {
       if dose.rate > 0 and dose.cut_by is some(bound) and bound.nutrient == dose.product.target {
-        room_under(dose, doses, plan.field.passes(), plan.field.caps) is some(room)
+        room_under(bound, dose.pass, doses, plan.field.passes(), plan.field.caps) is some(room)
           and is_slight(room, dose)
       }
     }
@@ -213,6 +220,80 @@ pub proof fn plan_does_no_harm(plan: Plan) {
       }
     }
   }
+
+  if plan.outcome is :rates(_, doses) {
+    doses_are_sized(plan)
+    shortfalls_are_cut(plan)
+    prove every at, dose in doses {
+      if dose.rate > 0 and dose.cut_by is some(bound) and bound.nutrient == dose.product.target {
+        room_under(bound, dose.pass, doses, plan.field.passes(), plan.field.caps) is some(room)
+          and is_slight(room, dose)
+      }
+    } by {
+      mix.room_only_shrinks(doses, at, plan.field.passes(), plan.field.caps)
+    }
+  }
+}
+
+// The rules that don't depend on the needs.
+pub proof fn doses_are_sized(plan: Plan) {
+  claim if plan.outcome is :rates(_, doses) {
+    mix.are_by_pass(doses) and every at, dose in doses {
+      mix.is_from(dose, plan.season.products, plan.field.passes())
+        and mix.is_in_steps(dose)
+        and mix.is_cut_no_deeper(dose, doses[..at], plan.field.passes(), plan.field.caps)
+    }
+  }
+}
+
+// Every dose for the nutrient was cut, and each pass has one of every product that it allows for
+// it, unless it skipped a crumb.
+pub spec fn is_cut_short(
+  balance: Balance,
+  doses: [Dose],
+  products: [Product],
+  passes: [Pass],
+) -> Bool {
+  (every dose in doses {
+    if dose.product.target == balance.nutrient { dose.cut_by is not none }
+  })
+    and every at, pass in passes {
+      every product in products {
+        if product.target == balance.nutrient and pass.allows(product.name) {
+          (mix.is_skipped(balance.nutrient, at, doses, balance.need)
+              and balance.shortfall.units * 100 < balance.need.units)
+            or any dose in doses {
+              identical(dose.product, product) and dose.pass == at and dose.cut_by is not none
+            }
+        }
+      }
+    }
+}
+
+pub proof fn shortfalls_are_cut(plan: Plan) {
+  claim if plan.outcome is :rates(balances, doses) {
+    every balance in balances {
+      if balance.shortfall > 0 {
+        is_cut_short(balance, doses, plan.season.products, plan.field.passes())
+      }
+    }
+  }
+
+  if plan.outcome is :rates(balances, doses) {
+    spec products = plan.season.products
+    spec passes = plan.field.passes()
+    prove every needs: Map<Text, Need> {
+      every balance in balances {
+        if are_needs_of(needs, balances)
+            and is_chosen_for(doses, products, passes, needs, plan.field.caps)
+            and balance.shortfall > 0 {
+          is_cut_short(balance, doses, products, passes)
+        }
+      }
+    } by {
+      mix.why_short(balance.nutrient, balance.need, doses, products, passes, needs, plan.field.caps)
+    }
+  }
 }
 
 pub fn Plan.new(take field: Field, season: Season) -> Plan {
@@ -241,16 +322,23 @@ pub spec fn planned_rate(plan: Plan, product: Str) -> Int {
   doses.sum(dose => if dose.product.name == product { dose.rate.units } else { 0 })
 }
 
-// The order counts each product at the rate on the field's sheet, where just one pass has it, and
-// never at less.
+// The order counts each product at the rate on the field's sheet if just one pass has it, as when
+// there's no schedule, and never at less.
 pub proof fn planned_rate_is_the_doses(plan: Plan) {
   claim if plan.outcome is :rates(_, doses) {
     every dose in doses {
-      if doses.all(other => other.product.name != dose.product.name or other.pass == dose.pass) {
+      if plan.field.schedule is none
+          or doses.all(
+            other => other.product.name != dose.product.name or other.pass == dose.pass
+          ) {
         planned_rate(plan, dose.product.name) == dose.rate.units
+      } else {
+        planned_rate(plan, dose.product.name) >= dose.rate.units
       }
     }
   }
+
+  doses_are_sized(plan)
 }
 
 // Returns the pounds of a product that the whole field takes.

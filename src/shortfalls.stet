@@ -1,6 +1,6 @@
 // Finds what a field's plan leaves its crop short of, and why.
 import ./mix { Bound, Dose }
-import ./plan { Balance, Field, Plan }
+import ./plan { Balance, Plan, doses_are_sized, is_cut_short, shortfalls_are_cut }
 import ./units { Pounds, show }
 
 // `pass` is the name of the last pass that tried a product for the nutrient.
@@ -53,16 +53,25 @@ pub fn of(plan: Plan) -> List<Shortfall> {
   claim every short in result { is_true_cause(short.cause, short.nutrient, plan) }
 
   :rates(balances, doses) = plan.outcome else return []
+  proof shortfalls_are_cut(plan)
   balances.filter(balance => balance.shortfall > 0).map(balance => {
     Shortfall {
       nutrient: balance.nutrient,
       amount: balance.shortfall,
-      cause: cause_for(balance.nutrient, plan.field, doses),
+      cause: cause_for(balance, plan, doses),
     }
   })
 }
 
-fn cause_for(nutrient: Str, field: Field, doses: [Dose]) -> Cause {
+fn cause_for(balance: Balance, plan: Plan, doses: [Dose]) -> Cause {
+  claim if plan.outcome is :rates(_, planned)
+      and identical(planned, doses)
+      and is_cut_short(balance, doses, plan.season.products, plan.field.passes()) {
+    is_true_cause(result, balance.nutrient, plan)
+  }
+
+  proof doses_are_sized(plan)
+  (nutrient, field) = (balance.nutrient, plan.field)
   last = doses.last_where(dose => dose.product.target == nutrient)
     else return if field.schedule is none { :no_product } else { :not_scheduled }
   :cut(field.passes()[last.pass].name, bounds_that_cut(nutrient, last.pass, doses))
