@@ -275,9 +275,7 @@ fn read_allowed(cell: Str, products: [Text]) -> Set<Text> {
 
   typed = names_in(cell)
   var allowed = Set<Text>()
-  for at, each in typed {
-    invariant are_typed(allowed, typed[..at], products)
-
+  for each in typed {
     name = find_name(products, each)
       else fail Invalid { message: "products.csv has no product named {each}" }
     _ = allowed.add(name)

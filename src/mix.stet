@@ -393,9 +393,10 @@ pub fn choose(
 
   var doses = List<Dose>()
   for at in 0..passes.size {
+    // Each pass starts with those before it done, and with no dose of its own or of a later one.
     invariant are_sized_for(doses, products, passes, needs, caps)
-    invariant are_passes_done(at, doses, products, passes, needs)
-    invariant every dose in doses { dose.pass < at }
+      and are_passes_done(at, doses, products, passes, needs)
+      and every dose in doses { dose.pass < at }
 
     add_pass(edit doses, at, products, passes, needs, caps)
   }

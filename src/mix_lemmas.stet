@@ -10,11 +10,6 @@ proof fn turn_is_kept(
 ) {
   require next.pass >= pass, has_had_turn(product, pass, doses, needs)
   claim has_had_turn(product, pass, doses + [next], needs)
-
-  prove spread_before(doses + [next], pass, product.target)
-    == spread_before(doses, pass, product.target)
-  prove spread_before(doses + [next], pass + 1, product.target)
-    >= spread_before(doses, pass + 1, product.target)
 }
 
 proof fn passes_stay_done(
@@ -27,16 +22,6 @@ proof fn passes_stay_done(
 ) {
   require next.pass >= count, are_passes_done(count, doses, products, passes, needs)
   claim are_passes_done(count, doses + [next], products, passes, needs)
-
-  prove every at in 0..count {
-    every product in products {
-      if has_had_turn(product, at, doses, needs) {
-        has_had_turn(product, at, doses + [next], needs)
-      }
-    }
-  } by {
-    turn_is_kept(product, at, doses, next, needs)
-  }
 }
 
 proof fn bound_stays_full(
@@ -51,8 +36,6 @@ proof fn bound_stays_full(
 
   if dose.cut_by is some(bound) {
     prove spread(doses + [next], bound.nutrient) >= spread(doses, bound.nutrient)
-    prove spread_in(doses + [next], dose.pass, bound.nutrient)
-      >= spread_in(doses, dose.pass, bound.nutrient)
   }
 }
 
@@ -91,10 +74,6 @@ proof fn stay_sized(
   prove every dose in doses { is_blamed_bound_full(dose, all, passes, caps) } by {
     bound_stays_full(dose, doses, next, passes, caps)
   }
-
-  prove are_by_pass(all)
-  prove every at in 0..=doses.size { identical(all[..at], doses[..at]) }
-  prove every at, dose in all { is_sized_for(dose, all[..at], products, passes, needs, caps) }
 }
 
 // If a nutrient is left short, each pass tried all its products for it and they were cut, unless
@@ -137,23 +116,5 @@ pub proof fn why_short(
     prove is_called_for(dose, doses[..at], needs)
     prove is_cut_only_by_bound(dose, doses[..at], passes, caps)
     prove spread(doses[..at + 1], nutrient) <= spread(doses, nutrient)
-  }
-}
-
-// A dose that's spread and cut leaves under a step of room, whatever comes after it.
-pub proof fn room_only_shrinks(doses: [Dose], at: Int, passes: [Pass], caps: Map<Text, Figure>) {
-  require 0 <= at < doses.size, is_cut_no_deeper(doses[at], doses[..at], passes, caps)
-
-  spec dose = doses[at]
-  claim if dose.rate > 0 and dose.cut_by is some(bound) {
-    room_under(bound, dose.pass, doses, passes, caps) is some(room)
-      and room < step_gives(dose, bound.nutrient)
-  }
-
-  if dose.cut_by is some(bound) {
-    spec given = dose.rate.units * label_units(dose.product, bound.nutrient)
-    prove spread(doses[..at], bound.nutrient) + given <= spread(doses, bound.nutrient)
-    prove spread_in(doses[..at], dose.pass, bound.nutrient) + given
-      <= spread_in(doses, dose.pass, bound.nutrient)
   }
 }

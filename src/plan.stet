@@ -229,8 +229,6 @@ pub proof fn plan_does_no_harm(plan: Plan) {
         room_under(bound, dose.pass, doses, plan.field.passes(), plan.field.caps) is some(room)
           and is_slight(room, dose)
       }
-    } by {
-      mix.room_only_shrinks(doses, at, plan.field.passes(), plan.field.caps)
     }
   }
 }
@@ -337,8 +335,6 @@ pub proof fn planned_rate_is_the_doses(plan: Plan) {
       }
     }
   }
-
-  doses_are_sized(plan)
 }
 
 // Returns the pounds of a product that the whole field takes.

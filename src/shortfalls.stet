@@ -1,6 +1,6 @@
 // Finds what a field's plan leaves its crop short of, and why.
 import ./mix { Bound, Dose }
-import ./plan { Balance, Plan, doses_are_sized, is_cut_short, shortfalls_are_cut }
+import ./plan { Balance, Plan, is_cut_short, shortfalls_are_cut }
 import ./units { Pounds, show }
 
 // `pass` is the name of the last pass that tried a product for the nutrient.
@@ -70,7 +70,6 @@ fn cause_for(balance: Balance, plan: Plan, doses: [Dose]) -> Cause {
     is_true_cause(result, balance.nutrient, plan)
   }
 
-  proof doses_are_sized(plan)
   (nutrient, field) = (balance.nutrient, plan.field)
   last = doses.last_where(dose => dose.product.target == nutrient)
     else return if field.schedule is none { :no_product } else { :not_scheduled }
@@ -81,9 +80,7 @@ fn bounds_that_cut(nutrient: Str, pass: Size, doses: [Dose]) -> List<Bound> {
   claim are_to_blame(result, nutrient, pass, doses)
 
   var bounds = List<Bound>()
-  for at, dose in doses {
-    invariant are_to_blame(bounds, nutrient, pass, doses[..at])
-
+  for dose in doses {
     if dose.product.target == nutrient and dose.pass == pass and dose.cut_by is some(bound) {
       _ = bounds.push_unique(bound)
     }
