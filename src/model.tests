@@ -673,7 +673,7 @@ pub fn World.check(self, summary: Str, page: fn(Str) -> Text) {
   expect summary == expected_summary
 }
 
-test "the printed sheets, orders and summary match the model" (world: World) {
+fn check_in_memory(world: World) {
   csv = world.tables()
   tables =
     county.read(csv["county"], csv["products"], csv["advice"], csv["credits"], csv["passes"].bytes)
@@ -687,4 +687,25 @@ test "the printed sheets, orders and summary match the model" (world: World) {
 
   expect pages.size == world.plots.size + Set.of(world.plots.map(plot => plot.owner)).size
   world.check(built.summary, path => pages[path])
+}
+
+test "the printed sheets, orders and summary match the model" (world: World) {
+  check_in_memory(world)
+}
+
+// Crumbs and slivers take several products, and a full need that a `near` limit almost meets, which
+// few worlds have by chance.
+test "the pages match the model when every field is in passes, with every product" (world: World) {
+  plots = world.plots.map(plot => Plot {
+    ..plot,
+    is_oats: false,
+    test: :recent,
+    level: plot.level % 16,
+    history: [],
+    beans_years_ago: 0,
+    schedule: plot.schedule else 0,
+  })
+
+  listed = world.listed + Bag.all.map(bag => Listing { bag, change: none })
+  check_in_memory(World { ..world, plots, listed })
 }
