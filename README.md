@@ -18,7 +18,7 @@ That reads the tables in `example/`, writes `sheets/FARM/field-NAME.txt` and `sh
 Each run replaces the whole output folder, and refuses one that holds anyone else's files, or a sheet that's been edited, copied or renamed. **Keep your own files elsewhere,** since one that's saved there in a run's last moment is lost. It exits with 1 for mistakes in the tables, which it lists by row, with 2 for a wrong option or a file that can't be read, and with 3 if the output can't be written.
 
 ## The tables
-Copy `example/`, **whose figures are made up**, and edit its six files in a spreadsheet. Save them as CSV UTF-8. Any file may also have a `notes` column. Nutrient amounts are in pounds per acre.
+Copy `example/`, **whose figures are made up**, and edit its six files in a spreadsheet. Save them as CSV UTF-8. A seventh, passes.csv, is optional. Any file may also have a `notes` column. Nutrient amounts are in pounds per acre.
 
 | File | Columns | Rows |
 |-|-|-|
@@ -26,12 +26,13 @@ Copy `example/`, **whose figures are made up**, and edit its six files in a spre
 | products.csv | `product`, `for`, `bag_lb`, and the percent of each nutrient | In your order of preference. `for` is the nutrient that you'd choose the product for. Add a column, such as `S`, to plan another nutrient. |
 | advice.csv | `crop`, `nutrient`, `soil`, `from`, `rate` | One for each band of the soil reading that `soil` names. A band runs up to the next `from`, and the lowest starts at 0. Leave both blank for a flat rate. Each crop needs a rate for every nutrient, even if it's 0. |
 | credits.csv | `source`, `unit`, `years_ago`, and the pounds of each nutrient per unit | One for each year that a manure or a bean crop still counts. It has faded out after its last row. |
-| fields.csv | `farm`, `field`, `acres`, `crop`, `test_date`, `soil_P` and so on for each reading, and optionally `cap_N` and so on | One for each field. A blank cap means no cap. |
+| fields.csv | `farm`, `field`, `acres`, `crop`, `test_date`, `soil_P` and so on for each reading, and optionally `schedule`, and `cap_N` and so on | One for each field. A blank cap means no cap, and a blank schedule means everything at once. |
 | history.csv | `farm`, `field`, `year`, `source`, `amount` | `amount` is units per acre, so 1 for a bean crop. `year` is a crop year, so manure from fall 2026 for the 2027 crop is 2027. |
+| passes.csv | `schedule`, `pass`, `products`, and optionally `limit_N` and so on | One for each trip over a field. See [Schedules](#schedules). |
 
 List a phosphate blend, such as DAP, ahead of a blend that's chosen for N, such as ammonium sulfate. An earlier blend doesn't make room for a later one, so the other way round it can fill the N cap and leave the field with no phosphate.
 
-Names and headings match whatever their case, their spacing, or the style of their quotes and dashes. **Any other misspelling makes a new farm or source.** If a row of fields.csv has OBrien for O'Brien, that field gets an order of its own, so check the farms in the summary. If a row of credits.csv misspells its source, that year is missing from the real one, and may read as faded out.
+Names and headings match whatever their case, their spacing, or the style of their quotes and dashes. **Any other misspelling makes a new farm, source or schedule.** If a row of fields.csv has OBrien for O'Brien, that field gets an order of its own, so check the farms in the summary. If a row of credits.csv misspells its source, that year is missing from the real one, and may read as faded out. If a row of passes.csv misspells its schedule, that pass is missing from the real one.
 
 ## How a sheet is worked out
 1. A soil test that's missing, undated, too old, dated in the future or without a reading that the crop needs gets a request for a new one, and no rates.
@@ -40,25 +41,53 @@ Names and headings match whatever their case, their spacing, or the style of the
 4. If that rate would break any cap, it's cut to the most of those steps that fit, and the next product for that nutrient is tried. What remains is shown as a shortfall. A cap limits the fertilizer alone, and credits don't count against it.
 5. The farm's pounds of each product are added up exactly, and then rounded up to whole bags.
 
+## Schedules
+A schedule splits a field's fertilizer into passes. This passes.csv says "up to 30 lb of N at planting, and up to 100 more as sidedress":
+
+    schedule,pass,products,limit_N
+    Split,Planting,DAP;Potash;Urea,30
+    Split,Sidedress,UAN,100
+
+A schedule's passes go in the order of their rows. `products` lists those that the pass may use, between semicolons, and blank means all. A limit is the most lb/acre of that nutrient from all of the pass's products together, and blank means no limit. So for "the rest as sidedress", leave the last limit blank.
+
+To use a schedule, put its name in the field's `schedule` column. `example-passes/` does that for two of its three fields:
+
+    out/fertilizer-sheets example-passes sheets --date 2027-03-15
+
+That prints:
+
+    Ash: 3 sheets
+      North: N is 30.6 lb/acre short, because of the Sidedress limit on N.
+
+North's sheet says what to spread in each pass, and shows each pass's limits, what it supplies and its arithmetic. The order still rounds each product to bags once. It also has the exact pounds to deliver for each pass name, with the fields that have no schedule under "Any time".
+
+1. Passes are sized in turn, each for what the earlier ones left, by steps 3 and 4 above, as if products.csv held only its products. **An earlier pass doesn't make room for a later one,** so early urea can fill the N cap and keep out a later DAP.
+2. A cap covers all passes together. A limit cuts a rate as a cap does, and if both allow the same steps, the cap is blamed.
+3. A second product for a nutrient is left out if what cut the first cuts it to under 1 lb/acre of that nutrient. That holds for a limit within its pass, and for a cap across passes, even for the same product.
+4. Nobody makes a trip for a crumb. A pass skips the products for a nutrient if one was cut in an earlier pass, and under 1% of that need is left. That's shown as a shortfall.
+5. A shortfall blames what cut its products in the last pass that tried any.
+
 ## What's proved and what's tested
-These are proved of every field's plan, which is what its sheet and the order are written from:
-- Its products together never supply more of a nutrient than the field's cap.
+These are proved of every field's plan, which is what its sheet and the order are written from. A field with no schedule counts as one pass, with every product and no limits.
+- Its products, in all passes together, never supply more of a nutrient than the field's cap.
+- No pass supplies more of a nutrient than its limit, or has a product that it doesn't allow.
 - It has rates exactly when the soil test is current and has the readings that the crop needs. The reason that a request gives is only tested.
 - Each need is the table's rate for the soil's band, less the field's credits and never below 0.
-- Each product is one of yours, is used once, and is for a need that the products before it left open. Its rate is a whole number of steps, and is the fewest that cover that need, unless a cap cuts it.
+- Each product is one of yours, is used at most once in a pass, and is for a need that the products before it left open. Its rate is a whole number of steps, and is the fewest that cover that need, unless a cap or a limit cuts it.
 - Rounding up adds less than 1% to a rate, or less than 0.01 lb/acre.
-- Products take their turns in your order, with the one-nutrient ones last as above. One is used only if a cap cut each that you prefer for its nutrient.
-- A rate is cut only if it would break a cap, and then to the most whole steps that fit. The one exception is that a second product for a nutrient may be left out if the cap that cut the first keeps it from giving 1 lb/acre. That it always is left out then is only tested.
-- A cap that's blamed for a cut is full. It has no room for one more step of that product, or of one that's being spread for the same nutrient.
-- Each shortfall is exactly what the products leave of the need, and there is one only if a cap cut every product for that nutrient.
+- Passes take their turns in order. Within one, its products go in your order, with the one-nutrient ones last as above, and one is used only if each of them that you prefer for its nutrient was cut.
+- A pass skips a nutrient that's still needed exactly when a product for it was cut in an earlier pass, and under 1% of the need is left as it starts.
+- A rate is cut only if it would break a cap or its pass's limit, and then to the most whole steps that fit. The one exception is that a second product for a nutrient may be left out if the cap or limit that cut the first keeps it from giving 1 lb/acre. That it always is left out then is only tested.
+- A cap or a limit that's blamed for a cut is full. It has no room for one more step of that product, or of one that it also cut and that's being spread for the same nutrient. A limit is blamed only if every cap had room for a step more than is spread.
+- Each shortfall is exactly what the products leave of the need. There is one only if, in each pass that didn't skip the nutrient, every product that the pass allows for it was cut.
 
 These are proved of the rest of a run:
-- A farm's order has every product that its plans say to spread, and no other, in the fewest whole bags that hold their total. What's left over is exact.
-- Every shortfall, however small, and every field that's left out, is in the list of warnings. A shortfall is blamed on just the caps that cut its products, or on having no product only if you list none. Putting them on the pages and in the summary is only tested.
+- A farm's order has every product that its plans say to spread in any pass, and no other, in the fewest whole bags that hold their total. What's left over is exact. The pounds to deliver for each pass name are only tested.
+- Every shortfall, however small, and every field that's left out, is in the list of warnings. A shortfall is blamed on just the caps and limits that cut its products in the last pass that tried any, or on having no product only if you list none, or its schedule allows none. Putting them on the pages and in the summary is only tested.
 - The plans use the county's products and `test_valid_months`, and the day that you gave. Credits come from their source's row for that day's year. Finding today's date is only tested.
-- In a row that's accepted, the acres, caps, soil readings, test date, percents, bag weight, and a history entry's year and amount are what its cells say. None is dropped, and none is made up for a blank cell. The crop and the source are the ones that it names. Splitting a file into rows and cells, deciding which names and headings are the same, accepting every good row, gathering the rows into farms and tables, and reading the other columns are only tested.
+- In a row that's accepted, the acres, caps, limits, soil readings, test date, percents, bag weight, and a history entry's year and amount are what its cells say. None is dropped, and none is made up for a blank cell. The crop, the source, the schedule and a pass's products are the ones that it names. Splitting a file into rows and cells and a cell at its semicolons, deciding which names and headings are the same, accepting every good row, gathering the rows into farms, schedules and tables, and reading the other columns are only tested.
 - Only the save changes any file, and it changes nothing until its check of that same output folder has passed. What that check refuses is only tested.
 
 The proofs are about runs that finish. That no two products share a name, and that no crop has two rules for a nutrient, is checked on every run.
 
-The wording and numbers on the pages, and the files' names, are only tested. A slow model checks each line of arithmetic, the warnings and the summary on generated farms, both in memory and through the command, and other tests have long tables. Names are tested in generated mixes of case, spacing, quotes and dashes. Saving is tested with generated copies and edits of the sheets, simulated crashes, disk failures, two runs at once, and a file that's saved in the output folder while the pages are being written. One that's saved there in the last moment, as the new pages are flushed to the disk, is lost. `test/run.sh` runs the built program on 5,000 fields.
+The wording and numbers on the pages, including which pass a product is printed under, and the files' names, are only tested. A slow model checks each line of arithmetic, the warnings and the summary on generated farms and schedules, both in memory and through the command, and other tests have long tables. Names are tested in generated mixes of case, spacing, quotes and dashes. Saving is tested with generated copies and edits of the sheets, simulated crashes, disk failures, two runs at once, and a file that's saved in the output folder while the pages are being written. One that's saved there in the last moment, as the new pages are flushed to the disk, is lost. `test/run.sh` runs the built program on 5,000 fields, with passes and without.

@@ -7,6 +7,7 @@ import sim
 import ./model { World }
 
 const example = embed "../example/"
+const example_passes = embed "../example-passes/"
 
 const this_spring = "in out --date 2027-03-15"
 const much_later = "in out --date 2031-03-15"
@@ -42,6 +43,15 @@ test "the example gives a sheet for each field and an order for each farm" with 
     expect text_of("out/alder-creek/field-back-hill.txt").starts_with("SOIL TEST REQUEST")
     expect text_of("out/alder-creek/order.txt").contains("9,256.5 lb / 50 lb a bag = 186 bags")
     expect text_of("out/novak-brothers/order.txt").contains("7,686 lb / 50 lb a bag = 154 bags")
+  })
+}
+
+test "the example of passes prints what README.md says" with scenarios {
+  scenarios.run(main, autostart: false, () => {
+    for (name, bytes) in example_passes { write_file("in/{name}", bytes) }
+    expect run_command(this_spring) == CommandResult {
+      stdout: "Ash: 3 sheets\n  North: N is 30.6 lb/acre short, because of the Sidedress limit on N.\n",
+    }
   })
 }
 

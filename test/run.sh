@@ -29,3 +29,14 @@ test "$(ls -A | tr '\n' ' ')" = 'sheets summary tables '
 
 # Each acre takes (150 - 40 - 18) / 46% = 200 lb of urea.
 grep -qF '100,100 lb / 50 lb a bag = 2,002 bags' sheets/farm-7/order.txt
+
+# The same fields in three passes take 50, 100 and 50 lb of that urea, and the order is no larger.
+printf 'schedule,pass,products,limit_N\nS,Early,,41\nS,Side,Urea,46\nS,Late,Urea,\n' > tables/passes.csv
+sed '1s/$/,schedule/; 2,$s/$/,S/' tables/fields.csv > scheduled
+mv scheduled tables/fields.csv
+"$PROGRAM" tables sheets > summary
+
+test "$(grep -c ': 50 sheets$' summary)" = 100
+test "$(wc -l < summary)" -eq 100
+grep -qF '100,100 lb / 50 lb a bag = 2,002 bags' sheets/farm-7/order.txt
+grep -A2 '^TO DELIVER: Side$' sheets/farm-7/order.txt | grep -q 'Urea  *50,050$'

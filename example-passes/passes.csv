@@ -1,0 +1,3 @@
+schedule,pass,products,limit_N
+Split,Planting,DAP;Potash;Urea,30
+Split,Sidedress,UAN,100
