@@ -234,7 +234,7 @@ pub proof fn plan_does_no_harm(plan: Plan) {
 }
 
 // The rules that don't depend on the needs.
-pub proof fn doses_are_sized(plan: Plan) {
+proof fn doses_are_sized(plan: Plan) {
   claim if plan.outcome is :rates(_, doses) {
     mix.are_by_pass(doses) and every at, dose in doses {
       mix.is_from(dose, plan.season.products, plan.field.passes())
