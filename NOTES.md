@@ -1,8 +1,8 @@
 # Notes
 
 ## Open questions about the spec
-- **Should a pass skip a crumb that no cut left?** Here it skips one only if a product for that nutrient was cut in an earlier pass, as the ticket says. If DAP at planting happens to supply all but 0.2 lb of the N, a sidedress pass still goes out for that 0.2 lb.
-- **Should a pass skip a crumb when it makes the trip anyway?** Here it does, even if it's spreading something for another nutrient.
+- **What if a cap or a limit has no room for a product's minimum?** The ticket says to raise a rate from half the minimum, but rules 1 and 10 come first. Here the product isn't spread, even if its rate before the raise would fit. The same goes for a larger rate that's cut to under the minimum. Both count as a cut to 0, so the shortfall blames the cap or the limit, and a later pass may skip a crumb.
+- **Should a cut stop at a minimum that isn't a whole step?** Here it does, if the minimum fits and no whole step above it does. With steps of 1 lb, a minimum of 25.25 and room for 25.5, the sheet says 25.25, and not nothing.
 
 ## Rules that must always hold
 1. No sheet tells me to spread more of a nutrient than my field's cap, counting every product that contains it, in all my passes together.
@@ -12,16 +12,21 @@
 5. My farm's order covers what its sheets add up to, over every pass, with less than one bag of each product left over.
 6. A run never leaves me a mix of old and new sheets, and never deletes a file that it didn't write or that I've edited, apart from a Mac's .DS_Store, empty folders, and a file that's saved in the output folder in the run's last moment, after its last look there.
 7. The style of a quote or a dash never makes another name, in any table.
-8. Rounding up adds less than one step to a rate.
+8. Rounding up adds less than one step to a rate. A raise to the product's minimum isn't rounding.
 9. The program can change only its output folder, and gets no access to the folder that holds it, where the tables often are.
 10. No pass tells me to spread more of a nutrient than its limit, or a product that it doesn't allow.
+11. No sheet tells me to spread a product at less than its minimum, in any pass.
+12. Whatever a left-out product leaves of my need is shown.
 
 ## Other rules that a user would notice
 - The county states how long a soil test is good, with no default. A test is good through the same day of the month, `test_valid_months` later, or that month's last day if it's shorter.
 - A field with no usable test gets no flat rates either.
 - A cap limits the fertilizer alone, and credits don't count against it.
 - "Rounded up once" means that a farm's order adds up the exact pounds on its sheets, and then rounds to bags.
-- A rate's step goes by its exact rate, before any rounding or cap. So a product whose exact rate is 300 is left out if a cap has room for only 0.04 lb of it.
+- A rate's step goes by its exact rate, before any rounding or cap. So a product with no minimum, whose exact rate is 300, is left out if a cap has room for only 0.04 lb of it.
+- A product's `min_rate` holds in each pass, and blank or 0 means none. A rate that's under it, once rounded up, is raised to exactly the minimum if it's at least half of that. Otherwise the product is left out, whatever room the caps and limits have, and that isn't a cut.
+- If several caps and limits have no room for a minimum, the one that allows the fewest steps is blamed, as for any cut.
+- A sheet's arithmetic shows the minimum of each product that has one, even where it changes nothing.
 - Figures on the sheets, the orders and the summary are exact, with as many decimals as they take and no trailing zeros. A sheet says "rounded up" or "rounded down" only where it was.
 - Rounding down can leave a shortfall of less than one step gives, even when the cap equals the need. It's shown like any other.
 - The sliver rule: a second product for a nutrient isn't used if the same cap or limit that cut the first one cuts it to under 1 lb/acre of that nutrient. That holds for a limit within its pass, and for a cap across passes, even for the same product. It doesn't skip a product that fits uncut.
@@ -32,7 +37,8 @@
 - Passes are sized in turn, each for what the earlier ones left, as if products.csv held only its products. So the order within a `products` cell doesn't matter. An earlier pass doesn't make room for a later one.
 - A limit cuts a rate as a cap does, and credits don't count against it. If both allow the same steps, the cap is the one that cut it, for the sliver rule too.
 - A pass skips the products for a nutrient if one was cut in an earlier pass, even to 0, and under 1% of that need is left as the pass starts. What its other products supply of that nutrient still counts.
-- A shortfall blames what cut its products in the last pass that tried any, with caps first. A pass that skipped them didn't try them. If no pass has a product for it, it blames the schedule, even if products.csv has none either.
+- A pass skips a crumb only after a cut, and does so even if it makes the trip anyway for another nutrient.
+- A shortfall blames what cut its products in the last pass that tried any, with caps first. It says "too little to spread" only if that pass cut none, and left them all out as under half their minimums. A pass that left a product out tried it, but a pass that skipped a crumb didn't. If no pass has a product for it, it blames the schedule, even if products.csv has none either.
 - An order shows pounds by pass name if any of the farm's sheets has a schedule. A soil test request isn't a sheet, and shows no schedule. Passes of different schedules whose names match are added together, and fields with no schedule count as a pass named "Any time". The names are spelled and ordered as they first come on the farm's sheets.
 - In passes.csv, an unknown product, a blank schedule or pass, and a pass that's repeated within a schedule are mistakes, even if no field has that schedule. In `products`, a spare semicolon or a repeated product is harmless, but semicolons alone are a mistake. A product whose name has a semicolon can't be listed there.
 - Any mistake in the tables stops the whole run, and the earlier sheets stay. A run lists the mistakes of the first file that has any.
