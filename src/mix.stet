@@ -13,6 +13,7 @@ pub data Product {
   target: Text,                  // The nutrient that the product is chosen for.
   contents: Map<Text, Percent>,  // By nutrient.
   bag_pounds: PositiveFigure,
+  min_rate: Figure = 0,  // The least that can be spread in one pass, in pounds per acre.
 } where contents.get(target) is some(percent) and percent > 0
 
 // The adviser's products, in order of preference. An order tells them apart by name.
@@ -31,7 +32,7 @@ pub data Dose {
   pass: Size,       // The position of its pass in the field's schedule.
   lacking: Need,    // What was still needed of the product's target nutrient.
   full_rate: Rate,  // The rate that covers `lacking`.
-  rate: Rate,       // The rate to spread, which may be cut to 0.
+  rate: Rate,       // The rate to spread, after any raise or cut. It's 0 if the product isn't used.
   cut_by: Bound?,
 }
 
@@ -41,6 +42,11 @@ pub fn Product.supplies(self, nutrient: Str, rate: Rate) -> Pounds {
 
   percent = @contents.get(nutrient) else return 0
   Pounds.units(rate.units * percent.units)
+}
+
+// Returns the rate to spread in place of this one, where no cap or limit is in the way.
+pub fn Product.spreadable(self, rate: Rate) -> Rate {
+  if rate * 2 < @min_rate { 0 } else { max(rate, @min_rate) }
 }
 
 pub fn Dose.supplies(self, nutrient: Str) -> Pounds { @product.supplies(nutrient, @rate) }
@@ -520,7 +526,8 @@ fn sizing_order(products: [Product], pass: Pass) -> List<Size> {
   first + last
 }
 
-// A need rounds the rate up to a whole step, and a cap or a limit rounds it down.
+// A need rounds the rate up to a whole step, the product's minimum may raise it or leave it out,
+// and then a cap or a limit rounds it down.
 fn size_dose(
   product: Product,
   pass: Size,
@@ -547,58 +554,69 @@ fn size_dose(
   }
 
   step = step_for(product, lacking)
-  full_steps = lacking.units.ceil_div(product.supplies(product.target, step).units)
-  var steps = full_steps, cut_by: Bound? = none
+  full_rate = step * lacking.units.ceil_div(product.supplies(product.target, step).units)
+  wanted = product.spreadable(full_rate)
+  var rate = wanted, cut_by: Bound? = none
   for nutrient, cap in caps {
-    invariant 0 <= steps <= full_steps and (cut_by is none) == (steps == full_steps)
+    invariant rate <= wanted and (cut_by is none) == (rate == wanted)
     invariant if cut_by is some(bound) {
       bound.pass is none
         and room_under(bound, pass, earlier, passes, caps) is some(left)
-        and (steps + 1) * (step.units * label_units(product, bound.nutrient)) > left
+        and (rate.units + step.units) * label_units(product, bound.nutrient) > left
     }
 
     invariant every name, most in caps {
       _rest.has(name)
-        or spread(earlier, name) + steps * (step.units * label_units(product, name))
-          <= most.units * 10_000
+        or spread(earlier, name) + rate.units * label_units(product, name) <= most.units * 10_000
     }
 
-    per_step = product.supplies(nutrient, step)
     room = pounds(cap) - supplied(earlier, nutrient)
-    if per_step * steps > room {
-      steps = room.units / per_step.units
+    if product.supplies(nutrient, rate) > room {
+      rate = most_that_fits(product, step, nutrient, room)
       cut_by = Bound { nutrient, pass: none }
     }
   }
 
   // The limits go second, so that one takes the blame only if it allows fewer steps than the caps.
   limits = passes[pass].limits
-  spec under_caps = steps
+  spec under_caps = rate
   for nutrient, limit in limits {
-    invariant 0 <= steps <= under_caps and (cut_by is none) == (steps == full_steps)
+    invariant rate <= under_caps and (cut_by is none) == (rate == wanted)
     invariant if cut_by is some(bound) {
-      (bound.pass is none or steps < under_caps)
+      (bound.pass is none or rate < under_caps)
         and room_under(bound, pass, earlier, passes, caps) is some(left)
-        and (steps + 1) * (step.units * label_units(product, bound.nutrient)) > left
+        and (rate.units + step.units) * label_units(product, bound.nutrient) > left
     }
 
     invariant every name, most in limits {
       _rest.has(name)
-        or spread_in(earlier, pass, name) + steps * (step.units * label_units(product, name))
+        or spread_in(earlier, pass, name) + rate.units * label_units(product, name)
           <= most.units * 10_000
     }
 
-    per_step = product.supplies(nutrient, step)
     room = pounds(limit) - supplied_in(earlier, pass, nutrient)
-    if per_step * steps > room {
-      steps = room.units / per_step.units
+    if product.supplies(nutrient, rate) > room {
+      rate = most_that_fits(product, step, nutrient, room)
       cut_by = Bound { nutrient, pass }
     }
   }
 
-  if cut_by is some(bound) and is_sliver(product, step * steps, bound, earlier) { steps = 0 }
+  if cut_by is some(bound)
+      and (rate < product.min_rate or is_sliver(product, rate, bound, earlier)) {
+    rate = 0
+  }
 
-  Dose { product, pass, lacking, full_rate: step * full_steps, rate: step * steps, cut_by }
+  Dose { product, pass, lacking, full_rate, rate, cut_by }
+}
+
+// Rounds down to a whole step, but not past a minimum that fits.
+fn most_that_fits(product: Product, step: Rate, nutrient: Str, room: Pounds) -> Rate {
+  rate = step * (room.units / product.supplies(nutrient, step).units)
+  if rate < product.min_rate and product.supplies(nutrient, product.min_rate) <= room {
+    return product.min_rate
+  }
+
+  rate
 }
 
 // Smaller rates have finer steps. Comparing what a rate would supply keeps this exact.

@@ -1,5 +1,5 @@
 import ./passes { any_time }
-import ./samples { dap, pass, potash, product, tsp, urea }
+import ./samples { at_least, dap, pass, potash, product, tsp, urea }
 import ./units { show }
 
 // A bar comes between one pass and the next.
@@ -203,4 +203,71 @@ test "a pass that skips one nutrient still spreads the others" {
   passes = [pass("Early", ["Urea"], [("N", 46)]), pass("Late")]
   expect rates([urea(), potash()], [("N", 46.1), ("K", 60)], [], passes)
     == "Urea 100 (limit N) | Potash 100"
+}
+
+test "a rate that rounds up to half its minimum is raised, and a smaller one is left out" {
+  products = [at_least(50, potash())]
+  expect rates(products, [("K", 14.94)]) == "Potash 0"
+  expect rates(products, [("K", 14.95)]) == "Potash 50"
+  expect rates(products, [("K", 30)]) == "Potash 50"
+  expect rates(products, [("K", 30.01)]) == "Potash 50.1"
+}
+
+test "neither a minimum nor its half is rounded" {
+  expect rates([at_least(25.25, dap())], [("P", 9.2)]) == "DAP 25.25"
+  expect rates([at_least(10.01, potash())], [("K", 3)]) == "Potash 0"
+  expect rates([at_least(10.01, potash())], [("K", 3.001)]) == "Potash 10.01"
+}
+
+test "everything in a raised product counts" {
+  expect rates([at_least(100, dap()), urea()], [("N", 64), ("P", 30)]) == "DAP 100, Urea 100"
+}
+
+test "the next product takes over from one that's left out" {
+  expect rates([at_least(100, dap()), tsp()], [("P", 9)]) == "DAP 0, TSP 20"
+}
+
+test "leaving a product out isn't a cut, so a later pass goes out for the crumb" {
+  products = [dap(), at_least(40, urea()), product("Weak", [("N", 10)])]
+  passes = [pass("Early", ["DAP", "Urea"]), pass("Late")]
+  expect rates(products, [("N", 18.1), ("P", 46)], [], passes) == "DAP 100, Urea 0 | Urea 0, Weak 1"
+}
+
+test "a product that's left out isn't cut, even if its cap is full" {
+  expect rates([at_least(50, potash())], [("K", 3)], [("K", 0)]) == "Potash 0"
+}
+
+test "a raise never breaks a cap or a limit" {
+  products = [at_least(100, dap()), tsp()]
+  expect rates(products, [("P", 27)], [("N", 18)]) == "DAP 100"
+  expect rates(products, [("P", 27)], [("N", 17.99)]) == "DAP 0 (cap N), TSP 60"
+  expect rates(products, [("P", 27)], [], [pass("Only", [], [("P", 45.99)])])
+    == "DAP 0 (limit P), TSP 60"
+}
+
+test "a cut leaves the minimum or nothing, even if the minimum isn't a whole step" {
+  products = [at_least(25.25, potash())]
+  expect rates(products, [("K", 90)], [("K", 15.6)]) == "Potash 26 (cap K)"
+  expect rates(products, [("K", 90)], [("K", 15.59)]) == "Potash 25.25 (cap K)"
+  expect rates(products, [("K", 90)], [("K", 15.15)]) == "Potash 25.25 (cap K)"
+  expect rates(products, [("K", 90)], [("K", 15.14)]) == "Potash 0 (cap K)"
+}
+
+test "the tightest bound that has no room for a minimum is blamed, and the cap on a tie" {
+  products = [at_least(25.25, potash())]
+  passes = [pass("Only", [], [("K", 15)])]
+  expect rates(products, [("K", 90)], [("K", 15.15)], passes) == "Potash 0 (limit K)"
+  expect rates(products, [("K", 90)], [("K", 15.14)], passes) == "Potash 0 (cap K)"
+  expect rates([at_least(50, potash())], [("K", 90)], [("K", 20)], passes) == "Potash 0 (limit K)"
+}
+
+test "a minimum holds in each pass" {
+  passes = [pass("Early", [], [("N", 20)]), pass("Late", [], [("N", 46)]), pass("Last")]
+  expect rates([at_least(50, urea())], [("N", 60)], [], passes)
+    == "Urea 0 (limit N) | Urea 100 (limit N) | Urea 50"
+}
+
+test "the largest minimum fits, with the strongest product" {
+  pure = at_least(100_000, product("Pure", [("N", 100)]))
+  expect rates([pure], [("N", 50_000)]) == "Pure 100,000"
 }

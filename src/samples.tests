@@ -18,6 +18,8 @@ pub fn dap() -> Product { product("DAP", [("P", 46), ("N", 18)]) }
 pub fn tsp() -> Product { product("TSP", [("P", 45)]) }
 pub fn potash() -> Product { product("Potash", [("K", 60)]) }
 
+pub fn at_least(min_rate: Figure, plain: Product) -> Product { Product { ..plain, min_rate } }
+
 pub fn day(text: Str) -> Date { Date.parse(text) else panic("that isn't a date") }
 
 // The bands are out of order on purpose.
