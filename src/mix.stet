@@ -136,6 +136,11 @@ spec fn step_gives(dose: Dose, nutrient: Str) -> Int {
   step_units(dose) * label_units(dose.product, nutrient)
 }
 
+// The dose's rounded rate is under half its product's minimum, so none is spread. That isn't a cut.
+pub spec fn is_left_out(dose: Dose) -> Bool {
+  dose.full_rate.units * 2 < dose.product.min_rate.units and dose.rate == 0 and dose.cut_by is none
+}
+
 // Both rates are whole steps, and the full one is the exact rate rounded up.
 pub spec fn is_in_steps(dose: Dose) -> Bool {
   excess =

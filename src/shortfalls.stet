@@ -1,10 +1,10 @@
 // Finds what a field's plan leaves its crop short of, and why.
-import ./mix { Bound, Dose }
+import ./mix { Bound, Dose, is_left_out }
 import ./plan { Balance, Plan, is_cut_short, shortfalls_are_cut }
 import ./units { Pounds, show }
 
 // `pass` is the name of the last pass that tried a product for the nutrient.
-pub type Cause = no_product | not_scheduled | cut(pass: Text, bounds: List<Bound>)
+pub type Cause = no_product | not_scheduled | too_little | cut(pass: Text, bounds: List<Bound>)
 pub data Shortfall { nutrient: Text, amount: Pounds, cause: Cause }
 
 spec fn was_cut_by(bound: Bound, nutrient: Str, pass: Int, doses: [Dose]) -> Bool {
@@ -30,6 +30,13 @@ spec fn is_true_cause(cause: Cause, nutrient: Str, plan: Plan) -> Bool {
     :not_scheduled => plan.field.schedule is some(schedule) and every pass in schedule.passes {
       every product in plan.season.products {
         product.target != nutrient or not pass.allows(product.name)
+      }
+    }
+    :too_little => any last in doses {
+      last.product.target == nutrient and every dose in doses {
+        if dose.product.target == nutrient {
+          dose.pass < last.pass or (dose.pass == last.pass and is_left_out(dose))
+        }
       }
     }
     :cut(name, bounds) => bounds.size > 0 and any at, pass in plan.field.passes() {
@@ -73,7 +80,8 @@ fn cause_for(balance: Balance, plan: Plan, doses: [Dose]) -> Cause {
   (nutrient, field) = (balance.nutrient, plan.field)
   last = doses.last_where(dose => dose.product.target == nutrient)
     else return if field.schedule is none { :no_product } else { :not_scheduled }
-  :cut(field.passes()[last.pass].name, bounds_that_cut(nutrient, last.pass, doses))
+  bounds = bounds_that_cut(nutrient, last.pass, doses)
+  if bounds.is_empty() { :too_little } else { :cut(field.passes()[last.pass].name, bounds) }
 }
 
 fn bounds_that_cut(nutrient: Str, pass: Size, doses: [Dose]) -> List<Bound> {
@@ -93,6 +101,7 @@ pub fn Shortfall.describe(self) -> Text {
   cause = match @cause {
     :no_product => "no product is listed for it"
     :not_scheduled => "its schedule has no product for it"
+    :too_little => "that is too little to spread"
     :cut(pass, bounds) => "of {describe_bounds(pass, bounds)}"
   }
 

@@ -1,6 +1,6 @@
 import ./mix { Products }
 import ./plan { Field, Season }
-import ./samples { dap, north, pass, product, split, spring, tsp, urea }
+import ./samples { at_least, dap, north, pass, product, split, spring, tsp, urea }
 import ./units { Figure }
 
 // The field needs 160 lb of N and 46 lb of P.
@@ -62,4 +62,30 @@ test "a schedule with no product for a nutrient is blamed, whether or not one is
 test "a pass that skips a crumb isn't blamed for it" {
   expect phosphate(split([pass("Fall", ["TSP"], [("P", 45.9)]), pass("Spring", [], [("P", 0)])]))
     == "P is 0.1 lb/acre short, because of the Fall limit on P"
+}
+
+test "what a left-out product leaves is shown" {
+  expect described([dap(), at_least(619, urea())], [])
+    == ["N is 142 lb/acre short, because that is too little to spread"]
+}
+
+test "a cap that has no room for a raise is blamed" {
+  expect described([at_least(150, dap()), urea()], [("P", 50)])
+    == ["P is 46 lb/acre short, because of the cap on P"]
+}
+
+test "a cut takes the blame from a product that's left out before or after it" {
+  expect described([dap(), at_least(500, tsp())], [("N", 9)])[1]
+    == "P is 23 lb/acre short, because of the cap on N"
+  expect described([at_least(500, tsp()), dap()], [("N", 9)])[1]
+    == "P is 23 lb/acre short, because of the cap on N"
+}
+
+test "a pass that leaves a product out has tried it" {
+  products = [dap(), at_least(500, tsp())]
+  (cut, left_out) = (pass("Cut", ["DAP"], [("N", 9)]), pass("Left out", ["TSP"]))
+  expect phosphate(split([cut, left_out]), products)
+    == "P is 23 lb/acre short, because that is too little to spread"
+  expect phosphate(split([left_out, cut]), products)
+    == "P is 23 lb/acre short, because of the Cut limit on N"
 }
