@@ -204,16 +204,28 @@ fn add_doses(edit sheet: Page, field: Field, pass: Size, doses: [Dose]) {
       "{product.name}, for the {show(dose.lacking)} lb/acre of {product.target} still needed"
     )
     sheet.say("Rate: {division(dose.lacking, dose, product.target, dose.full_rate)}", indent: 4)
+    if product.min_rate > 0 { add_minimum(edit sheet, dose) }
     if dose.cut_by is some(bound) { add_cut(edit sheet, field, dose, bound, doses[..at]) }
 
-    for nutrient, percent in product.contents {
+    for nutrient, _ in product.contents {
       if dose.supplies(nutrient) == 0 { continue }
-      factors = "{show(dose.rate)} x {show(percent)}%"
-      sheet.say(
-        "Supplies {nutrient}: {factors} = {show(dose.supplies(nutrient))} lb/acre",
-        indent: 4,
-      )
+      sheet.say("Supplies {nutrient}: {multiplication(product, nutrient, dose.rate)}", indent: 4)
     }
+  }
+}
+
+fn add_minimum(edit sheet: Page, dose: Dose) {
+  sheet.say("Minimum: {show(dose.product.min_rate)} lb/acre", indent: 4)
+  rounded = show(dose.full_rate)
+  wanted = dose.product.spreadable(dose.full_rate)
+  if wanted == 0 {
+    sheet.say("{rounded} is under half of that, so this product is left out.", indent: 4)
+  } else if wanted > dose.full_rate {
+    raised = if dose.cut_by is none { "it's raised" } else { "it would be raised" }
+    sheet.say(
+      "{rounded} is at least half of that, so {raised} to {show(wanted)} lb/acre.",
+      indent: 4,
+    )
   }
 }
 
@@ -230,11 +242,24 @@ fn add_cut(edit sheet: Page, field: Field, dose: Dose, bound: Bound, earlier: [D
     "Room under the {nutrient} {kind}: {show(most)} - {show(used)} already supplied = {show(room)} lb/acre",
     indent: 4,
   )
-  if dose.rate == 0 {
+  product = dose.product
+  if product.supplies(nutrient, product.min_rate) > room {
+    takes = multiplication(product, nutrient, product.min_rate)
+    sheet.say("The minimum takes {takes}, so this product isn't used.", indent: 4)
+  } else if dose.rate == 0 {
     sheet.say("That's too little, so this product isn't used.", indent: 4)
+  } else if dose.rate == product.min_rate {
+    takes = multiplication(product, nutrient, dose.rate)
+    sheet.say("Cut to the minimum, which takes {takes}", indent: 4)
   } else {
     sheet.say("Cut to: {division(room, dose, nutrient, dose.rate)}", indent: 4)
   }
+}
+
+// Shows what a rate of the product gives of one of its nutrients.
+fn multiplication(product: Product, nutrient: Str, rate: Rate) -> Text {
+  factors = "{show(rate)} x {show(product.contents[nutrient])}%"
+  "{factors} = {show(product.supplies(nutrient, rate))} lb/acre"
 }
 
 // Shows how an amount of a nutrient became a rate of the dose's product.

@@ -1,5 +1,5 @@
 import ./advice { Advice, Band, Crop }
-import ./samples { day, manure, north, pass, split, spring, urea }
+import ./samples { at_least, dap, day, manure, north, pass, split, spring, urea }
 
 fn sheet_for(field: Field, season: Season = spring()) -> Text {
   write(Plan(field, season), "Ash Farm", "Pine County", season)
@@ -203,4 +203,44 @@ test "a pass with no product for a crumb has nothing to skip" {
 test "a schedule doesn't change a request for a soil test" {
   season = Season { ..spring(), date: day("2030-01-01") }
   expect sheet_for(split([pass("Planting")]), season) == sheet_for(north(), season)
+}
+
+// Returns the lines that follow the rounding, for urea that would be spread at 348 lb/acre.
+fn working(min_rate: Figure, caps: [(Text, Figure)] = []) -> List<Text> {
+  field = Field { ..north(), caps: Map.of_pairs(caps) }
+  sheet = sheet_for(field, Season { ..spring(), products: [at_least(min_rate, urea())] })
+  (_, some(rest)) = sheet.cut_text("Rate: 160 / 46% = 348 lb/acre, rounded up\n")
+    else panic("the minimum doesn't change the rounding")
+  rest.cut_text("\n\n").0.lines().map(line => Text(line.trim()))
+}
+
+test "a sheet shows the minimum, and the raise or the leaving out, after the rounding" {
+  expect working(348) == ["Minimum: 348 lb/acre", "Supplies N: 348 x 46% = 160.08 lb/acre"]
+  expect working(696) == [
+    "Minimum: 696 lb/acre",
+    "348 is at least half of that, so it's raised to 696 lb/acre.",
+    "Supplies N: 696 x 46% = 320.16 lb/acre",
+  ]
+  expect working(696.01)
+    == ["Minimum: 696.01 lb/acre", "348 is under half of that, so this product is left out."]
+}
+
+test "a sheet shows whether a cap has room for the minimum" {
+  expect working(400, [("N", 170)]) == [
+    "Minimum: 400 lb/acre",
+    "348 is at least half of that, so it would be raised to 400 lb/acre.",
+    "Room under the N cap: 170 - 0 already supplied = 170 lb/acre",
+    "The minimum takes 400 x 46% = 184 lb/acre, so this product isn't used.",
+  ]
+  expect working(50.5, [("N", 23.3)]) == [
+    "Minimum: 50.5 lb/acre",
+    "Room under the N cap: 23.3 - 0 already supplied = 23.3 lb/acre",
+    "Cut to the minimum, which takes 50.5 x 46% = 23.23 lb/acre",
+    "Supplies N: 50.5 x 46% = 23.23 lb/acre",
+  ]
+}
+
+test "what a raise adds is shown as above the need" {
+  expect sheet_for(north(), Season { ..spring(), products: [at_least(150, dap())] })
+    .contains("  Above the need        0    23\n")
 }
