@@ -65,11 +65,12 @@ fn read_settings(bytes: [u8]) -> (Text, Months) {
   rows[0]
 }
 
-// The columns of products.csv, apart from the fixed ones, are what names the county's nutrients.
+// The columns of products.csv, apart from the fixed ones and min_rate, name the county's nutrients.
 fn read_products(bytes: [u8]) -> (List<Text>, List<Product>) {
   fixed: List<Text> = ["product", "for", "bag_lb"]
   table = Table.parse("products.csv", bytes, fixed)
-  nutrients = table.columns.filter(column => find_name(fixed, column) is none)
+  others = fixed + ["min_rate"]
+  nutrients = table.columns.filter(column => find_name(others, column) is none)
   if nutrients.is_empty() { table.refuse(["add a column for each nutrient, such as N"]) }
   if not nutrients.all(nutrient => is_one_line(nutrient)) {
     table.refuse(["a heading has a line break or a control character"])
@@ -95,6 +96,13 @@ fn read_product(row: Row, nutrients: [Text]) -> Product {
   }
 
   claim if succeeds { row.says("bag_lb", result.bag_pounds) }
+  claim if succeeds {
+    if row.cell("min_rate") is none {
+      result.min_rate == 0
+    } else {
+      row.says("min_rate", result.min_rate)
+    }
+  }
 
   name = row.text("product")
   target = read_nutrient(row, "for", nutrients)
@@ -107,7 +115,9 @@ fn read_product(row: Row, nutrients: [Text]) -> Product {
     fail Invalid { message: "{name} is for {target}, but has none in it" }
   }
 
-  Product { name, target, contents, bag_pounds: row.positive_figure("bag_lb") }
+  bag_pounds = row.positive_figure("bag_lb")
+  min_rate: Figure = if row.has("min_rate") { row.figure("min_rate") } else { 0 }
+  Product { name, target, contents, bag_pounds, min_rate }
 }
 
 fn read_nutrient(row: Row, column: Str, nutrients: [Text]) -> Text {

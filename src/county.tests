@@ -84,6 +84,13 @@ test "a trace of a second nutrient is kept" {
   expect contents["N"] == 46 and contents["P"] == 0.01
 }
 
+test "a minimum isn't a nutrient, and is 0 if it's blank" {
+  (nutrients, products) =
+    read_products("product,for,Min_Rate,bag_lb,N\nA,N,125.25,50,46\nB,N,,50,32\nC,N,0,50,10")
+  expect nutrients == ["N"]
+  expect products.map(product => product.min_rate.units) == [12_525, 0, 0]
+}
+
 test "the products' headings have to name the nutrients" {
   expect read_products("product,for,bag_lb") fails Mistakes {
     messages: ["products.csv: add a column for each nutrient, such as N"],

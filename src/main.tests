@@ -596,3 +596,149 @@ test "a mistake in a schedule writes nothing" with scenarios {
     expect read_file("out/ash/order.txt") is none
   })
 }
+
+const with_minimums = "product,for,bag_lb,N,P2O5,K2O,min_rate"
+
+// Runs on Ash's fields of 10 acres. Each of `fields` is a name, the pounds of N, P2O5 and K2O that
+// it's advised, and a schedule.
+fn run_advised(products: Str, fields: [Text], history: Str = no_history) -> CommandResult {
+  var advice = "", rows = "farm,field,acres,crop,test_date,schedule"
+  for field in fields {
+    [name, n, p, k, schedule] = field.split(',').list() else panic("a field has five cells")
+    advice.add("{name},N,,,{n}\n{name},P2O5,,,{p}\n{name},K2O,,,{k}\n")
+    rows.add("\nAsh,{name},10,{name},2026-10-12,{schedule}")
+  }
+
+  run_on(products, advice, rows, "source,unit,years_ago,N,P2O5,K2O\nBeans,crop,1,40,,", history)
+}
+
+test "a small rate is raised or left out, and the order has the raised rates" with scenarios {
+  fields: List<Text> = [
+    "North,0,0,3,",
+    "Just under half,0,0,14.94,",
+    "Rounds to half,0,0,14.95,",
+    "Half,0,0,15,",
+    "Minimum,0,0,30,",
+    "Plenty,0,0,75,",
+  ]
+  with_example(() => {
+    expect run_advised("{with_minimums}\nPotash,K2O,50,,,60,50", fields) == CommandResult {
+      stdout: """
+        Ash: 6 sheets
+          North: K2O is 3 lb/acre short, because that is too little to spread.
+          Just under half: K2O is 14.94 lb/acre short, because that is too little to spread.
+
+        """,
+    }
+
+    expect text_of("out/ash/order.txt").contains("2,750 lb / 50 lb a bag = 55 bags\n")
+  })
+}
+
+test "a blend's other nutrient counts if it's raised, and not if it's left out" with scenarios {
+  fields: List<Text> = ["Raised,50,30,0,", "Above,50,60,0,", "No need,50,0,0,", "Left out,50,20,0,"]
+  with_example(() => {
+    expect run_advised("{with_minimums}\nDAP,P2O5,50,18,46,,100", fields) == CommandResult {
+      stdout: """
+        Ash: 4 sheets
+          Raised: N is 32 lb/acre short, because no product is listed for it.
+          Above: N is 26.42 lb/acre short, because no product is listed for it.
+          No need: N is 50 lb/acre short, because no product is listed for it.
+          Left out: N is 50 lb/acre short, because no product is listed for it.
+          Left out: P2O5 is 20 lb/acre short, because that is too little to spread.
+
+        """,
+    }
+  })
+}
+
+test "a product with no minimum covers for one that's left out" with scenarios {
+  products = "{with_minimums}\nPotash,K2O,50,,,60,50\nLiquid K,K2O,50,2,,10,"
+  with_example(() => {
+    expect run_advised(products, ["Small,10,0,3,", "Raised,10,0,18,"]) == CommandResult {
+      stdout: """
+        Ash: 2 sheets
+          Small: N is 9.4 lb/acre short, because no product is listed for it.
+          Raised: N is 10 lb/acre short, because no product is listed for it.
+
+        """,
+    }
+  })
+}
+
+test "what a raised blend or a credit leaves can be too little to spread" with scenarios {
+  products = "{with_minimums}\nDAP,P2O5,50,18,46,,120\nUrea,N,50,46,,,40"
+  fields: List<Text> = [
+    "Two left,23.6,30,0,",
+    "Covered,21.6,30,0,",
+    "Topped up,35,30,0,",
+    "Beans last,42,0,0,",
+    "Beans cover it,40,0,0,",
+  ]
+  history = "{no_history}\nAsh,Beans last,2026,Beans,1\nAsh,Beans cover it,2026,Beans,1"
+  with_example(() => {
+    expect run_advised(products, fields, history) == CommandResult {
+      stdout: """
+        Ash: 5 sheets
+          Two left: N is 2 lb/acre short, because that is too little to spread.
+          Beans last: N is 2 lb/acre short, because that is too little to spread.
+
+        """,
+    }
+  })
+}
+
+test "later passes try again for what's left out, and deliveries have the raised rates"
+    with scenarios {
+  products = "{with_minimums}\nDAP,P2O5,50,18,46,,100\nUAN,N,50,32,,,60\nFoliar,N,50,10,,,"
+  passes = """
+    schedule,pass,products
+    Two,Planting,DAP
+    Two,Sidedress,UAN
+    Three,Planting,DAP
+    Three,Sidedress,UAN
+    Three,Late,Foliar
+    """
+  fields: List<Text> = [
+    "North,30,60,0,Two", "South,30,60,0,Three", "Crumb,23.7,60,0,Three", "Raised,30,30,0,Two",
+  ]
+  with_example(() => {
+    write_file("in/passes.csv", passes)
+    expect run_advised(products, fields) == CommandResult {
+      stdout: """
+        Ash: 4 sheets
+          North: N is 6.42 lb/acre short, because that is too little to spread.
+
+        """,
+    }
+
+    order = text_of("out/ash/order.txt")
+    expect order.contains("Sidedress\n  Product  lb needed\n  UAN            600\n")
+    expect order.contains("Late\n  Product  lb needed\n  Foliar         654\n")
+  })
+}
+
+test "a rate is raised to a minimum that isn't a whole step, and 0 is no minimum" with scenarios {
+  products =
+    "product,for,Min_Rate,bag_lb,N,P2O5,K2O\nDAP,P2O5,25.25,50,18,46,\nPotash,K2O,0,50,,,60"
+  with_example(() => {
+    expect run_advised(products, ["North,10,9.2,0.3,"]) == CommandResult {
+      stdout: "Ash: 1 sheet\n  North: N is 5.455 lb/acre short, because no product is listed for it.\n",
+    }
+  })
+}
+
+test "a minimum has to be a number like the others" with scenarios {
+  cell = each("-5", "50 lb", "0.001", "100000.01")
+  with_example(() => {
+    expect run_advised("{with_minimums}\nPotash,K2O,50,,,60,{cell}", ["North,0,0,75,"])
+      == CommandResult {
+        exit_code: 1,
+        stderr: """
+          fertilizer-sheets: no sheets were written
+          products.csv, row 2: min_rate is "{cell}", but should be a number from 0 to 100000, with up to 2 decimals
+
+          """,
+      }
+  })
+}
