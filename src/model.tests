@@ -9,6 +9,7 @@ import ./samples { day }
 const nutrients: List<Text> = ["N", "P", "K", "S", "Zn"]
 const unit = 1_000_000
 const hundredth = 10_000
+const top_advice = [16_000, 9000, 7000, 1200, 75]  // Corn's, in hundredths of a pound.
 
 // `percents` and `target` follow the order of `nutrients`.
 table Bag | target: Int | percents: [Int; 5] | pounds: Int {
@@ -45,8 +46,12 @@ type Level = Int where 0 <= it <= 40
 type Cap = Int where 0 <= it <= 170
 type Fraction = Int where 0 <= it <= 99
 
+// A minimum that's `near` is so many thousandths under the rate that gives corn's top advice, so
+// that a `near` limit may have just room for it.
+type Minimum = plain(Cap, Fraction) | small(Hundredths) | near(Level)
+
 // `change` gives one of the bag's nutrients any other share, in hundredths of a percent.
-data Listing { bag: Bag, change: (Nutrient, Share)? }
+data Listing { bag: Bag, change: (Nutrient, Share)?, minimum: Minimum? }
 data Spreading { years_ago: Age, tons: Hundredths }
 type History = List<Spreading> where it.size <= 3
 type Owner = ash | oak
@@ -129,6 +134,15 @@ fn Listing.share(self, n: Int) -> Int {
   if @change is some((changed, share)) and changed == n { share } else { @bag.percents[n] * 100 }
 }
 
+fn Listing.least(self) -> Int {
+  minimum = @minimum else return 0
+  match minimum {
+    :plain(whole, part) => whole * 100 + part
+    :small(rate) => rate
+    :near(under) => top_advice[@bag.target] * (1000 - under) / (10 * @bag.percents[@bag.target])
+  }
+}
+
 fn World.products(self) -> List<Listing> { Map.of(@listed, each => (each.bag, each)).values() }
 
 fn World.trips(self, schedule: Int) -> List<Trip> {
@@ -148,7 +162,7 @@ fn Trip.products(self, listed: [Listing]) -> List<Listing> {
 fn Trip.limit(self, n: Int) -> Int? {
   match try @limits[n] {
     :plain(whole, part) => whole * unit + part * hundredth
-    :near(under) => [16_000, 9000, 7000, 1200, 75][n] * (1000 - under) / 1000 * hundredth
+    :near(under) => top_advice[n] * (1000 - under) / 1000 * hundredth
   }
 }
 
@@ -195,8 +209,8 @@ fn step_for(lacking: Int, share: Int) -> Int {
 // A cap on nutrient `n`, or the limit on it in one pass.
 data Stop { n: Int, pass: Int? }
 
-// `stopped_by` is the first cap that a step more would break, or else the first such limit, if the
-// need isn't met.
+// If the rate is cut, `stopped_by` is the first cap that's broken by the next rate above the most
+// that fits, or else the first such limit.
 data Turn { product: Listing, pass: Int, rate: Int, stopped_by: Stop? }
 
 fn supply(turns: [Turn], n: Int) -> Int { turns.sum(turn => turn.rate * turn.product.share(n)) }
@@ -261,17 +275,25 @@ fn turn_of(product: Listing, plot: Plot, trip: Trip, pass: Int, turns: [Turn]) -
   target = product.bag.target
   lacking = plot.need(target) - supply(turns, target)
   step = step_for(lacking, product.share(target))
-  var rate = step * count_up(steps => {
-    (steps - 1) * step * product.share(target) < lacking
-      and broken(plot, trip, pass, turns, product, steps * step) is none
-  })
+  least = product.least()
+  rounded = step * count_up(steps => (steps - 1) * step * product.share(target) < lacking)
+  if rounded < least.ceil_div(2) { return Turn { product, pass, rate: 0, stopped_by: none } }
 
-  is_met = rate * product.share(target) >= lacking
-  stopped_by = if is_met { none } else { broken(plot, trip, pass, turns, product, rate + step) }
+  wanted = if rounded < least { least } else { rounded }
+  if broken(plot, trip, pass, turns, product, wanted) is none {
+    return Turn { product, pass, rate: wanted, stopped_by: none }
+  }
+
+  // A cut stops at a whole step or at the minimum.
+  whole = step * count_up(steps => broken(plot, trip, pass, turns, product, steps * step) is none)
+  has_room = broken(plot, trip, pass, turns, product, least) is none
+  var rate = if has_room { max(whole, least) } else { 0 }
+  next = if has_room { whole + step } else { min(whole + step, least) }
+  stopped_by = broken(plot, trip, pass, turns, product, next)
   is_fallback = turns.any(
     turn => turn.product.bag.target == target and turn.rate > 0 and turn.stopped_by == stopped_by
   )
-  if not is_met and is_fallback and rate * product.share(target) < unit { rate = 0 }
+  if is_fallback and rate * product.share(target) < unit { rate = 0 }
   Turn { product, pass, rate, stopped_by }
 }
 
@@ -301,11 +323,12 @@ fn cells(most: fn(Int) -> Int?) -> Text {
 
 // Returns each table's text by its name.
 pub fn World.tables(self) -> Map<Text, Text> {
-  var products = "product,for,bag_lb,N,P,K,S,Zn"
+  var products = "product,for,bag_lb,N,P,K,S,Zn,min_rate"
   for product in @products() {
     bag = product.bag
     percents = [0, 1, 2, 3, 4].map(n => hundredths(product.share(n))).join(",")
-    products.add("\n{bag.name},{nutrients[bag.target]},{bag.pounds},{percents}")
+    products.add("\n{bag.name},{nutrients[bag.target]},{bag.pounds},{percents},")
+    if product.minimum is not none { products.add(hundredths(product.least())) }
   }
 
   // The schedules' rows alternate, and a cell lists its products backwards.
@@ -367,6 +390,7 @@ fn cause_of(tried: [Turn], trips: List<Trip>?) -> Text {
     }
 
   stops = Set.of(in_pass(tried, last.pass).filter_map(turn => turn.stopped_by)).keys()
+  if stops.is_empty() { return "that is too little to spread" }
   caps = stops.filter(stop => stop.pass is none).map(stop => nutrients[stop.n]).join(" and ")
   limits = stops.filter(stop => stop.pass is not none).map(stop => nutrients[stop.n]).join(" and ")
   if limits.is_empty() { return "of the cap on {caps}" }
@@ -418,6 +442,7 @@ fn check_passes(sheet: Str, plot: Plot, listed: [Listing], trips: [Trip], turns:
 
 fn check_sheet(sheet: Str, plot: Plot, listed: [Listing], trips: List<Trip>?, turns: [Turn]) {
   expect [0, 1, 2, 3, 4].all(n => plot.cap(n).map(cap => supply(turns, n) <= cap) else true)
+  expect turns.all(turn => turn.rate == 0 or turn.rate >= turn.product.least())
 
   if trips is some(passes) and plot.schedule is some(schedule) {
     expect sheet.contains("\nSchedule   s{schedule}\n")
@@ -507,6 +532,32 @@ fn skips_working(plot: Plot, products: [Listing], earlier: [Turn]) -> Text {
   working
 }
 
+fn minimum_working(turn: Turn, rounded: Int) -> Text {
+  least = turn.product.least()
+  (from, to) = (shown(rounded * hundredth), shown(least * hundredth))
+  outcome = if rounded >= least {
+    ""
+  } else if turn.rate > 0 {
+    " {from} is at least half of that, so it's raised to {to} lb/acre."
+  } else if turn.stopped_by is not none {
+    " {from} is at least half of that, so it would be raised to {to} lb/acre."
+  } else {
+    " {from} is under half of that, so this product is left out."
+  }
+
+  "Minimum: {to} lb/acre{outcome}"
+}
+
+fn cut_working(turn: Turn, n: Int, room: Int) -> Text {
+  (least, share) = (turn.product.least(), turn.product.share(n))
+  takes =
+    "{shown(least * hundredth)} x {shown(share * hundredth)}% = {shown(least * share)} lb/acre"
+  if turn.rate > least { return "Cut to: {division(room, share, turn.rate, "down")}" }
+  if turn.rate > 0 { return "Cut to the minimum, which takes {takes}" }
+  reason = if least * share > room { "The minimum takes {takes}" } else { "That's too little" }
+  "{reason}, so this product isn't used."
+}
+
 fn products_working(plot: Plot, trips: [Trip], turns: [Turn], pass: Int) -> Text {
   var lines = List<Text>()
   for at, turn in turns {
@@ -520,6 +571,7 @@ fn products_working(plot: Plot, trips: [Trip], turns: [Turn], pass: Int) -> Text
       "{product.bag.name}, for the {shown(lacking)} lb/acre of {nutrients[target]} still needed"
     )
     lines.push("Rate: {division(lacking, product.share(target), full_rate, "up")}")
+    if product.least() > 0 { lines.push(minimum_working(turn, full_rate)) }
     if turn.stopped_by is some(stop) {
       n = stop.n
       (kind, bound, used) = if stop.pass is none {
@@ -533,13 +585,7 @@ fn products_working(plot: Plot, trips: [Trip], turns: [Turn], pass: Int) -> Text
         "Room under the {nutrients[n]} {kind}: {shown(most)} - {shown(used)} already supplied"
       )
       lines.push("= {shown(most - used)} lb/acre")
-      lines.push(
-        if turn.rate == 0 {
-          "That's too little, so this product isn't used."
-        } else {
-          "Cut to: {division(most - used, product.share(n), turn.rate, "down")}"
-        }
-      )
+      lines.push(cut_working(turn, n, most - used))
     }
 
     for n, name in nutrients {
@@ -695,7 +741,7 @@ test "the printed sheets, orders and summary match the model" (world: World) {
 
 // Crumbs and slivers take several products, and a full need that a `near` limit almost meets, which
 // few worlds have by chance.
-test "the pages match the model when every field is in passes, with every product" (world: World) {
+fn crowded(world: World, minimum: fn(Bag) -> Minimum?) -> World {
   plots = world.plots.map(plot => Plot {
     ..plot,
     is_oats: false,
@@ -706,6 +752,21 @@ test "the pages match the model when every field is in passes, with every produc
     schedule: plot.schedule else 0,
   })
 
-  listed = world.listed + Bag.all.map(bag => Listing { bag, change: none })
-  check_in_memory(World { ..world, plots, listed })
+  listed = world.listed + Bag.all.map(bag => Listing { bag, change: none, minimum: none })
+  World {
+    ..world,
+    plots,
+    listed: listed.map(each => Listing { ..each, minimum: minimum(each.bag) }),
+  }
+}
+
+test "the pages match the model when every field is in passes, with every product" (world: World) {
+  check_in_memory(crowded(world, _ => none))
+}
+
+test "the pages match the model when every product has a minimum" (
+  world: World,
+  minimums: [Minimum; 10],
+) {
+  check_in_memory(crowded(world, bag => minimums[Int(bag)]))
 }
