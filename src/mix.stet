@@ -132,7 +132,7 @@ spec fn step_units(dose: Dose) -> Int {
 }
 
 // What one step of the dose's product gives of a nutrient.
-spec fn step_gives(dose: Dose, nutrient: Str) -> Int {
+pub spec fn step_gives(dose: Dose, nutrient: Str) -> Int {
   step_units(dose) * label_units(dose.product, nutrient)
 }
 
@@ -141,28 +141,54 @@ pub spec fn is_left_out(dose: Dose) -> Bool {
   dose.full_rate.units * 2 < dose.product.min_rate.units and dose.rate == 0 and dose.cut_by is none
 }
 
-// Both rates are whole steps, and the full one is the exact rate rounded up.
+// The dose's rounded rate is under its product's minimum but at least half of it, and exactly the
+// minimum is spread.
+pub spec fn is_raised(dose: Dose) -> Bool {
+  dose.rate == dose.product.min_rate
+    and dose.full_rate.units < dose.rate.units <= dose.full_rate.units * 2
+}
+
+// The rate before any cut: the rounded rate if it reaches the minimum, or else the minimum if it
+// reaches half of that, or else nothing.
+spec fn wanted_units(dose: Dose) -> Int {
+  (rounded, least) = (dose.full_rate.units, dose.product.min_rate.units)
+  if rounded >= least { rounded } else if rounded * 2 >= least { least } else { 0 }
+}
+
+// A cut stops at a whole step or at the product's minimum. This is the first of those above a rate.
+spec fn next_above(rate: Int, step: Int, product: Product) -> Int {
+  whole = if step > 0 { (rate / step + 1) * step } else { rate }
+  if rate < product.min_rate.units < whole { product.min_rate.units } else { whole }
+}
+
+// The full rate is the exact rate rounded up to a whole step. The rate to spread is 0, or the
+// minimum, or whole steps above the minimum.
 pub spec fn is_in_steps(dose: Dose) -> Bool {
   excess =
     dose.full_rate.units * label_units(dose.product, dose.product.target) - dose.lacking.units
-  dose.rate.units % step_units(dose) == 0
+  least = dose.product.min_rate
+  (dose.rate == 0
+      or dose.rate == least
+      or (dose.rate > least and dose.rate.units % step_units(dose) == 0))
     and dose.full_rate.units % step_units(dose) == 0
     and 0 <= excess < step_gives(dose, dose.product.target)
 }
 
 // The dose is for a need that the earlier ones left open and that its pass doesn't skip, and a step
-// less wouldn't cover it.
+// less wouldn't cover it, unless it's raised to the minimum.
 pub spec fn is_called_for(dose: Dose, earlier: [Dose], needs: Map<Text, Need>) -> Bool {
   target = dose.product.target
   need = needs.get(target) else return false
   dose.lacking.units == need.units - spread(earlier, target)
     and dose.lacking > 0
     and not is_skipped(target, dose.pass, earlier, need)
-    and dose.rate.units * label_units(dose.product, target) - step_gives(dose, target)
-      < dose.lacking.units
+    and (is_raised(dose)
+      or dose.rate.units * label_units(dose.product, target) - step_gives(dose, target)
+        < dose.lacking.units)
 }
 
-// The dose covers what was lacking, or else it names a bound that its full rate would have broken.
+// The dose covers what was lacking, or is left out, or else names a bound that its rate would have
+// broken if it weren't cut.
 pub spec fn is_cut_only_by_bound(
   dose: Dose,
   earlier: [Dose],
@@ -170,43 +196,54 @@ pub spec fn is_cut_only_by_bound(
   caps: Map<Text, Figure>,
 ) -> Bool {
   bound = dose.cut_by
-    else return dose.rate.units * label_units(dose.product, dose.product.target)
-      >= dose.lacking.units
+    else return is_left_out(dose)
+      or dose.rate.units * label_units(dose.product, dose.product.target) >= dose.lacking.units
   room = room_under(bound, dose.pass, earlier, passes, caps) else return false
-  dose.full_rate.units * label_units(dose.product, bound.nutrient) > room
+  wanted_units(dose) * label_units(dose.product, bound.nutrient) > room
 }
 
-// A cut dose names a bound that the next higher rate would break. That's a step more, unless the
-// same bound cut an earlier dose for the nutrient and this one isn't used, when it's the first
-// rate that gives 1 lb/acre of the nutrient.
+// What cut the dose also cut an earlier one for its nutrient, which is being spread.
+spec fn is_second(dose: Dose, earlier: [Dose]) -> Bool {
+  any other in earlier {
+    other.product.target == dose.product.target and other.rate > 0 and other.cut_by == dose.cut_by
+  }
+}
+
+// A cut dose names a bound that the next higher rate would break. That's the next whole step, or
+// the minimum for a product that has one and isn't used. But if the same bound cut an earlier dose
+// for the nutrient and this one isn't used, it's the first rate that gives 1 lb/acre of the
+// nutrient.
 pub spec fn is_cut_no_deeper(
   dose: Dose,
   earlier: [Dose],
   passes: [Pass],
   caps: Map<Text, Figure>,
 ) -> Bool {
-  bound = dose.cut_by else return dose.rate == dose.full_rate
+  bound = dose.cut_by else return dose.rate.units == wanted_units(dose)
   room = room_under(bound, dose.pass, earlier, passes, caps) else return false
   target = dose.product.target
-  is_second = any other in earlier {
-    other.product.target == target and other.rate > 0 and other.cut_by == dose.cut_by
-  }
-
-  next_rate = if is_second and dose.rate == 0 {
+  least = dose.product.min_rate.units
+  next_rate = if is_second(dose, earlier)
+      and dose.rate == 0
+      and least * label_units(dose.product, target) < one_pound {
     step_units(dose) * one_pound.ceil_div(step_gives(dose, target))
+  } else if dose.rate == 0 and least > 0 {
+    least
   } else {
-    dose.rate.units + step_units(dose)
+    next_above(dose.rate.units, step_units(dose), dose.product)
   }
 
   next_rate * label_units(dose.product, bound.nutrient) > room
 }
 
-// A limit is blamed only if every cap has room for a step more.
+// A limit is blamed only if every cap has room for the next step, or a minimum that comes first.
 spec fn is_cap_blamed_first(dose: Dose, earlier: [Dose], caps: Map<Text, Figure>) -> Bool {
   if dose.cut_by is some(bound) and bound.pass is not none {
     every nutrient, cap in caps {
       spread(earlier, nutrient)
-          + (dose.rate.units + step_units(dose)) * label_units(dose.product, nutrient)
+          + next_above(dose.rate.units, step_units(dose), dose.product) * label_units(
+            dose.product, nutrient,
+          )
         <= cap.units * 10_000
     }
   } else {
@@ -215,7 +252,8 @@ spec fn is_cap_blamed_first(dose: Dose, earlier: [Dose], caps: Map<Text, Figure>
 }
 
 // A bound that's blamed for a cut is full: it has no room for one more step of that product, or of
-// one that's being spread under it for the same nutrient.
+// one that's being spread under it for the same nutrient. Or else the product isn't used, and
+// there's no room for its minimum.
 pub spec fn is_blamed_bound_full(
   dose: Dose,
   doses: [Dose],
@@ -224,6 +262,11 @@ pub spec fn is_blamed_bound_full(
 ) -> Bool {
   bound = dose.cut_by else return true
   room = room_under(bound, dose.pass, doses, passes, caps) else return false
+  if dose.rate == 0
+      and room < dose.product.min_rate.units * label_units(dose.product, bound.nutrient) {
+    return true
+  }
+
   room < step_gives(dose, bound.nutrient) or any other in doses {
     other.product.target == dose.product.target
       and other.rate > 0
@@ -239,8 +282,11 @@ pub spec fn is_skipped(nutrient: Str, pass: Int, doses: [Dose], need: Need) -> B
   }
 }
 
+// The dose leaves some of its need for the next product.
+pub spec fn is_cut_or_left_out(dose: Dose) -> Bool { dose.cut_by is not none or is_left_out(dose) }
+
 // By the end of the pass the product's nutrient is fully supplied, or else the pass skipped that
-// nutrient, or tried the product and it was cut.
+// nutrient, or tried the product and it was cut or left out.
 pub spec fn has_had_turn(
   product: Product,
   pass: Int,
@@ -251,7 +297,7 @@ pub spec fn has_had_turn(
   spread_before(doses, pass + 1, product.target) >= need.units
     or is_skipped(product.target, pass, doses, need)
     or any dose in doses {
-      dose.pass == pass and dose.product.name == product.name and dose.cut_by is not none
+      dose.pass == pass and dose.product.name == product.name and is_cut_or_left_out(dose)
     }
 }
 
@@ -326,7 +372,7 @@ spec fn is_in_turn(
 }
 
 // A product gets a dose only if each one that the adviser prefers for its nutrient, and that the
-// pass allows, was cut in that pass.
+// pass allows, was cut or left out in that pass.
 spec fn is_preferred(dose: Dose, earlier: [Dose], products: [Product], pass: Pass) -> Bool {
   every at, product in products {
     every preferred in products[..at] {
@@ -336,7 +382,7 @@ spec fn is_preferred(dose: Dose, earlier: [Dose], products: [Product], pass: Pas
         any tried in earlier {
           tried.pass == dose.pass
             and tried.product.name == preferred.name
-            and tried.cut_by is not none
+            and is_cut_or_left_out(tried)
         }
       }
     }
@@ -544,7 +590,7 @@ fn size_dose(
   proved require lacking > 0 and pass < passes.size
   proved require is_within_caps(earlier, caps) and is_within_limits(earlier, passes)
   claim identical(result.product, product) and result.pass == pass and result.lacking == lacking
-  claim is_in_steps(result) and result.rate <= result.full_rate
+  claim is_in_steps(result) and (result.rate <= result.full_rate or is_raised(result))
   claim is_cut_only_by_bound(result, earlier, passes, caps)
   claim is_cut_no_deeper(result, earlier, passes, caps)
   claim is_cap_blamed_first(result, earlier, caps)
@@ -564,10 +610,13 @@ fn size_dose(
   var rate = wanted, cut_by: Bound? = none
   for nutrient, cap in caps {
     invariant rate <= wanted and (cut_by is none) == (rate == wanted)
+    invariant rate.units % step.units == 0 or rate == product.min_rate
     invariant if cut_by is some(bound) {
       bound.pass is none
         and room_under(bound, pass, earlier, passes, caps) is some(left)
-        and (rate.units + step.units) * label_units(product, bound.nutrient) > left
+        and wanted.units * label_units(product, bound.nutrient) > left
+        and next_above(rate.units, step.units, product) * label_units(product, bound.nutrient)
+          > left
     }
 
     invariant every name, most in caps {
@@ -587,10 +636,13 @@ fn size_dose(
   spec under_caps = rate
   for nutrient, limit in limits {
     invariant rate <= under_caps and (cut_by is none) == (rate == wanted)
+    invariant rate.units % step.units == 0 or rate == product.min_rate
     invariant if cut_by is some(bound) {
-      (bound.pass is none or rate < under_caps)
+      (bound.pass is none or next_above(rate.units, step.units, product) <= under_caps.units)
         and room_under(bound, pass, earlier, passes, caps) is some(left)
-        and (rate.units + step.units) * label_units(product, bound.nutrient) > left
+        and wanted.units * label_units(product, bound.nutrient) > left
+        and next_above(rate.units, step.units, product) * label_units(product, bound.nutrient)
+          > left
     }
 
     invariant every name, most in limits {
@@ -606,16 +658,27 @@ fn size_dose(
     }
   }
 
+  spec fitting = rate
   if cut_by is some(bound)
       and (rate < product.min_rate or is_sliver(product, rate, bound, earlier)) {
     rate = 0
   }
 
-  Dose { product, pass, lacking, full_rate, rate, cut_by }
+  dose = Dose { product, pass, lacking, full_rate, rate, cut_by }
+  prove step_units(dose) == step.units
+  proof cut_is_no_deeper(dose, fitting, earlier, passes, caps)
+  proof cap_is_blamed_first(dose, fitting, under_caps, earlier, caps)
+  dose
 }
 
 // Rounds down to a whole step, but not past a minimum that fits.
 fn most_that_fits(product: Product, step: Rate, nutrient: Str, room: Pounds) -> Rate {
+  proved require room >= 0 and label_units(product, nutrient) > 0
+  proved require step.units == 1 or step.units == 10 or step.units == 100
+  claim result.units % step.units == 0 or result == product.min_rate
+  claim result.units * label_units(product, nutrient) <= room.units
+  claim next_above(result.units, step.units, product) * label_units(product, nutrient) > room.units
+
   rate = step * (room.units / product.supplies(nutrient, step).units)
   if rate < product.min_rate and product.supplies(nutrient, product.min_rate) <= room {
     return product.min_rate

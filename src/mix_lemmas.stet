@@ -52,6 +52,90 @@ proof fn cut_fills_bound(doses: [Dose], next: Dose, passes: [Pass], caps: Map<Te
   }
 }
 
+// A cut dose that's spread leaves its bound with less room than one of its steps takes.
+pub proof fn cut_leaves_under_a_step(
+  at: Int,
+  doses: [Dose],
+  passes: [Pass],
+  caps: Map<Text, Figure>,
+) {
+  require 0 <= at < doses.size, is_cut_no_deeper(doses[at], doses[..at], passes, caps)
+  claim if doses[at].rate > 0 and doses[at].cut_by is some(bound) {
+    room_under(bound, doses[at].pass, doses, passes, caps) is some(room)
+      and room < step_gives(doses[at], bound.nutrient)
+  }
+
+  spec dose = doses[at]
+  if dose.cut_by is some(bound) {
+    spec nutrient = bound.nutrient
+    spec given = dose.rate.units * label_units(dose.product, nutrient)
+    spec next = next_above(dose.rate.units, step_units(dose), dose.product)
+    prove next <= dose.rate.units + step_units(dose)
+    prove next * label_units(dose.product, nutrient) <= given + step_gives(dose, nutrient)
+    prove spread(doses, nutrient) >= spread(doses[..at], nutrient) + given
+    prove spread_in(doses, dose.pass, nutrient)
+      >= spread_in(doses[..at], dose.pass, nutrient) + given
+  }
+}
+
+// `fitting` is the most that the dose's bound has room for. It's spread, unless it's under the
+// minimum or a sliver.
+proof fn cut_is_no_deeper(
+  dose: Dose,
+  fitting: Rate,
+  earlier: [Dose],
+  passes: [Pass],
+  caps: Map<Text, Figure>,
+) {
+  require if dose.cut_by is some(bound) {
+    room_under(bound, dose.pass, earlier, passes, caps) is some(room)
+      and next_above(fitting.units, step_units(dose), dose.product)
+          * label_units(dose.product, bound.nutrient)
+        > room
+  } else {
+    dose.rate.units == wanted_units(dose)
+  }
+
+  require dose.rate == fitting
+    or (dose.rate == 0
+      and (fitting < dose.product.min_rate
+        or (is_second(dose, earlier)
+          and fitting.units * label_units(dose.product, dose.product.target) < one_pound)))
+  claim is_cut_no_deeper(dose, earlier, passes, caps)
+
+  spec next = next_above(fitting.units, step_units(dose), dose.product)
+  spec target = dose.product.target
+  prove if fitting < dose.product.min_rate { next <= dose.product.min_rate.units }
+  if fitting.units * label_units(dose.product, target) < one_pound {
+    prove fitting.units / step_units(dose) < one_pound.ceil_div(step_gives(dose, target))
+    prove next <= step_units(dose) * one_pound.ceil_div(step_gives(dose, target))
+  }
+}
+
+// `under_caps` is the rate that the caps left, before a limit cut it to `fitting`.
+proof fn cap_is_blamed_first(
+  dose: Dose,
+  fitting: Rate,
+  under_caps: Rate,
+  earlier: [Dose],
+  caps: Map<Text, Figure>,
+) {
+  require dose.rate <= fitting
+  require if dose.cut_by is some(bound) and bound.pass is not none {
+    next_above(fitting.units, step_units(dose), dose.product) <= under_caps.units
+  }
+
+  require every nutrient, cap in caps {
+    spread(earlier, nutrient) + under_caps.units * label_units(dose.product, nutrient)
+      <= cap.units * 10_000
+  }
+
+  claim is_cap_blamed_first(dose, earlier, caps)
+
+  prove next_above(dose.rate.units, step_units(dose), dose.product)
+    <= next_above(fitting.units, step_units(dose), dose.product)
+}
+
 proof fn stay_sized(
   doses: [Dose],
   next: Dose,
@@ -76,8 +160,8 @@ proof fn stay_sized(
   }
 }
 
-// If a nutrient is left short, each pass tried all its products for it and they were cut, unless
-// the pass skipped a crumb.
+// If a nutrient is left short, each pass tried all its products for it and they were cut or left
+// out, unless the pass skipped a crumb.
 pub proof fn why_short(
   nutrient: Str,
   need: Need,
@@ -90,7 +174,7 @@ pub proof fn why_short(
   require is_chosen_for(doses, products, passes, needs, caps)
   require needs.get(nutrient) == need, spread(doses, nutrient) < need.units
   claim every dose in doses {
-    if dose.product.target == nutrient { dose.cut_by is not none }
+    if dose.product.target == nutrient { is_cut_or_left_out(dose) }
   }
 
   claim every at, pass in passes {
@@ -99,7 +183,7 @@ pub proof fn why_short(
         (is_skipped(nutrient, at, doses, need)
             and (need.units - spread(doses, nutrient)) * 100 < need.units)
           or any dose in doses {
-            identical(dose.product, product) and dose.pass == at and dose.cut_by is not none
+            identical(dose.product, product) and dose.pass == at and is_cut_or_left_out(dose)
           }
       }
     }
@@ -111,7 +195,7 @@ pub proof fn why_short(
 
   prove every dose in doses { is_from(dose, products, passes) }
   prove every at, dose in doses {
-    if dose.product.target == nutrient { dose.cut_by is not none }
+    if dose.product.target == nutrient { is_cut_or_left_out(dose) }
   } by {
     prove is_called_for(dose, doses[..at], needs)
     prove is_cut_only_by_bound(dose, doses[..at], passes, caps)

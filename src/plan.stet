@@ -3,12 +3,12 @@ import time { Date }
 import ./advice { Advice, Crop, Lookup, is_advised }
 import ./credits { Credit, credited, left_in_soil }
 import ./mix {
-  Dose, Product, Products, is_blamed_bound_full, is_chosen_for, is_within_caps, is_within_limits,
-  label_units, room_under, spread, supplied,
+  Dose, Product, Products, is_blamed_bound_full, is_chosen_for, is_cut_or_left_out, is_left_out,
+  is_raised, is_within_caps, is_within_limits, label_units, room_under, spread, supplied,
 }
 import ./passes { Pass, Schedule, any_time }
 import ./soil { Months, SoilTest, TestProblem, is_current }
-import ./units { Figure, Hundredths, Need, PositiveFigure, Pounds, Weight, pounds }
+import ./units { Figure, Hundredths, Need, PositiveFigure, Pounds, Rate, Weight, pounds }
 
 pub data Field {
   name: Text,
@@ -130,6 +130,11 @@ spec fn is_slight(units: Int, dose: Dose) -> Bool {
   units * 100 < dose.lacking.units or units < label_units(dose.product, dose.product.target)
 }
 
+// What a rate of the dose's product gives beyond what was still needed.
+spec fn excess(dose: Dose, rate: Rate) -> Int {
+  rate.units * label_units(dose.product, dose.product.target) - dose.lacking.units
+}
+
 // What must never happen to the farmer, whichever way the products are chosen.
 pub proof fn plan_does_no_harm(plan: Plan) {
   // I get rates exactly when my soil test can be used.
@@ -153,13 +158,40 @@ pub proof fn plan_does_no_harm(plan: Plan) {
     }
   }
 
-  // However small my need, rounding makes me buy only slightly more than it takes.
+  // I'm never told to spread less of a product than my spreader can.
   claim if plan.outcome is :rates(_, doses) {
     every dose in doses {
-      is_slight(
-        dose.rate.units * label_units(dose.product, dose.product.target) - dose.lacking.units,
-        dose,
-      )
+      every product in plan.season.products {
+        if product.name == dose.product.name { dose.rate == 0 or dose.rate >= product.min_rate }
+      }
+    }
+  }
+
+  // If a product isn't used, all that my crop goes without is in my shortfall.
+  claim if plan.outcome is :rates(balances, doses) {
+    every dose in doses {
+      dose.rate > 0 or any balance in balances {
+        balance.nutrient == dose.product.target
+          and spread(doses, balance.nutrient) + balance.shortfall.units >= balance.need.units
+      }
+    }
+  }
+
+  // I'm told that a product is too little to spread only if its minimum would give me over twice
+  // what I still need.
+  claim if plan.outcome is :rates(_, doses) {
+    every dose in doses {
+      if dose.rate == 0 and dose.cut_by is none {
+        excess(dose, dose.product.min_rate) > dose.lacking.units
+      }
+    }
+  }
+
+  // However small my need, rounding makes me buy only slightly more than it takes. A raise to the
+  // minimum at most doubles that rate.
+  claim if plan.outcome is :rates(_, doses) {
+    every dose in doses {
+      is_slight(excess(dose, if is_raised(dose) { dose.full_rate } else { dose.rate }), dose)
     }
   }
 
@@ -190,7 +222,7 @@ pub proof fn plan_does_no_harm(plan: Plan) {
   }
 
   // I'm only left short by 1% of a need or more if each pass tried all its products for it, and
-  // they were cut.
+  // they were cut or left out.
   claim if plan.outcome is :rates(balances, doses) {
     every balance in balances {
       every at, pass in plan.field.passes() {
@@ -200,7 +232,7 @@ pub proof fn plan_does_no_harm(plan: Plan) {
               and product.target == balance.nutrient
               and pass.allows(product.name) {
             any dose in doses {
-              identical(dose.product, product) and dose.pass == at and dose.cut_by is not none
+              identical(dose.product, product) and dose.pass == at and is_cut_or_left_out(dose)
             }
           }
         }
@@ -208,13 +240,15 @@ pub proof fn plan_does_no_harm(plan: Plan) {
     }
   }
 
-  // With no schedule, I'm only left short of a nutrient if a cap cut every product for it.
+  // With no schedule, I'm only left short of a nutrient if every product for it was cut by a cap or
+  // left out.
   claim if plan.outcome is :rates(balances, doses) and plan.field.schedule is none {
     every balance in balances {
       every product in plan.season.products {
         if balance.shortfall > 0 and product.target == balance.nutrient {
           any dose in doses {
-            identical(dose.product, product) and dose.cut_by is some(bound) and bound.pass is none
+            identical(dose.product, product)
+              and (is_left_out(dose) or (dose.cut_by is some(bound) and bound.pass is none))
           }
         }
       }
@@ -229,6 +263,8 @@ pub proof fn plan_does_no_harm(plan: Plan) {
         room_under(bound, dose.pass, doses, plan.field.passes(), plan.field.caps) is some(room)
           and is_slight(room, dose)
       }
+    } by {
+      mix.cut_leaves_under_a_step(at, doses, plan.field.passes(), plan.field.caps)
     }
   }
 }
@@ -244,8 +280,8 @@ proof fn doses_are_sized(plan: Plan) {
   }
 }
 
-// Every dose for the nutrient was cut, and each pass has one of every product that it allows for
-// it, unless it skipped a crumb.
+// Every dose for the nutrient was cut or left out, and each pass has one of every product that it
+// allows for it, unless it skipped a crumb.
 pub spec fn is_cut_short(
   balance: Balance,
   doses: [Dose],
@@ -253,7 +289,7 @@ pub spec fn is_cut_short(
   passes: [Pass],
 ) -> Bool {
   (every dose in doses {
-    if dose.product.target == balance.nutrient { dose.cut_by is not none }
+    if dose.product.target == balance.nutrient { is_cut_or_left_out(dose) }
   })
     and every at, pass in passes {
       every product in products {
@@ -261,7 +297,7 @@ pub spec fn is_cut_short(
           (mix.is_skipped(balance.nutrient, at, doses, balance.need)
               and balance.shortfall.units * 100 < balance.need.units)
             or any dose in doses {
-              identical(dose.product, product) and dose.pass == at and dose.cut_by is not none
+              identical(dose.product, product) and dose.pass == at and is_cut_or_left_out(dose)
             }
         }
       }
