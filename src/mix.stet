@@ -499,9 +499,7 @@ fn add_pass(
       prove is_preferred(dose, doses, products, passes[at])
       prove is_sized_for(dose, doses, products, passes, needs, caps)
       prove is_within_caps(doses + [dose], caps)
-      prove is_within_limits(doses + [dose], passes)
       proof stay_sized(doses, dose, products, passes, needs, caps)
-      proof passes_stay_done(at, doses, dose, products, passes, needs)
       prove every tried in ordered[..turn] {
         has_had_turn(products[tried], at, doses + [dose], needs)
       } by {

@@ -12,18 +12,6 @@ proof fn turn_is_kept(
   claim has_had_turn(product, pass, doses + [next], needs)
 }
 
-proof fn passes_stay_done(
-  count: Int,
-  doses: [Dose],
-  next: Dose,
-  products: [Product],
-  passes: [Pass],
-  needs: Map<Text, Need>,
-) {
-  require next.pass >= count, are_passes_done(count, doses, products, passes, needs)
-  claim are_passes_done(count, doses + [next], products, passes, needs)
-}
-
 proof fn bound_stays_full(
   dose: Dose,
   doses: [Dose],
@@ -71,7 +59,6 @@ pub proof fn cut_leaves_under_a_step(
     spec given = dose.rate.units * label_units(dose.product, nutrient)
     spec next = next_above(dose.rate.units, step_units(dose), dose.product)
     prove next <= dose.rate.units + step_units(dose)
-    prove next * label_units(dose.product, nutrient) <= given + step_gives(dose, nutrient)
     prove spread(doses, nutrient) >= spread(doses[..at], nutrient) + given
     prove spread_in(doses, dose.pass, nutrient)
       >= spread_in(doses[..at], dose.pass, nutrient) + given
@@ -131,9 +118,6 @@ proof fn cap_is_blamed_first(
   }
 
   claim is_cap_blamed_first(dose, earlier, caps)
-
-  prove next_above(dose.rate.units, step_units(dose), dose.product)
-    <= next_above(fitting.units, step_units(dose), dose.product)
 }
 
 proof fn stay_sized(
@@ -197,8 +181,6 @@ pub proof fn why_short(
   prove every at, dose in doses {
     if dose.product.target == nutrient { is_cut_or_left_out(dose) }
   } by {
-    prove is_called_for(dose, doses[..at], needs)
-    prove is_cut_only_by_bound(dose, doses[..at], passes, caps)
     prove spread(doses[..at + 1], nutrient) <= spread(doses, nutrient)
   }
 }
