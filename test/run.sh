@@ -40,3 +40,11 @@ test "$(grep -c ': 50 sheets$' summary)" = 100
 test "$(wc -l < summary)" -eq 100
 grep -qF '100,100 lb / 50 lb a bag = 2,002 bags' sheets/farm-7/order.txt
 grep -A2 '^TO DELIVER: Side$' sheets/farm-7/order.txt | grep -q 'Urea  *50,050$'
+
+# With a minimum of 60 lb, the first pass has no room for urea, so the last takes 100 lb.
+printf 'product,for,bag_lb,N,P,min_rate\nUrea,N,50,46,,60\nDAP,P,50,18,46,\n' > tables/products.csv
+"$PROGRAM" tables sheets > summary
+
+test "$(wc -l < summary)" -eq 100
+grep -qF '100,100 lb / 50 lb a bag = 2,002 bags' sheets/farm-7/order.txt
+grep -A2 '^TO DELIVER: Late$' sheets/farm-7/order.txt | grep -q 'Urea  *50,050$'
