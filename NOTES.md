@@ -23,7 +23,7 @@
 - A field with no usable test gets no flat rates either.
 - A cap limits the fertilizer alone, and credits don't count against it.
 - "Rounded up once" means that a farm's order adds up the exact pounds on its sheets, and then rounds to bags.
-- A rate's step goes by its exact rate, before any rounding or cap. So a product with no minimum, whose exact rate is 300, is left out if a cap has room for only 0.04 lb of it.
+- A rate's step goes by its exact rate, before any rounding or cap. So a product with no minimum, whose exact rate is 300, is cut to 0 if a cap has room for only 0.04 lb of it.
 - A product's `min_rate` holds in each pass, and blank or 0 means none. A rate that's under it, once rounded up, is raised to exactly the minimum if it's at least half of that. Otherwise the product is left out, whatever room the caps and limits have, and that isn't a cut.
 - If several caps and limits have no room for a minimum, the one that allows the fewest steps is blamed, as for any cut.
 - A sheet's arithmetic shows the minimum of each product that has one, even where it changes nothing.

@@ -23,7 +23,7 @@ Copy `example/`, **whose figures are made up**, and edit its six files in a spre
 | File | Columns | Rows |
 |-|-|-|
 | county.csv | `county`, `test_valid_months` | Just one. |
-| products.csv | `product`, `for`, `bag_lb`, and the percent of each nutrient | In your order of preference. `for` is the nutrient that you'd choose the product for. Add a column, such as `S`, to plan another nutrient. |
+| products.csv | `product`, `for`, `bag_lb`, the percent of each nutrient, and optionally `min_rate` | In your order of preference. `for` is the nutrient that you'd choose the product for. Add a column, such as `S`, to plan another nutrient. For `min_rate`, see [Minimum rates](#minimum-rates). |
 | advice.csv | `crop`, `nutrient`, `soil`, `from`, `rate` | One for each band of the soil reading that `soil` names. A band runs up to the next `from`, and the lowest starts at 0. Leave both blank for a flat rate. Each crop needs a rate for every nutrient, even if it's 0. |
 | credits.csv | `source`, `unit`, `years_ago`, and the pounds of each nutrient per unit | One for each year that a manure or a bean crop still counts. It has faded out after its last row. |
 | fields.csv | `farm`, `field`, `acres`, `crop`, `test_date`, `soil_P` and so on for each reading, and optionally `schedule`, and `cap_N` and so on | One for each field. A blank cap means no cap, and a blank schedule means everything at once. |
@@ -37,9 +37,25 @@ Names and headings match whatever their case, their spacing, or the style of the
 ## How a sheet is worked out
 1. A soil test that's missing, undated, too old, dated in the future or without a reading that the crop needs gets a request for a new one, and no rates.
 2. The need is the county's advice less the credits, and never below 0.
-3. Products are taken in your order, each at the rate that covers what's still needed of its nutrient, rounded up to its step. The step is 1 lb if the exact rate is 100 lb/acre or more, 0.1 lb from 10 to under 100, and 0.01 lb under 10. Everything else in it counts too. Products with one nutrient, such as urea, are sized last, so that they only top up the blends.
+3. Products are taken in your order, each at the rate that covers what's still needed of its nutrient, rounded up to its step. The step is 1 lb if the exact rate is 100 lb/acre or more, 0.1 lb from 10 to under 100, and 0.01 lb under 10. A rate that's then under the product's [minimum](#minimum-rates) is raised, or the product is left out. Everything else in a product counts too. Products with one nutrient, such as urea, are sized last, so that they only top up the blends.
 4. If that rate would break any cap, it's cut to the most of those steps that fit, and the next product for that nutrient is tried. What remains is shown as a shortfall. A cap limits the fertilizer alone, and credits don't count against it.
 5. The farm's pounds of each product are added up exactly, and then rounded up to whole bags.
+
+## Minimum rates
+`min_rate` in products.csv is the least lb/acre of a product that can be spread in one pass. It's pounds of the product, and not of a nutrient. Blank or 0 means no minimum.
+
+    product,for,bag_lb,N,P2O5,K2O,min_rate
+    Potash,K2O,50,,,60,50
+
+A product is spread at its minimum or more, or not at all. When its rate, once rounded up, is under its minimum:
+- **At half the minimum or more, it's raised** to exactly the minimum, even if that isn't a whole step. A need of 15 lb of K2O takes 25 lb of this potash, so the sheet says 50, and shows the extra K2O as "Above the need". Later products, the order and the deliveries all go by the raised rate.
+- **Under half, it's left out,** and the next product for that nutrient is tried. That isn't a cut, so later passes try again.
+
+If that's all there is to blame in the last pass that tried, the shortfall reads:
+
+    North: K2O is 3 lb/acre short, because that is too little to spread.
+
+**Caps and limits come first.** If one has no room for the minimum, the product is cut to 0, and a shortfall blames that cap or limit. So with a cap of 20 lb of K2O, a field gets none of this potash. If the minimum fits but no whole step above it does, a cut stops at the minimum.
 
 ## Schedules
 A schedule splits a field's fertilizer into passes. This passes.csv says "up to 30 lb of N at planting, and up to 100 more as sidedress":
@@ -63,31 +79,32 @@ North's sheet says what to spread in each pass, and shows each pass's limits, wh
 
 1. Passes are sized in turn, each for what the earlier ones left, by steps 3 and 4 above, as if products.csv held only its products. **An earlier pass doesn't make room for a later one,** so early urea can fill the N cap and keep out a later DAP.
 2. A cap covers all passes together. A limit cuts a rate as a cap does, and if both allow the same steps, the cap is blamed.
-3. A second product for a nutrient is left out if what cut the first cuts it to under 1 lb/acre of that nutrient. That holds for a limit within its pass, and for a cap across passes, even for the same product.
+3. A second product for a nutrient isn't used if what cut the first cuts it to under 1 lb/acre of that nutrient. That holds for a limit within its pass, and for a cap across passes, even for the same product.
 4. Nobody makes a trip for a crumb. A pass skips the products for a nutrient if one was cut in an earlier pass, and under 1% of that need is left. That's shown as a shortfall.
-5. A shortfall blames what cut its products in the last pass that tried any.
+5. A shortfall blames what cut its products in the last pass that tried any, or their minimums if nothing did.
 
 ## What's proved and what's tested
 These are proved of every field's plan, which is what its sheet and the order are written from. A field with no schedule counts as one pass, with every product and no limits.
 - Its products, in all passes together, never supply more of a nutrient than the field's cap.
 - No pass supplies more of a nutrient than its limit, or has a product that it doesn't allow.
+- No product is spread at less than its minimum, in any pass. If its rounded rate is under half the minimum, it's left out, with no cut. If it's from half to under the minimum, exactly the minimum is spread, unless a cap or a limit has no room for that.
 - It has rates exactly when the soil test is current and has the readings that the crop needs. The reason that a request gives is only tested.
 - Each need is the table's rate for the soil's band, less the field's credits and never below 0.
-- Each product is one of yours, is used at most once in a pass, and is for a need that the products before it left open. Its rate is a whole number of steps, and is the fewest that cover that need, unless a cap or a limit cuts it.
-- Rounding up adds less than 1% to a rate, or less than 0.01 lb/acre.
-- Passes take their turns in order. Within one, its products go in your order, with the one-nutrient ones last as above, and one is used only if each of them that you prefer for its nutrient was cut.
+- Each product is one of yours, is used at most once in a pass, and is for a need that the products before it left open. Its rate is a whole number of steps, or exactly its minimum. It's the fewest steps that cover that need, unless those are under the minimum, or a cap or a limit cuts it.
+- Rounding up adds less than 1% to a rate, or less than 0.01 lb/acre. A raise then at most doubles it.
+- Passes take their turns in order. Within one, its products go in your order, with the one-nutrient ones last as above, and one is used only if each of them that you prefer for its nutrient was cut or left out.
 - A pass skips a nutrient that's still needed exactly when a product for it was cut in an earlier pass, and under 1% of the need is left as it starts.
-- A rate is cut only if it would break a cap or its pass's limit, and then to the most whole steps that fit. The one exception is that a second product for a nutrient may be left out if the cap or limit that cut the first keeps it from giving 1 lb/acre. That it always is left out then is only tested.
-- A cap or a limit that's blamed for a cut is full. It has no room for one more step of that product, or of one that it also cut and that's being spread for the same nutrient. A limit is blamed only if every cap had room for a step more than is spread.
-- Each shortfall is exactly what the products leave of the need. There is one only if, in each pass that didn't skip the nutrient, every product that the pass allows for it was cut.
+- A rate is cut only if it would break a cap or its pass's limit, and then to the most whole steps that fit. If those are under its minimum, it's cut to the minimum if that fits, and otherwise to 0. The one exception is that a second product for a nutrient may be cut to 0 if the cap or limit that cut the first keeps it from giving 1 lb/acre. That it always is cut to 0 then is only tested.
+- A cap or a limit that's blamed for a cut is full. It has no room for one more step of that product, or of one that it also cut and that's being spread for the same nutrient. Or else the product isn't used, and there's no room for its minimum. A limit is blamed only if every cap had room for the next whole step above what's spread, or for the minimum if that comes first. That the tightest is blamed when several have no room for a minimum is only tested.
+- Each shortfall is exactly what the products leave of the need, so it has whatever a left-out product leaves. There is one only if, in each pass that didn't skip the nutrient, every product that the pass allows for it was cut or left out.
 
 These are proved of the rest of a run:
 - A farm's order has every product that its plans say to spread in any pass, and no other, in the fewest whole bags that hold their total. What's left over is exact. The pounds to deliver for each pass name are only tested.
-- Every shortfall, however small, and every field that's left out, is in the list of warnings. A shortfall is blamed on just the caps and limits that cut its products in the last pass that tried any, or on having no product only if you list none, or its schedule allows none. Putting them on the pages and in the summary is only tested.
+- Every shortfall, however small, and every field that's left out, is in the list of warnings. A shortfall is blamed on just the caps and limits that cut its products in the last pass that tried any. It's called too little to spread only if that pass left them all out, and is blamed on having no product only if you list none, or its schedule allows none. Putting them on the pages and in the summary is only tested.
 - The plans use the county's products and `test_valid_months`, and the day that you gave. Credits come from their source's row for that day's year. Finding today's date is only tested.
-- In a row that's accepted, the acres, caps, limits, soil readings, test date, percents, bag weight, and a history entry's year and amount are what its cells say. None is dropped, and none is made up for a blank cell. The crop, the source, the schedule and a pass's products are the ones that it names. Splitting a file into rows and cells and a cell at its semicolons, deciding which names and headings are the same, accepting every good row, gathering the rows into farms, schedules and tables, and reading the other columns are only tested.
+- In a row that's accepted, the acres, caps, limits, soil readings, test date, percents, bag weight, minimum rate, and a history entry's year and amount are what its cells say. None is dropped, and none is made up for a blank cell. The crop, the source, the schedule and a pass's products are the ones that it names. Splitting a file into rows and cells and a cell at its semicolons, deciding which names and headings are the same, accepting every good row, gathering the rows into farms, schedules and tables, and reading the other columns are only tested.
 - Only the save changes any file, and it changes nothing until its check of that same output folder has passed. What that check refuses is only tested.
 
 The proofs are about runs that finish. That no two products share a name, and that no crop has two rules for a nutrient, is checked on every run.
 
-The wording and numbers on the pages, including which pass a product is printed under, and the files' names, are only tested. A slow model checks each line of arithmetic, the warnings and the summary on generated farms and schedules, both in memory and through the command, and other tests have long tables. Names are tested in generated mixes of case, spacing, quotes and dashes. Saving is tested with generated copies and edits of the sheets, simulated crashes, disk failures, two runs at once, and a file that's saved in the output folder while the pages are being written. One that's saved there in the last moment, as the new pages are flushed to the disk, is lost. `test/run.sh` runs the built program on 5,000 fields, with passes and without.
+The wording and numbers on the pages, including which pass a product is printed under, and the files' names, are only tested. A slow model checks each line of arithmetic, the warnings and the summary on generated farms, schedules and minimums, both in memory and through the command, and other tests have long tables. Names are tested in generated mixes of case, spacing, quotes and dashes. Saving is tested with generated copies and edits of the sheets, simulated crashes, disk failures, two runs at once, and a file that's saved in the output folder while the pages are being written. One that's saved there in the last moment, as the new pages are flushed to the disk, is lost. `test/run.sh` runs the built program on 5,000 fields, with passes and without, and with a minimum.
