@@ -84,27 +84,59 @@ North's sheet says what to spread in each pass, and shows each pass's limits, wh
 5. A shortfall blames what cut its products in the last pass that tried any, or their minimums if nothing did.
 
 ## What's proved and what's tested
-These are proved of every field's plan, which is what its sheet and the order are written from. A field with no schedule counts as one pass, with every product and no limits.
-- Its products, in all passes together, never supply more of a nutrient than the field's cap.
+The proofs are about the figures that the program works out, in runs that finish. **Putting those figures on the pages and in the summary is only tested,** and so is [part of reading the tables](#reading-and-saving).
+
+### Each field's plan
+These are proved. A field with no schedule counts as one pass, with every product and no limits.
+
+What a field gets:
+- It never gets more of a nutrient than its cap, from all products and passes together.
 - No pass supplies more of a nutrient than its limit, or has a product that it doesn't allow.
-- No product is spread at less than its minimum, in any pass. If its rounded rate is under half the minimum, it's left out, with no cut. If it's from half to under the minimum, exactly the minimum is spread, unless a cap or a limit has no room for that.
-- It has rates exactly when the soil test is current and has the readings that the crop needs. The reason that a request gives is only tested.
-- Each need is the table's rate for the soil's band, less the field's credits and never below 0.
-- Each product is one of yours, is used at most once in a pass, and is for a need that the products before it left open. Its rate is a whole number of steps, or exactly its minimum. It's the fewest steps that cover that need, unless those are under the minimum, or a cap or a limit cuts it.
-- Rounding up adds less than 1% to a rate, or less than 0.01 lb/acre. A raise then at most doubles it.
-- Passes take their turns in order. Within one, its products go in your order, with the one-nutrient ones last as above, and one is used only if each of them that you prefer for its nutrient was cut or left out.
-- A pass skips a nutrient that's still needed exactly when a product for it was cut in an earlier pass, and under 1% of the need is left as it starts.
-- A rate is cut only if it would break a cap or its pass's limit, and then to the most whole steps that fit. If those are under its minimum, it's cut to the minimum if that fits, and otherwise to 0. The one exception is that a second product for a nutrient may be cut to 0 if the cap or limit that cut the first keeps it from giving 1 lb/acre. That it always is cut to 0 then is only tested.
-- A cap or a limit that's blamed for a cut is full. It has no room for one more step of that product, or of one that it also cut and that's being spread for the same nutrient. Or else the product isn't used, and there's no room for its minimum. A limit is blamed only if every cap had room for the next whole step above what's spread, or for the minimum if that comes first. That the tightest is blamed when several have no room for a minimum is only tested.
-- Each shortfall is exactly what the products leave of the need, so it has whatever a left-out product leaves. There is one only if, in each pass that didn't skip the nutrient, every product that the pass allows for it was cut or left out.
+- No product is spread at less than its minimum, in any pass.
+- It gets rates exactly when its soil test is current and has the readings that the crop needs. The reason that a request gives is only tested.
+- Each need is the table's rate for the soil's band, less the field's credits, and never below 0.
+- Each shortfall is exactly what the products leave of the need, including whatever a left-out product leaves.
+- It's left short only if every pass either skipped that nutrient, or cut or left out each product that it allows for it.
 
-These are proved of the rest of a run:
-- A farm's order has every product that its plans say to spread in any pass, and no other, in the fewest whole bags that hold their total. What's left over is exact. The pounds to deliver for each pass name are only tested.
-- Every shortfall, however small, and every field that's left out, is in the list of warnings. A shortfall is blamed on just the caps and limits that cut its products in the last pass that tried any. It's called too little to spread only if that pass left them all out, and is blamed on having no product only if you list none, or its schedule allows none. Putting them on the pages and in the summary is only tested.
-- The plans use the county's products and `test_valid_months`, and the day that you gave. Credits come from their source's row for that day's year. Finding today's date is only tested.
-- In a row that's accepted, the acres, caps, limits, soil readings, test date, percents, bag weight, minimum rate, and a history entry's year and amount are what its cells say. None is dropped, and none is made up for a blank cell. The crop, the source, the schedule and a pass's products are the ones that it names. Splitting a file into rows and cells and a cell at its semicolons, deciding which names and headings are the same, accepting every good row, gathering the rows into farms, schedules and tables, and reading the other columns are only tested.
-- Only the save changes any file, and it changes nothing until its check of that same output folder has passed. What that check refuses is only tested.
+Which products it gets:
+- Each is one of yours, is used at most once in a pass, and is for a need that's still open.
+- Passes go in order. Within a pass, products go in your order, with the one-nutrient ones last.
+- A product is used only if each one that you prefer for its nutrient was cut or left out in that pass, or isn't allowed in it.
+- A pass skips a nutrient that's still needed exactly when a product for it was cut in an earlier pass, and under 1% of the need is left as the pass starts.
 
-The proofs are about runs that finish. That no two products share a name, and that no crop has two rules for a nutrient, is checked on every run.
+At what rates:
+- A rate starts as the fewest whole steps that cover what's still needed. That rounding adds less than 1%, or less than 0.01 lb/acre.
+- If that's under half the product's minimum, the product is left out, which isn't a cut. From half up to the minimum, it's raised to exactly the minimum.
+- The rate is then cut only if it would break a cap or a limit, and to the most whole steps that fit. If those are under the minimum, it's cut to the minimum if that fits, and otherwise to 0.
+- A second product for a nutrient may also be cut to 0, if the cap or limit that cut the first keeps it from giving 1 lb/acre. That this always happens is only tested.
+- A cap or a limit is blamed for a cut only if it has no room for one more step, or for the product's minimum. For a second product that's cut to 0, the step may be the first product's.
+- A limit is blamed only if the caps had room for a higher rate. If several caps and limits have no room for a minimum, blaming the tightest is only tested.
 
-The wording and numbers on the pages, including which pass a product is printed under, and the files' names, are only tested. A slow model checks each line of arithmetic, the warnings and the summary on generated farms, schedules and minimums, both in memory and through the command, and other tests have long tables. Names are tested in generated mixes of case, spacing, quotes and dashes. Saving is tested with generated copies and edits of the sheets, simulated crashes, disk failures, two runs at once, and a file that's saved in the output folder while the pages are being written. One that's saved there in the last moment, as the new pages are flushed to the disk, is lost. `test/run.sh` runs the built program on 5,000 fields, with passes and without, and with a minimum.
+### Each farm's order and warnings
+These are proved too.
+- The order has every product that the farm's plans spread, and no other, in the fewest whole bags that hold the total. What's left over is exact. The pounds to deliver for each pass are only tested.
+- There's a warning for every shortfall, however small, and for every field that needs a soil test.
+- A shortfall blames just the caps and limits that cut its products in the last pass that tried any. It's "too little to spread" only if that pass left them all out, though a cap may be full as well.
+- A shortfall is blamed on having no product only if you list none for it, or the field's schedule allows none.
+
+### Reading and saving
+These are proved:
+- In a row that's accepted, these are just what their cells say: acres, caps, limits, soil readings, test date, percents, bag weight, minimum rate, and a history entry's year and amount. None is dropped, and none is made up for a blank cell.
+- A row gets the crop, schedule, credit source or products that it names.
+- The plans use the products and `test_valid_months` that were read, and the day that you gave. Each credit comes from its source's row for that many years before the crop year.
+- Only the save changes any file, and only after its check of the output folder has passed.
+
+These are only tested:
+- Reading county.csv, advice.csv and credits.csv, and each product's `for`. So the advice and credits that a need starts from aren't proved to be the ones that you typed.
+- Splitting a file into rows and cells, splitting a cell at its semicolons, matching names and headings, and refusing a misspelled column.
+- Accepting every good row, and putting it with the right farm, field or schedule.
+- Finding today's date, and naming the files.
+- Which files make the save refuse a folder, and that it replaces all of the sheets or none.
+
+That no two products share a name, and that no crop has two rules for a nutrient, is checked on every run.
+
+### The tests
+- A slow model checks each line of arithmetic, the warnings and the summary on generated farms, schedules and minimums, both in memory and through the command. Other tests have long tables.
+- Names are tested in generated mixes of case, spacing, quotes and dashes.
+- Saving is tested with generated copies and edits of the sheets, simulated crashes, disk failures, two runs at once, and a file that's saved in the output folder while the pages are being written. One that's saved there in the last moment, as the new pages are flushed to the disk, is lost.
+- `test/run.sh` runs the built program on 5,000 fields, with passes and without, and with a minimum.
