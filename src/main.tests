@@ -742,3 +742,26 @@ test "a minimum has to be a number like the others" with scenarios {
       }
   })
 }
+
+const three_products = """
+  product,for,bag_lb,N,P2O5,K2O
+  DAP,P2O5,50,18,46,
+  Potash,K2O,50,,,60
+  Urea,N,50,46,,
+  """
+
+const only_nitrogen = "Corn,N,,,160\nCorn,P2O5,,,0\nCorn,K2O,,,0"
+const only_north = "farm,field,acres,crop,test_date\nAsh,North,10,Corn,2026-10-12"
+
+fn refused(mistake: Str) -> CommandResult {
+  CommandResult { exit_code: 1, stderr: "fertilizer-sheets: no sheets were written\n{mistake}\n" }
+}
+
+test "a percent that's typed as a fraction is refused" with scenarios {
+  products = three_products.replace("Urea,N,50,46", "Urea,N,50,0.46")
+  with_example(() => {
+    expect run_on(products, only_nitrogen, only_north) == refused(
+      "products.csv, row 4: Urea is for N, but has only 0.46% in it. It needs at least 1%, and 46% is typed as 46"
+    )
+  })
+}
