@@ -29,6 +29,11 @@ pub fn read(
   credits: [u8],
   passes: [u8]? = none,
 ) -> County {
+  // No product takes over 100 lb to give a pound of what it's for.
+  claim if succeeds {
+    every product in result.products { product.supplies(product.target, 100) >= 1 }
+  }
+
   (name, test_valid_months) = read_settings(settings)
   (nutrients, preferred) = read_products(products)
   (readings, crops) = read_advice(advice, nutrients)

@@ -54,6 +54,21 @@ test "a product has to be usable" {
   expect mistakes(product: "X,N,0,10,").contains(`bag_lb is "0", but should be a number from 0.01`)
 }
 
+type Trace = Percent where it <= 2
+
+test "a label is refused just when it has under 1% of what it's for" (
+  wanted: Trace,
+  other: Percent,
+) {
+  row = each("X,N,50,{wanted},{other}", "X,P,50,{other},{wanted}")
+  found = mistakes(product: row)
+  if wanted < 1 {
+    expect found.starts_with("products.csv, row 4: ") and found.ends_with("46% is typed as 46")
+  } else {
+    expect found == ""
+  }
+}
+
 test "advice can't be ambiguous" {
   expect mistakes(band: "Corn,P,Bray,16,40")
     == "advice.csv, row 5: an earlier row already gives this rate of P on Corn"
