@@ -17,6 +17,7 @@
 10. No pass tells me to spread more of a nutrient than its limit, or a product that it doesn't allow.
 11. No sheet tells me to spread a product at less than its minimum, in any pass.
 12. Whatever a left-out product leaves of my need is shown.
+13. No sheet uses a product that has under 1% of the nutrient that it's for.
 
 ## Other rules that a user would notice
 - The county states how long a soil test is good, with no default. A test is good through the same day of the month, `test_valid_months` later, or that month's last day if it's shorter.

@@ -30,6 +30,8 @@ Copy `example/`, **whose figures are made up**, and edit its six files in a spre
 | history.csv | `farm`, `field`, `year`, `source`, `amount` | `amount` is units per acre, so 1 for a bean crop. `year` is a crop year, so manure from fall 2026 for the 2027 crop is 2027. |
 | passes.csv | `schedule`, `pass`, `products`, and optionally `limit_N` and so on | One for each trip over a field. See [Schedules](#schedules). |
 
+Type 46% as `46`. A product that has under 1% of its `for` nutrient is refused, though its other nutrients may be under 1. **No other slip in a label is caught,** such as 4.6 for 46, so long as each percent is from 0 to 100. A label may add up to over 100, as potash does with its chloride.
+
 List a phosphate blend, such as DAP, ahead of a blend that's chosen for N, such as ammonium sulfate. An earlier blend doesn't make room for a later one, so the other way round it can fill the N cap and leave the field with no phosphate.
 
 Names and headings match whatever their case, their spacing, or the style of their quotes and dashes. **Any other misspelling makes a new farm, source or schedule.** If a row of fields.csv has OBrien for O'Brien, that field gets an order of its own, so check the farms in the summary. If a row of credits.csv misspells its source, that year is missing from the real one, and may read as faded out. If a row of passes.csv misspells its schedule, that pass is missing from the real one.
@@ -122,6 +124,7 @@ These are proved too.
 ### Reading and saving
 These are proved:
 - In a row that's accepted, these are just what their cells say: acres, caps, limits, soil readings, test date, percents, bag weight, minimum rate, and a history entry's year and amount. None is dropped, and none is made up for a blank cell.
+- Each product that's accepted has at least 1% of the nutrient that it's chosen for.
 - A row gets the crop, schedule, credit source or products that it names.
 - The plans use the products and `test_valid_months` that were read, and the day that you gave. Each credit comes from its source's row for that many years before the crop year.
 - Only the save changes any file, and only after its check of the output folder has passed.
@@ -139,4 +142,4 @@ That no two products share a name, and that no crop has two rules for a nutrient
 - A slow model checks each line of arithmetic, the warnings and the summary on generated farms, schedules and minimums, both in memory and through the command. Other tests have long tables.
 - Names are tested in generated mixes of case, spacing, quotes and dashes.
 - Saving is tested with generated copies and edits of the sheets, simulated crashes, disk failures, two runs at once, and a file that's saved in the output folder while the pages are being written. One that's saved there in the last moment, as the new pages are flushed to the disk, is lost.
-- `test/run.sh` runs the built program on 5,000 fields, with passes and without, and with a minimum.
+- `test/run.sh` runs the built program on 5,000 fields, with passes and without, and with a minimum. `test/too_large.sh` runs it on an order that's too large to add up.

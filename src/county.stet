@@ -7,7 +7,7 @@ import ./names { name_key }
 import ./passes { Pass, Schedule }
 import ./soil { Months }
 import ./spreadsheet { Invalid, Row, Table, find_name, is_one_line, prefixed }
-import ./units { Figure, Percent }
+import ./units { Figure, Percent, show }
 
 // Every nutrient and reading is spelled one way throughout, however the tables spell it.
 pub data County {
@@ -21,6 +21,9 @@ pub data County {
   schedules: Map<Text, Schedule>,  // By `name_key`.
 }
 
+// It takes no more than 100 lb of the product to give a pound of what it's for.
+spec fn is_strong_enough(product: Product) -> Bool { product.supplies(product.target, 100) >= 1 }
+
 // `passes` is none if the county has no such file.
 pub fn read(
   settings: [u8],
@@ -29,9 +32,8 @@ pub fn read(
   credits: [u8],
   passes: [u8]? = none,
 ) -> County {
-  // No product takes over 100 lb to give a pound of what it's for.
   claim if succeeds {
-    every product in result.products { product.supplies(product.target, 100) >= 1 }
+    every product in result.products { is_strong_enough(product) }
   }
 
   (name, test_valid_months) = read_settings(settings)
@@ -72,6 +74,10 @@ fn read_settings(bytes: [u8]) -> (Text, Months) {
 
 // The columns of products.csv, apart from the fixed ones and min_rate, name the county's nutrients.
 fn read_products(bytes: [u8]) -> (List<Text>, List<Product>) {
+  claim if succeeds {
+    every product in result.1 { is_strong_enough(product) }
+  }
+
   fixed: List<Text> = ["product", "for", "bag_lb"]
   table = Table.parse("products.csv", bytes, fixed)
   others = fixed + ["min_rate"]
@@ -100,6 +106,7 @@ fn read_product(row: Row, nutrients: [Text]) -> Product {
     every nutrient in nutrients { row.says(nutrient, result.contents.get(nutrient)) }
   }
 
+  claim if succeeds { is_strong_enough(result) }
   claim if succeeds { row.says("bag_lb", result.bag_pounds) }
   claim if succeeds {
     if row.cell("min_rate") is none {
@@ -116,8 +123,12 @@ fn read_product(row: Row, nutrients: [Text]) -> Product {
     if row.has(nutrient) { contents[nutrient] = row.percent(nutrient) }
   }
 
-  if not (contents.get(target) is some(percent) and percent > 0) {
-    fail Invalid { message: "{name} is for {target}, but has none in it" }
+  percent = contents.get(target) else 0
+  if percent < 1 {
+    share = if percent == 0 { "none" } else { "only {show(percent)}%" }
+    fail Invalid {
+      message: "{name} is for {target}, but has {share} in it. It needs at least 1%, and 46% is typed as 46",
+    }
   }
 
   bag_pounds = row.positive_figure("bag_lb")

@@ -46,7 +46,7 @@ test "the county has one row of settings" {
 test "a product has to be usable" {
   expect mistakes(product: "urea,N,50,46,") == "products.csv, row 4: urea is listed twice"
   expect mistakes(product: "Sand,N,50,0,")
-    == "products.csv, row 4: Sand is for N, but has none in it"
+    == "products.csv, row 4: Sand is for N, but has none in it. It needs at least 1%, and 46% is typed as 46"
   expect mistakes(product: "Potash,K,50,,")
     == `products.csv, row 4: for is "K", but should be a nutrient in products.csv (N, P)`
   expect mistakes(product: "X,N,50,101,")

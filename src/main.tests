@@ -201,23 +201,6 @@ test "a mistake in the tables writes nothing" with scenarios {
   })
 }
 
-test "an order that's too large to add up writes nothing" with scenarios {
-  fields = List.filled_by(923, n => "Ash,F{n},100000,Corn,2027-01-01").join("\n")
-  with_example(() => {
-    write_file("in/products.csv", "product,for,bag_lb,N\nTrace,N,50,0.01")
-    write_file("in/advice.csv", "crop,nutrient,soil,from,rate\nCorn,N,,,100000")
-    write_file("in/credits.csv", "source,unit,years_ago")
-    write_file("in/fields.csv", "farm,field,acres,crop,test_date\n{fields}")
-    write_file("in/history.csv", "farm,field,year,source,amount")
-    expect run_command(this_spring) == CommandResult {
-      exit_code: 1,
-      stderr: "fertilizer-sheets: a farm's order of Trace is too large to add up\n",
-    }
-
-    expect read_file("out/ash/order.txt") is none
-  })
-}
-
 test "a missing history isn't taken for an empty one" with scenarios {
   with_example(() => {
     remove_file("in/history.csv")

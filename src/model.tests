@@ -50,7 +50,8 @@ type Fraction = Int where 0 <= it <= 99
 // that a `near` limit may have just room for it.
 type Minimum = plain(Cap, Fraction) | small(Hundredths) | near(Level)
 
-// `change` gives one of the bag's nutrients any other share, in hundredths of a percent.
+// `change` gives one of the bag's nutrients any other share, in hundredths of a percent. The one
+// that it's for keeps at least 1%, since less is refused.
 data Listing { bag: Bag, change: (Nutrient, Share)?, minimum: Minimum? }
 data Spreading { years_ago: Age, tons: Hundredths }
 type History = List<Spreading> where it.size <= 3
@@ -131,7 +132,8 @@ const manure_per_ton = [
 ]
 
 fn Listing.share(self, n: Int) -> Int {
-  if @change is some((changed, share)) and changed == n { share } else { @bag.percents[n] * 100 }
+  share = if @change is some((changed, to)) and changed == n { to } else { @bag.percents[n] * 100 }
+  if n == @bag.target { max(share, 100) } else { share }
 }
 
 fn Listing.least(self) -> Int {
