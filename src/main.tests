@@ -748,3 +748,35 @@ test "a percent that's typed as a fraction is refused" with scenarios {
     )
   })
 }
+
+const swallowed = "has a line break and a comma, so a stray quote may have swallowed a row"
+const beans = "source,unit,years_ago,N,P2O5,K2O\nBeans,crop,1,40,,\nManure,ton,0,3,3,6"
+
+test "ditto marks in the notes don't lose a field" with scenarios {
+  fields = """
+    farm,field,acres,crop,test_date,notes
+    Ash,A,10,Corn,2026-10-12,wet
+    Ash,B,10,Corn,2026-10-12,"
+    Ash,C,10,Corn,2026-10-12,"
+    """
+  with_example(() => {
+    expect run_on(three_products, only_nitrogen, fields)
+      == refused("fields.csv, row 3: notes {swallowed}")
+  })
+}
+
+test "ditto marks don't lose a credit, even from a row that holds nothing else" with scenarios {
+  history = "{no_history},notes\n,,,,,\"\nAsh,North,2026,Beans,1,\"\n"
+  with_example(() => {
+    expect run_on(three_products, only_nitrogen, only_north, beans, history)
+      == refused("history.csv, row 2: notes {swallowed}")
+  })
+}
+
+test "ditto marks for the farm don't lose a field" with scenarios {
+  fields = "{only_north}\n\",B,10,Corn,2026-10-12\n\",C,10,Corn,2026-10-12"
+  with_example(() => {
+    expect run_on(three_products, only_nitrogen, fields)
+      == refused("fields.csv, row 3: farm {swallowed}")
+  })
+}
