@@ -52,3 +52,63 @@ test "a spreadsheet may leave several empty columns at the end" {
   expect read_acres("name,acres,,,\nLow,2,,7,\n")
     == ["f.csv, row 2: a cell is in a column that has no heading"]
 }
+
+type Place = Int where 0 <= it <= 2
+type Stray = alone | before | after
+data Quote { row: Place, column: Place, stray: Stray }
+
+// Both of the columns that are read take any text, so no failure to read a number hides a loss.
+test "wherever two stray quotes are, every row is read or the table is refused" (
+  quotes: [Quote; 2],
+  notes_at: Place,
+  is_crlf: Bool,
+) {
+  var headings: List<Text> = ["farm", "field"], rows = List.filled(3, List.filled(3, Text("x")))
+  headings.insert(notes_at, "notes")
+  for quote in quotes {
+    edit cell = rows[quote.row][quote.column]
+    cell = match quote.stray {
+      :alone => "\""
+      :before => "\"{cell}"
+      :after => "{cell}\""
+    }
+  }
+
+  text = ([headings] + rows).map(row => row.join(",")).join(if is_crlf { "\r\n" } else { "\n" })
+  var count = 0
+  Table.parse("f.csv", text, []).each_row(row => {
+    _ = (row.text("farm"), row.text("field"))
+    count += 1
+  }) catch _ {
+    return
+  }
+
+  expect count == 3
+}
+
+table Piece | text: Str {
+  word      | "wet"
+  space     | " "
+  comma     | ","
+  quote     | "\"\""
+  lf        | "\n"
+  cr        | "\r"
+}
+
+test "a note is refused just when it has both a line break and a comma" (pieces: List<Piece>) {
+  cells = each("a,1", ",")
+  note = pieces.map(piece => Text(piece.text)).join("")
+  found = read_acres("name,acres,NOTES\nz,1,\"two\nlines\"\n{cells},\"{note}\"\n,2,")
+  refusal =
+    "f.csv, row 3: notes has a line break and a comma, so a stray quote may have swallowed a row"
+  later = "f.csv, row 4: name is blank"
+  if pieces.has(:comma) and (pieces.has(:lf) or pieces.has(:cr)) {
+    expect found == [refusal, later]
+  } else {
+    expect found == [later]
+  }
+}
+
+test "a name with a comma may still end in a line break" {
+  expect read_acres("name,acres,notes\n\"Hill, east\n\",1,") == ["2 Hill, east 1.00"]
+}
