@@ -18,6 +18,7 @@
 11. No sheet tells me to spread a product at less than its minimum, in any pass.
 12. Whatever a left-out product leaves of my need is shown.
 13. No sheet uses a product that has under 1% of the nutrient that it's for.
+14. No row of my tables vanishes into a note.
 
 ## Other rules that a user would notice
 - The county states how long a soil test is good, with no default. A test is good through the same day of the month, `test_valid_months` later, or that month's last day if it's shorter.
@@ -44,6 +45,7 @@
 - In passes.csv, an unknown product, a blank schedule or pass, and a pass that's repeated within a schedule are mistakes, even if no field has that schedule. In `products`, a spare semicolon or a repeated product is harmless, but semicolons alone are a mistake. A product whose name has a semicolon can't be listed there.
 - Any mistake in the tables stops the whole run, and the earlier sheets stay. A run lists the mistakes of the first file that has any.
 - An unknown column, crop, source, schedule, farm or field is a mistake, and is never skipped. So is history after the crop year, or in a year that its source's table skips.
+- A cell outside the notes is refused as a swallowed row if it has a line break, even at its start or end, and as many commas as a row of its table. Ditto marks in the `farm` column make such a cell.
 - Every file but passes.csv is required, though credits.csv and history.csv may have only their headings. Two history rows for the same field, year and source both count.
 - Names and headings match whatever their case, the number or kind of spaces between their words, and any invisible characters. ‘ and ’ match ', “ and ” match ", and – and — match a hyphen. Only those six marks do, so „ or the minus sign − makes another name. The spelling that's shown is the first one listed.
 - Dates are written as 2026-10-31.

@@ -18,7 +18,7 @@ That reads the tables in `example/`, writes `sheets/FARM/field-NAME.txt` and `sh
 Each run replaces the whole output folder, and refuses one that holds anyone else's files, or a sheet that's been edited, copied or renamed. **Keep your own files elsewhere,** since one that's saved there in a run's last moment is lost. It exits with 1 for mistakes in the tables, which it lists by row, with 2 for a wrong option or a file that can't be read, and with 3 if the output can't be written.
 
 ## The tables
-Copy `example/`, **whose figures are made up**, and edit its six files in a spreadsheet. Save them as CSV UTF-8. A seventh, passes.csv, is optional. Any file may also have a `notes` column. Nutrient amounts are in pounds per acre.
+Copy `example/`, **whose figures are made up**, and edit its six files in a spreadsheet. Save them as CSV UTF-8. A seventh, passes.csv, is optional. Any file may also have a `notes` column. A note may hold commas or line breaks, but one with both is refused, since two stray quotes, such as ditto marks, make one note of the rows between them. Nutrient amounts are in pounds per acre.
 
 | File | Columns | Rows |
 |-|-|-|
@@ -131,7 +131,7 @@ These are proved:
 
 These are only tested:
 - Reading county.csv, advice.csv and credits.csv, and each product's `for`. So the advice and credits that a need starts from aren't proved to be the ones that you typed.
-- Splitting a file into rows and cells, splitting a cell at its semicolons, matching names and headings, and refusing a misspelled column.
+- Splitting a file into rows and cells, splitting a cell at its semicolons, matching names and headings, and refusing a misspelled column or a cell that may have swallowed a row.
 - Accepting every good row, and putting it with the right farm, field or schedule.
 - Finding today's date, and naming the files.
 - Which files make the save refuse a folder, and that it replaces all of the sheets or none.
@@ -141,5 +141,6 @@ That no two products share a name, and that no crop has two rules for a nutrient
 ### The tests
 - A slow model checks each line of arithmetic, the warnings and the summary on generated farms, schedules and minimums, both in memory and through the command. Other tests have long tables.
 - Names are tested in generated mixes of case, spacing, quotes and dashes.
+- Reading is tested with generated notes, and with two stray quotes in any cells.
 - Saving is tested with generated copies and edits of the sheets, simulated crashes, disk failures, two runs at once, and a file that's saved in the output folder while the pages are being written. One that's saved there in the last moment, as the new pages are flushed to the disk, is lost.
 - `test/run.sh` runs the built program on 5,000 fields, with passes and without, and with a minimum. `test/too_large.sh` runs it on an order that's too large to add up.

@@ -15,7 +15,8 @@ pub data Mistakes { messages: List<Text> }
 pub type Table { file: Text, pub readonly columns: List<Text>, rows: List<Row> }
 
 // `number` is the one that a spreadsheet shows beside the row. Blank cells aren't kept.
-pub type Row { pub readonly number: Int, cells: Map<Text, Text> }
+// `swallowed_in` is the column of a cell that may have swallowed the next row.
+pub type Row { pub readonly number: Int, cells: Map<Text, Text>, swallowed_in: Text? }
 
 pub fn Table.parse(file: Str, bytes: [u8], required: [Text]) -> Table {
   text = bytes.utf8() else fail Mistakes { messages: ["{file}: save this file as CSV UTF-8"] }
@@ -35,16 +36,28 @@ fn read_rows(file: Str, text: Str) -> Table {
 
   var rows = List<Row>()
   while reader.next() {
-    var cells = Map<Text, Text>()
+    var cells = Map<Text, Text>(), swallowed_in: Text? = none
     for at, cell in reader.row {
+      column = reader.names[at]
+      if may_hold_a_row(cell, column, reader.names.size) { swallowed_in = column }
       value = unicode.trim(cell)
-      if not value.is_empty() and reader.names[at] != "notes" { cells[reader.names[at]] = value }
+      if not value.is_empty() and column != "notes" { cells[column] = value }
     }
 
-    if not cells.is_empty() { rows.push(Row { number: reader.row_number, cells }) }
+    if not cells.is_empty() or swallowed_in is not none {
+      rows.push(Row { number: reader.row_number, cells, swallowed_in })
+    }
   }
 
   Table { file, columns, rows }
+}
+
+// Two stray quotes, such as ditto marks, make one cell of all that's between them. Its line break
+// may be at either end, so this takes the cell before it's trimmed. A name such as "Hill, east" may
+// have a line break there too, so outside the notes it takes a whole row's commas.
+fn may_hold_a_row(cell: Str, column: Str, width: Int) -> Bool {
+  commas = if column == "notes" { 1 } else { width - 1 }
+  (cell.has('\n') or cell.has('\r')) and cell.count(",") >= commas
 }
 
 fn is_read(column: Str) -> Bool { name_key(column) is not "" | "notes" }
@@ -74,6 +87,13 @@ pub fn Table.each_row(self, read_row: fn(Row) fails Invalid) {
   for row in @rows {
     if row.has("") {
       messages.push("{@file}, row {row.number}: a cell is in a column that has no heading")
+      continue
+    }
+
+    if row.swallowed_in is some(column) {
+      messages.push(
+        "{@file}, row {row.number}: {column} has a line break and a comma, so a stray quote may have swallowed a row"
+      )
       continue
     }
 
