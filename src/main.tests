@@ -780,3 +780,60 @@ test "ditto marks for the farm don't lose a field" with scenarios {
       == refused("fields.csv, row 3: farm {swallowed}")
   })
 }
+
+test "too little to spread doesn't hide a cap that the minimum would break" with scenarios {
+  products = "{with_minimums}\nPotash,K2O,50,,,60,50\nUrea,N,50,46,,,50"
+  advice = "{only_nitrogen}\nOats,N,,,0\nOats,P2O5,,,0\nOats,K2O,,,3"
+  fields = """
+    farm,field,acres,crop,test_date,schedule,cap_N,cap_K2O
+    Ash,North,10,Corn,2026-10-12,Split,150,
+    Ash,No cap,10,Oats,2026-10-12,,,
+    Ash,Just fits,10,Oats,2026-10-12,,,30
+    Ash,Just over,10,Oats,2026-10-12,,,29.99
+    """
+  with_example(() => {
+    write_file("in/passes.csv", "schedule,pass,products\nSplit,Planting,\nSplit,Sidedress,")
+    expect run_on(products, advice, fields) == CommandResult {
+      stdout: """
+        Ash: 4 sheets
+          North: N is 10.04 lb/acre short, because that is too little to spread, and the minimum would break the cap on N.
+          No cap: K2O is 3 lb/acre short, because that is too little to spread.
+          Just fits: K2O is 3 lb/acre short, because that is too little to spread.
+          Just over: K2O is 3 lb/acre short, because that is too little to spread, and the minimum would break the cap on K2O.
+
+        """,
+    }
+  })
+}
+
+test "each left-out product's minimum is tried on the finished sheet, in its last pass"
+    with scenarios {
+  products =
+    "{with_minimums}\nTriple super,P2O5,50,,46,,100\nDAP,P2O5,50,18,46,,100\nUrea,N,50,46,,,"
+  passes = """
+    schedule,pass,products,limit_P2O5
+    Once,Planting,,40
+    Split,Planting,,40
+    Split,Sidedress,,
+    """
+  fields = """
+    farm,field,acres,crop,test_date,schedule,cap_P2O5,cap_N
+    Ash,Later urea,10,Corn,2026-10-12,,46,110
+    Ash,Two caps,10,Corn,2026-10-12,,40,110
+    Ash,Cap and limit,10,Corn,2026-10-12,Once,,110
+    Ash,Earlier limit,10,Corn,2026-10-12,Split,,
+    """
+  with_example(() => {
+    write_file("in/passes.csv", passes)
+    expect run_on(products, "Corn,N,,,100\nCorn,P2O5,,,10\nCorn,K2O,,,0", fields) == CommandResult {
+      stdout: """
+        Ash: 4 sheets
+          Later urea: P2O5 is 10 lb/acre short, because that is too little to spread, and the minimum would break the cap on N.
+          Two caps: P2O5 is 10 lb/acre short, because that is too little to spread, and the minimum would break the cap on N and P2O5.
+          Cap and limit: P2O5 is 10 lb/acre short, because that is too little to spread, and the minimum would break the cap on N and the Planting limit on P2O5.
+          Earlier limit: P2O5 is 10 lb/acre short, because that is too little to spread.
+
+        """,
+    }
+  })
+}
