@@ -383,7 +383,37 @@ fn World.excuse(self, test: Test) -> Text {
   }
 }
 
-fn cause_of(tried: [Turn], trips: List<Trip>?) -> Text {
+fn stops_in_words(stops: [Stop], trips: List<Trip>?, pass: Int) -> Text {
+  caps = stops.filter(stop => stop.pass is none).map(stop => nutrients[stop.n]).join(" and ")
+  limits = stops.filter(stop => stop.pass is not none).map(stop => nutrients[stop.n]).join(" and ")
+  if limits.is_empty() { return "the cap on {caps}" }
+  stage = (trips else panic("only a schedule has limits"))[pass].stage
+  "{if caps.is_empty() { "" } else { "the cap on {caps} and " }}the {stage.name} limit on {limits}"
+}
+
+// Pens each product in at its minimum, one at a time, and returns all that any of them breaks.
+fn broken_by_pen(plot: Plot, trips: List<Trip>?, turns: [Turn], left_out: [Turn]) -> List<Stop> {
+  var stops = List<Stop>()
+  for n in 0..5 {
+    for turn in left_out {
+      penned = turns + [Turn { ..turn, rate: turn.product.least() }]
+      if plot.cap(n) is some(cap) and supply(penned, n) > cap {
+        _ = stops.push_unique(Stop { n, pass: none })
+      }
+
+      if trips is some(passes)
+          and passes[turn.pass].limit(n) is some(limit)
+          and supply(in_pass(penned, turn.pass), n) > limit {
+        _ = stops.push_unique(Stop { n, pass: turn.pass })
+      }
+    }
+  }
+
+  stops
+}
+
+fn cause_of(n: Int, plot: Plot, trips: List<Trip>?, turns: [Turn]) -> Text {
+  tried = turns.filter(turn => turn.product.bag.target == n)
   last = tried.last()
     else return if trips is none {
       "no product is listed for it"
@@ -392,17 +422,15 @@ fn cause_of(tried: [Turn], trips: List<Trip>?) -> Text {
     }
 
   stops = Set.of(in_pass(tried, last.pass).filter_map(turn => turn.stopped_by)).keys()
-  if stops.is_empty() { return "that is too little to spread" }
-  caps = stops.filter(stop => stop.pass is none).map(stop => nutrients[stop.n]).join(" and ")
-  limits = stops.filter(stop => stop.pass is not none).map(stop => nutrients[stop.n]).join(" and ")
-  if limits.is_empty() { return "of the cap on {caps}" }
-  stage = (trips else panic("only a schedule has limits"))[last.pass].stage
-  "of {if caps.is_empty() { "" } else { "the cap on {caps} and " }}the {stage.name} limit on {limits}"
+  if not stops.is_empty() { return "of {stops_in_words(stops, trips, last.pass)}" }
+  hidden = broken_by_pen(plot, trips, turns, in_pass(tried, last.pass))
+  if hidden.is_empty() { return "that is too little to spread" }
+  "that is too little to spread, and the minimum would break {stops_in_words(hidden, trips, last.pass)}"
 }
 
 fn shortfalls_of(plot: Plot, trips: List<Trip>?, turns: [Turn]) -> List<Text> {
   [0, 1, 2, 3, 4].filter(n => plot.need(n) > supply(turns, n)).map(n => {
-    cause = cause_of(turns.filter(turn => turn.product.bag.target == n), trips)
+    cause = cause_of(n, plot, trips, turns)
     "{nutrients[n]} is {shown(plot.need(n) - supply(turns, n))} lb/acre short, because {cause}."
   })
 }

@@ -1,10 +1,15 @@
 // Finds what a field's plan leaves its crop short of, and why.
-import ./mix { Bound, Dose, is_left_out }
-import ./plan { Balance, Plan, is_cut_short, shortfalls_are_cut }
+import ./mix { Bound, Dose, is_left_out, label_units, room_under }
+import ./plan { Balance, Field, Plan, is_cut_short, shortfalls_are_cut }
 import ./units { Pounds, show }
 
 // `pass` is the name of the last pass that tried a product for the nutrient.
-pub type Cause = no_product | not_scheduled | too_little | cut(pass: Text, bounds: List<Bound>)
+pub type Cause =
+  | no_product
+  | not_scheduled
+  | too_little(pass: Text, bounds: List<Bound>)  // The bounds that a minimum would break.
+  | cut(pass: Text, bounds: List<Bound>)
+
 pub data Shortfall { nutrient: Text, amount: Pounds, cause: Cause }
 
 spec fn was_cut_by(bound: Bound, nutrient: Str, pass: Int, doses: [Dose]) -> Bool {
@@ -22,6 +27,17 @@ spec fn are_to_blame(bounds: [Bound], nutrient: Str, pass: Int, doses: [Dose]) -
   }
 }
 
+// Adding the minimum of one of this pass's products for the nutrient to the finished sheet would
+// break the bound, which is one of the field's caps or of that pass's limits.
+spec fn would_break(bound: Bound, nutrient: Str, pass: Size, doses: [Dose], field: Field) -> Bool {
+  room = room_under(bound, pass, doses, field.passes(), field.caps) else return false
+  any dose in doses {
+    dose.product.target == nutrient
+      and dose.pass == pass
+      and dose.product.min_rate.units * label_units(dose.product, bound.nutrient) > room
+  }
+}
+
 spec fn is_true_cause(cause: Cause, nutrient: Str, plan: Plan) -> Bool {
   :rates(_, doses) = plan.outcome else return false
   match cause {
@@ -32,12 +48,18 @@ spec fn is_true_cause(cause: Cause, nutrient: Str, plan: Plan) -> Bool {
         product.target != nutrient or not pass.allows(product.name)
       }
     }
-    :too_little => any last in doses {
-      last.product.target == nutrient and every dose in doses {
-        if dose.product.target == nutrient {
-          dose.pass < last.pass or (dose.pass == last.pass and is_left_out(dose))
+    :too_little(name, bounds) => any last in doses {
+      last.product.target == nutrient
+        and last.pass < plan.field.passes().size
+        and plan.field.passes()[last.pass].name == name
+        and (every dose in doses {
+          if dose.product.target == nutrient {
+            dose.pass < last.pass or (dose.pass == last.pass and is_left_out(dose))
+          }
+        })
+        and every bound: Bound {
+          bounds.has(bound) == would_break(bound, nutrient, last.pass, doses, plan.field)
         }
-      }
     }
     :cut(name, bounds) => bounds.size > 0 and any at, pass in plan.field.passes() {
       pass.name == name
@@ -81,7 +103,8 @@ fn cause_for(balance: Balance, plan: Plan, doses: [Dose]) -> Cause {
   last = doses.last_where(dose => dose.product.target == nutrient)
     else return if field.schedule is none { :no_product } else { :not_scheduled }
   bounds = bounds_that_cut(nutrient, last.pass, doses)
-  if bounds.is_empty() { :too_little } else { :cut(field.passes()[last.pass].name, bounds) }
+  pass = field.passes()[last.pass].name
+  if bounds.is_empty() { :too_little(pass, []) } else { :cut(pass, bounds) }
 }
 
 fn bounds_that_cut(nutrient: Str, pass: Size, doses: [Dose]) -> List<Bound> {
@@ -101,7 +124,7 @@ pub fn Shortfall.describe(self) -> Text {
   cause = match @cause {
     :no_product => "no product is listed for it"
     :not_scheduled => "its schedule has no product for it"
-    :too_little => "that is too little to spread"
+    :too_little(_, _) => "that is too little to spread"
     :cut(pass, bounds) => "of {describe_bounds(pass, bounds)}"
   }
 
