@@ -19,6 +19,7 @@
 12. Whatever a left-out product leaves of my need is shown.
 13. No sheet uses a product that has under 1% of the nutrient that it's for.
 14. No row of my tables vanishes into a note.
+15. If a sheet says "too little to spread", it names every cap and limit that spreading the minimum would break.
 
 ## Other rules that a user would notice
 - The county states how long a soil test is good, with no default. A test is good through the same day of the month, `test_valid_months` later, or that month's last day if it's shorter.
@@ -41,6 +42,7 @@
 - A pass skips the products for a nutrient if one was cut in an earlier pass, even to 0, and under 1% of that need is left as the pass starts. What its other products supply of that nutrient still counts.
 - A pass skips a crumb only after a cut, and does so even if it makes the trip anyway for another nutrient.
 - A shortfall blames what cut its products in the last pass that tried any, with caps first. It says "too little to spread" only if that pass cut none, and left them all out as under half their minimums. A pass that left a product out tried it, but a pass that skipped a crumb didn't. If no pass has a product for it, it blames the schedule, even if products.csv has none either.
+- The bounds that "too little to spread" names are worded as for a cut: caps first, with nutrients in the order of products.csv's columns. A cut names its own in the order that they cut.
 - An order shows pounds by pass name if any of the farm's sheets has a schedule. A soil test request isn't a sheet, and shows no schedule. Passes of different schedules whose names match are added together, and fields with no schedule count as a pass named "Any time". The names are spelled and ordered as they first come on the farm's sheets.
 - In passes.csv, an unknown product, a blank schedule or pass, and a pass that's repeated within a schedule are mistakes, even if no field has that schedule. In `products`, a spare semicolon or a repeated product is harmless, but semicolons alone are a mistake. A product whose name has a semicolon can't be listed there.
 - Any mistake in the tables stops the whole run, and the earlier sheets stay. A run lists the mistakes of the first file that has any.

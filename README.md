@@ -57,6 +57,10 @@ If that's all there is to blame in the last pass that tried, the shortfall reads
 
     North: K2O is 3 lb/acre short, because that is too little to spread.
 
+It goes on to name each cap, and each limit of that pass, that you'd break by adding the minimum of any one of the products that it left out to the finished sheet. Reaching one exactly doesn't break it. With a cap of 29 lb of K2O:
+
+    North: K2O is 3 lb/acre short, because that is too little to spread, and the minimum would break the cap on K2O.
+
 **Caps and limits come first.** If one has no room for the minimum, the product is cut to 0, and a shortfall blames that cap or limit. So with a cap of 20 lb of K2O, a field gets none of this potash. If the minimum fits but no whole step above it does, a cut stops at the minimum.
 
 ## Schedules
@@ -118,7 +122,7 @@ At what rates:
 These are proved too.
 - The order has every product that the farm's plans spread, and no other, in the fewest whole bags that hold the total. What's left over is exact. The pounds to deliver for each pass are only tested.
 - There's a warning for every shortfall, however small, and for every field that needs a soil test.
-- A shortfall blames just the caps and limits that cut its products in the last pass that tried any. It's "too little to spread" only if that pass left them all out, though a cap may be full as well.
+- A shortfall blames just the caps and limits that cut its products in the last pass that tried any. It's "too little to spread" only if that pass left them all out. It then names just the caps, and that pass's limits, that adding any one of those products at its minimum would break. Their order is only tested.
 - A shortfall is blamed on having no product only if you list none for it, or the field's schedule allows none.
 
 ### Reading and saving

@@ -1,7 +1,7 @@
 // Finds what a field's plan leaves its crop short of, and why.
-import ./mix { Bound, Dose, is_left_out, label_units, room_under }
+import ./mix { Bound, Dose, is_left_out, label_units, room_under, supplied, supplied_in }
 import ./plan { Balance, Field, Plan, is_cut_short, shortfalls_are_cut }
-import ./units { Pounds, show }
+import ./units { Pounds, pounds, show }
 
 // `pass` is the name of the last pass that tried a product for the nutrient.
 pub type Cause =
@@ -104,7 +104,8 @@ fn cause_for(balance: Balance, plan: Plan, doses: [Dose]) -> Cause {
     else return if field.schedule is none { :no_product } else { :not_scheduled }
   bounds = bounds_that_cut(nutrient, last.pass, doses)
   pass = field.passes()[last.pass].name
-  if bounds.is_empty() { :too_little(pass, []) } else { :cut(pass, bounds) }
+  if not bounds.is_empty() { return :cut(pass, bounds) }
+  :too_little(pass, bounds_without_room(nutrient, last.pass, doses, field))
 }
 
 fn bounds_that_cut(nutrient: Str, pass: Size, doses: [Dose]) -> List<Bound> {
@@ -120,11 +121,55 @@ fn bounds_that_cut(nutrient: Str, pass: Size, doses: [Dose]) -> List<Bound> {
   bounds
 }
 
+// Returns the caps, and then the pass's limits, that have no room left for the minimum of one of
+// its products for the nutrient. Both were read in the order of products.csv's columns.
+fn bounds_without_room(nutrient: Str, pass: Size, doses: [Dose], field: Field) -> List<Bound> {
+  claim every bound: Bound {
+    result.has(bound) == would_break(bound, nutrient, pass, doses, field)
+  }
+
+  tried = doses.filter(dose => dose.product.target == nutrient and dose.pass == pass)
+  var bounds = List<Bound>()
+  for name, cap in field.caps {
+    invariant every bound: Bound {
+      bounds.has(bound)
+        == (bound.pass is none
+          and not _rest.has(bound.nutrient)
+          and would_break(bound, nutrient, pass, doses, field))
+    }
+
+    if minimum_takes_more(tried, name, pounds(cap) - supplied(doses, name)) {
+      bounds.push(Bound { nutrient: name, pass: none })
+    }
+  }
+
+  limits = field.passes()[pass].limits
+  for name, limit in limits {
+    invariant every bound: Bound {
+      bounds.has(bound)
+        == ((bound.pass is none or not _rest.has(bound.nutrient))
+          and would_break(bound, nutrient, pass, doses, field))
+    }
+
+    if minimum_takes_more(tried, name, pounds(limit) - supplied_in(doses, pass, name)) {
+      bounds.push(Bound { nutrient: name, pass })
+    }
+  }
+
+  bounds
+}
+
+fn minimum_takes_more(tried: [Dose], nutrient: Str, room: Pounds) -> Bool {
+  tried.any(dose => dose.product.supplies(nutrient, dose.product.min_rate) > room)
+}
+
 pub fn Shortfall.describe(self) -> Text {
   cause = match @cause {
     :no_product => "no product is listed for it"
     :not_scheduled => "its schedule has no product for it"
-    :too_little(_, _) => "that is too little to spread"
+    :too_little(_, bounds) if bounds.is_empty() => "that is too little to spread"
+    :too_little(pass, bounds) =>
+      "that is too little to spread, and the minimum would break {describe_bounds(pass, bounds)}"
     :cut(pass, bounds) => "of {describe_bounds(pass, bounds)}"
   }
 

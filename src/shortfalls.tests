@@ -89,3 +89,12 @@ test "a pass that leaves a product out has tried it" {
   expect phosphate(split([left_out, cut]), products)
     == "P is 23 lb/acre short, because of the Cut limit on N"
 }
+
+test "minimums are tried one at a time, and only those of the last pass" {
+  products = [at_least(300, dap()), at_least(300, tsp())]
+  (both, late) = (pass("Both", [], [("P", 138)]), pass("Late", ["TSP"], [("P", 134.99)]))
+  too_little = "P is 46 lb/acre short, because that is too little to spread"
+  expect phosphate(split([both], [("P", 138)]), products) == too_little
+  expect phosphate(split([both, late], [("N", 0), ("P", 135)]), products)
+    == "{too_little}, and the minimum would break the Late limit on P"
+}
