@@ -837,3 +837,13 @@ test "each left-out product's minimum is tried on the finished sheet, in its las
     }
   })
 }
+
+test "a nutrient with no column in the credits is refused" with scenarios {
+  advice = "Corn,N,,,160\nCorn,P2O5,,,0\nCorn,K2O,,,75"
+  credits = "source,unit,years_ago,N,P2O5\nManure,ton,0,3,3"
+  history = "{no_history}\nAsh,North,2027,Manure,12"
+  with_example(() => {
+    expect run_on(three_products, advice, only_north, credits, history)
+      == refused(`credits.csv: there is no "K2O" column. It may be left blank, for no credit`)
+  })
+}
