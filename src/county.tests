@@ -125,6 +125,37 @@ test "a misspelled nutrient in the credits is refused and not skipped" {
   ) fails Mistakes { .. }
 }
 
+type Column = missing | blank | filled
+
+test "credits that have a row need a column for every nutrient, which may be blank" (
+  columns: [Column; 3],
+  has_row: Bool,
+) {
+  nutrients: List<Text> = ["N", "P", "Zn"]
+  var headings = "source,unit,years_ago", row = "Manure,ton,0", missing = List<Text>()
+  for at, column in columns {
+    if column is :missing {
+      missing.push(
+        "credits.csv: there is no \"{nutrients[at]}\" column. It may be left blank, for no credit"
+      )
+    } else {
+      headings.add(",{nutrients[at].lower_ascii()}")
+      row.add(if column is :filled { ",3" } else { "," })
+    }
+  }
+
+  sources = read_credits(if has_row { "{headings}\n{row}" } else { headings }, nutrients) catch e {
+    expect has_row and e.messages == missing
+    return
+  }
+
+  if not has_row { return }
+  expect missing.is_empty()
+  for at, column in columns {
+    expect sources["manure"].by_years_ago[0].has(nutrients[at]) == (column is :filled)
+  }
+}
+
 fn schedules_in(passes_csv: Str) -> Map<Text, Schedule> {
   read(settings_csv, products_csv, advice_csv, credits_csv, passes_csv.bytes).schedules
 }
