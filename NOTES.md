@@ -20,6 +20,7 @@
 13. No sheet uses a product that has under 1% of the nutrient that it's for.
 14. No row of my tables vanishes into a note.
 15. If a sheet says "too little to spread", it names every cap and limit that spreading the minimum would break.
+16. No credit is lost because credits.csv has no column for its nutrient.
 
 ## Other rules that a user would notice
 - The county states how long a soil test is good, with no default. A test is good through the same day of the month, `test_valid_months` later, or that month's last day if it's shorter.

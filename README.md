@@ -25,7 +25,7 @@ Copy `example/`, **whose figures are made up**, and edit its six files in a spre
 | county.csv | `county`, `test_valid_months` | Just one. |
 | products.csv | `product`, `for`, `bag_lb`, the percent of each nutrient, and optionally `min_rate` | In your order of preference. `for` is the nutrient that you'd choose the product for. Add a column, such as `S`, to plan another nutrient. For `min_rate`, see [Minimum rates](#minimum-rates). |
 | advice.csv | `crop`, `nutrient`, `soil`, `from`, `rate` | One for each band of the soil reading that `soil` names. A band runs up to the next `from`, and the lowest starts at 0. Leave both blank for a flat rate. Each crop needs a rate for every nutrient, even if it's 0. |
-| credits.csv | `source`, `unit`, `years_ago`, and the pounds of each nutrient per unit | One for each year that a manure or a bean crop still counts. It has faded out after its last row. |
+| credits.csv | `source`, `unit`, `years_ago`, and the pounds of each nutrient per unit | One for each year that a manure or a bean crop still counts. It has faded out after its last row. If there are any rows, every nutrient needs a column, and a blank cell means no credit. |
 | fields.csv | `farm`, `field`, `acres`, `crop`, `test_date`, `soil_P` and so on for each reading, and optionally `schedule`, and `cap_N` and so on | One for each field. A blank cap means no cap, and a blank schedule means everything at once. |
 | history.csv | `farm`, `field`, `year`, `source`, `amount` | `amount` is units per acre, so 1 for a bean crop. `year` is a crop year, so manure from fall 2026 for the 2027 crop is 2027. |
 | passes.csv | `schedule`, `pass`, `products`, and optionally `limit_N` and so on | One for each trip over a field. See [Schedules](#schedules). |

@@ -213,6 +213,12 @@ fn read_credits(bytes: [u8], nutrients: [Text]) -> Map<Text, Source> {
   fixed: List<Text> = ["source", "unit", "years_ago"]
   table = Table.parse("credits.csv", bytes, fixed)
   table.allow_only(fixed + nutrients)
+  if table.has_rows() {
+    table.refuse(
+      table.absent(nutrients)
+        .map(name => "there is no \"{name}\" column. It may be left blank, for no credit")
+    )
+  }
 
   var sources = Map<Text, Source>()
   table.each_row(row => {

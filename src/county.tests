@@ -6,7 +6,7 @@ const products_csv = "product,for,bag_lb,N,P\nDAP,p,50,18,46\nUrea,N,50,46,\n"
 const advice_csv =
   "crop,nutrient,soil,from,rate\nCorn,n,,,160\nCorn,P,Bray,16,0\ncorn,P,BRAY,0,90\n"
 
-const credits_csv = "source,unit,years_ago,n\nManure,ton,0,3\nmanure,Ton,1,1.25\n"
+const credits_csv = "source,unit,years_ago,n,P\nManure,ton,0,3,\nmanure,Ton,1,1.25,\n"
 
 // Returns the mistakes in the county's tables, after a row is added to some of them.
 fn mistakes(setting: Str = "", product: Str = "", band: Str = "", credit: Str = "") -> Text {
@@ -87,9 +87,9 @@ test "advice can't have a gap" {
 }
 
 test "credits can't be ambiguous" {
-  expect mistakes(credit: "Manure,ton,1,2")
+  expect mistakes(credit: "Manure,ton,1,2,")
     == "credits.csv, row 4: Manure already has a row with years_ago 1"
-  expect mistakes(credit: "Manure,gallon,2,2")
+  expect mistakes(credit: "Manure,gallon,2,2,")
     == "credits.csv, row 4: unit differs from an earlier row for Manure"
 }
 
@@ -121,7 +121,7 @@ test "a misspelled nutrient in the credits is refused and not skipped" {
     settings_csv,
     products_csv,
     advice_csv,
-    "source,unit,years_ago,Nit\nManure,ton,0,3",
+    "source,unit,years_ago,N,P,Nit\nManure,ton,0,,,3",
   ) fails Mistakes { .. }
 }
 

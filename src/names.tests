@@ -89,7 +89,7 @@ const marked_tables: List<(Text, Text)> = [
     "advice.csv",
     "crop|nutrient|soil|from|rate\nCorn#|N#|||160\nCorn#|P#|Bray#|0|90\nCorn#|P#|Bray#|16|45",
   ),
-  ("credits.csv", "source|unit|years_ago|N#\nManure#|ton#|0|3\nManure#|ton#|1|1"),
+  ("credits.csv", "source|unit|years_ago|N#|P#\nManure#|ton#|0|3|\nManure#|ton#|1|1|"),
   (
     "fields.csv",
     "farm|field|acres|crop|test_date|soil_Bray#|cap_N#|schedule\n"

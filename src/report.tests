@@ -12,7 +12,7 @@ fn report_for(fields: Str, history: Str = "farm,field,year,source,amount") -> Re
     "county,test_valid_months\nPine,36",
     rows("product,for,bag_lb,N,P", 60, n => "Mix {n},N,55.12,{n + 1},{if n < 59 { 1 } else { 0 }}"),
     rows("crop,nutrient,soil,from,rate\nCorn,P,,,0", 60, n => "Corn,N,OM,{n},{1000 + n}"),
-    rows("source,unit,years_ago,N", 60, n => "Manure,ton,{n},{60 - n}"),
+    rows("source,unit,years_ago,N,P", 60, n => "Manure,ton,{n},{60 - n},"),
   )
   build(tables, farms.read(fields, history, tables, 2027), day("2027-03-15"))
 }

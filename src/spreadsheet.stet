@@ -24,8 +24,7 @@ pub fn Table.parse(file: Str, bytes: [u8], required: [Text]) -> Table {
     fail Mistakes { messages: ["{file}, line {e.line}: {e.kind.message()}"] }
   }
 
-  absent = required.filter(name => find_name(table.columns, name) is none)
-  table.refuse(absent.map(name => "there is no \"{name}\" column"))
+  table.refuse(table.absent(required).map(name => "there is no \"{name}\" column"))
   table
 }
 
@@ -66,6 +65,13 @@ fn is_read(column: Str) -> Bool { name_key(column) is not "" | "notes" }
 pub fn find_name(names: [Text], typed: Str) -> Text? {
   key = name_key(typed)
   names.first_where(name => name_key(name) == key)
+}
+
+pub fn Table.has_rows(self) -> Bool { not @rows.is_empty() }
+
+// Returns those of the names that no column has.
+pub fn Table.absent(self, names: [Text]) -> List<Text> {
+  names.filter(name => find_name(@columns, name) is none)
 }
 
 // Fails if there are any messages, which are about the file as a whole.

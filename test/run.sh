@@ -6,7 +6,7 @@ mkdir tables
 printf 'county,test_valid_months\nBig County,36\n' > tables/county.csv
 printf 'product,for,bag_lb,N,P\nUrea,N,50,46,\nDAP,P,50,18,46\n' > tables/products.csv
 printf 'crop,nutrient,soil,from,rate\nCorn,N,,,150\nCorn,P,P,0,46\n' > tables/advice.csv
-printf 'source,unit,years_ago,N\nBeans,crop,1,40\n' > tables/credits.csv
+printf 'source,unit,years_ago,N,P\nBeans,crop,1,40,\n' > tables/credits.csv
 
 # There are 100 farms of 50 fields. The tests are dated today, since the run is given no date.
 awk -v today="$(date +%F)" -v year="$(date +%Y)" 'BEGIN {
