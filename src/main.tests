@@ -847,3 +847,17 @@ test "a nutrient with no column in the credits is refused" with scenarios {
       == refused(`credits.csv: there is no "K2O" column. It may be left blank, for no credit`)
   })
 }
+
+test "a history row that's pasted twice is refused" with scenarios {
+  history = """
+    farm,field,year,source,amount,notes
+    Ash,North,2026,Beans,1,
+    Ash,North,2027,Manure,12,
+    ash,NORTH,2026,beans,1.00,pasted
+    """
+  with_example(() => {
+    expect run_on(three_products, only_nitrogen, only_north, beans, history) == refused(
+      "history.csv, row 4: this repeats row 2. Two equal spreadings go in one row, added up"
+    )
+  })
+}
