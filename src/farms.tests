@@ -42,6 +42,43 @@ test "history goes to its own farm's field, and may have two entries in a year" 
   expect credits.credited(farms[1].fields["hill"].credits, "N") == 21
 }
 
+// Each part of an entry is one of two, so that rows often agree in all of them, or in all but one.
+type Pick = Int where 0 <= it <= 1
+data Entry { farm: Pick, field: Pick, year: Pick, source: Pick, amount: Pick }
+
+fn Entry.row(self, is_retyped: Bool) -> Text {
+  place = "{["Ash", "O'Brien"][@farm]},{["Hill", "Low end"][@field]}"
+  row = "{place},{2025 + @year},{["Manure", "Beans"][@source]},{["1", "1.5"][@amount]}"
+  if not is_retyped { return "{row}," }
+  zeros = [".00", "0"][@amount]
+  "{row.upper_ascii().replace("'", "’").replace(" ", "  ")}{zeros},pasted"
+}
+
+test "every entry of a history counts once, and just its repeats are refused" (
+  typed: List<(Entry, Bool)>,
+) {
+  fields = ["Ash,Hill", "Ash,Low end", "O'Brien,Hill", "O'Brien,Low end"]
+    .map(place => "\n{place},1,Corn,,,")
+    .join("")
+  var history = "farm,field,year,source,amount,notes", repeats = List<Text>()
+  for at, (entry, is_retyped) in typed {
+    history.add("\n{entry.row(is_retyped)}")
+    if typed[..at].find_where(earlier => earlier.0 == entry) is some(first) {
+      repeats.push(
+        "history.csv, row {at + 2}: this repeats row {first + 2}. Two equal spreadings go in one row, added up"
+      )
+    }
+  }
+
+  farms = read(headings + fields, history, pine_county(), 2027) catch e {
+    expect e.messages == repeats
+    return
+  }
+
+  expect repeats.is_empty()
+  expect farms.sum(farm => farm.fields.values().sum(field => field.credits.size)) == typed.size
+}
+
 test "a misspelled cap is refused and not skipped" {
   expect mistakes(hill, columns: "farm,field,acres,crop,test_date,soil_P,cap N")
     .starts_with(`fields.csv: the column "cap N" isn't one of`)
