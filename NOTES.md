@@ -21,6 +21,7 @@
 14. No row of my tables vanishes into a note.
 15. If a sheet says "too little to spread", it names every cap and limit that spreading the minimum would break.
 16. No credit is lost because credits.csv has no column for its nutrient.
+17. A history row that's pasted twice never counts twice.
 
 ## Other rules that a user would notice
 - The county states how long a soil test is good, with no default. A test is good through the same day of the month, `test_valid_months` later, or that month's last day if it's shorter.
@@ -49,7 +50,7 @@
 - Any mistake in the tables stops the whole run, and the earlier sheets stay. A run lists the mistakes of the first file that has any.
 - An unknown column, crop, source, schedule, farm or field is a mistake, and is never skipped. So is history after the crop year, or in a year that its source's table skips.
 - A cell outside the notes is refused as a swallowed row if it has a line break, even at its start or end, and as many commas as a row of its table. Ditto marks in the `farm` column make such a cell.
-- Every file but passes.csv is required, though credits.csv and history.csv may have only their headings. Two history rows for the same field, year and source both count.
+- Every file but passes.csv is required, though credits.csv and history.csv may have only their headings. Two history rows for the same field, year and source both count if their amounts differ. If not, the later is a mistake, whatever its note, and even if its credit is 0 or has faded out. An amount of 1 is the same as 1.00.
 - Names and headings match whatever their case, the number or kind of spaces between their words, and any invisible characters. ‘ and ’ match ', “ and ” match ", and – and — match a hyphen. Only those six marks do, so „ or the minus sign − makes another name. The spelling that's shown is the first one listed.
 - Dates are written as 2026-10-31.
 - Numbers in the tables have up to two decimals and are at most 100,000, and so is one history row's credit in lb/acre. They're refused, and never rounded. `test_valid_months` is from 1 to 1,200.

@@ -27,7 +27,7 @@ Copy `example/`, **whose figures are made up**, and edit its six files in a spre
 | advice.csv | `crop`, `nutrient`, `soil`, `from`, `rate` | One for each band of the soil reading that `soil` names. A band runs up to the next `from`, and the lowest starts at 0. Leave both blank for a flat rate. Each crop needs a rate for every nutrient, even if it's 0. |
 | credits.csv | `source`, `unit`, `years_ago`, and the pounds of each nutrient per unit | One for each year that a manure or a bean crop still counts. It has faded out after its last row. If there are any rows, every nutrient needs a column, and a blank cell means no credit. |
 | fields.csv | `farm`, `field`, `acres`, `crop`, `test_date`, `soil_P` and so on for each reading, and optionally `schedule`, and `cap_N` and so on | One for each field. A blank cap means no cap, and a blank schedule means everything at once. |
-| history.csv | `farm`, `field`, `year`, `source`, `amount` | `amount` is units per acre, so 1 for a bean crop. `year` is a crop year, so manure from fall 2026 for the 2027 crop is 2027. |
+| history.csv | `farm`, `field`, `year`, `source`, `amount` | `amount` is units per acre, so 1 for a bean crop. `year` is a crop year, so manure from fall 2026 for the 2027 crop is 2027. A row with the same five cells as an earlier one is refused, so put two equal spreadings in one row, added up. |
 | passes.csv | `schedule`, `pass`, `products`, and optionally `limit_N` and so on | One for each trip over a field. See [Schedules](#schedules). |
 
 Type 46% as `46`. A product that has under 1% of its `for` nutrient is refused, though its other nutrients may be under 1. **No other slip in a label is caught,** such as 4.6 for 46, so long as each percent is from 0 to 100. A label may add up to over 100, as potash does with its chloride.
@@ -135,7 +135,7 @@ These are proved:
 
 These are only tested:
 - Reading county.csv, advice.csv and credits.csv, and each product's `for`. So the advice and credits that a need starts from aren't proved to be the ones that you typed.
-- Splitting a file into rows and cells, splitting a cell at its semicolons, matching names and headings, and refusing a misspelled column or a cell that may have swallowed a row.
+- Splitting a file into rows and cells, splitting a cell at its semicolons, matching names and headings, and refusing a misspelled column, a missing column of credits, a repeated row of history or a cell that may have swallowed a row.
 - Accepting every good row, and putting it with the right farm, field or schedule.
 - Finding today's date, and naming the files.
 - Which files make the save refuse a folder, and that it replaces all of the sheets or none.
@@ -145,6 +145,6 @@ That no two products share a name, and that no crop has two rules for a nutrient
 ### The tests
 - A slow model checks each line of arithmetic, the warnings and the summary on generated farms, schedules and minimums, both in memory and through the command. Other tests have long tables.
 - Names are tested in generated mixes of case, spacing, quotes and dashes.
-- Reading is tested with generated notes, and with two stray quotes in any cells.
+- Reading is tested with generated labels, notes, columns of credits and histories, and with two stray quotes in any cells.
 - Saving is tested with generated copies and edits of the sheets, simulated crashes, disk failures, two runs at once, and a file that's saved in the output folder while the pages are being written. One that's saved there in the last moment, as the new pages are flushed to the disk, is lost.
 - `test/run.sh` runs the built program on 5,000 fields, with passes and without, and with a minimum. `test/too_large.sh` runs it on an order that's too large to add up.

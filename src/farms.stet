@@ -6,7 +6,7 @@ import ./names { name_key }
 import ./plan { Field }
 import ./soil { SoilTest }
 import ./spreadsheet { Invalid, Row, Table, prefixed }
-import ./units { Need }
+import ./units { Figure, Need }
 
 // `fields` is by `name_key`, in the order of fields.csv.
 pub data Farm { name: Text, fields: Map<Text, Field> }
@@ -100,11 +100,15 @@ fn read_field(row: Row, county: County) -> Field {
   }
 }
 
+// What tells one row of history.csv from another, with each name as it's first spelled.
+data Entry { farm: Text, field: Text, year: Int, source: Text, amount: Figure }
+
 fn add_history(edit farms: Map<Text, Farm>, bytes: [u8], county: County, crop_year: Year) {
   columns: List<Text> = ["farm", "field", "year", "source", "amount"]
   table = Table.parse("history.csv", bytes, columns)
   table.allow_only(columns)
 
+  var first_rows = Map<Entry, Int>()
   table.each_row(row => {
     farm_name = row.text("farm")
     field_name = row.text("field")
@@ -112,7 +116,23 @@ fn add_history(edit farms: Map<Text, Farm>, bytes: [u8], county: County, crop_ye
       else fail Invalid { message: "fields.csv has no farm named {farm_name}" }
     edit field = farm.fields.get(name_key(field_name))
       else fail Invalid { message: "{farm_name} has no field named {field_name} in fields.csv" }
-    field.credits.push(read_credit(row, county, crop_year))
+    credit = read_credit(row, county, crop_year)
+    entry = Entry {
+      farm: farm.name,
+      field: field.name,
+      year: credit.year,
+      source: credit.source,
+      amount: credit.amount,
+    }
+
+    if first_rows.get(entry) is some(first) {
+      fail Invalid {
+        message: "this repeats row {first}. Two equal spreadings go in one row, added up",
+      }
+    }
+
+    first_rows[entry] = row.number
+    field.credits.push(credit)
   })
 }
 

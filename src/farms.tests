@@ -44,9 +44,9 @@ test "history goes to its own farm's field, and may have two entries in a year" 
 
 // Each part of an entry is one of two, so that rows often agree in all of them, or in all but one.
 type Pick = Int where 0 <= it <= 1
-data Entry { farm: Pick, field: Pick, year: Pick, source: Pick, amount: Pick }
+data Picks { farm: Pick, field: Pick, year: Pick, source: Pick, amount: Pick }
 
-fn Entry.row(self, is_retyped: Bool) -> Text {
+fn Picks.row(self, is_retyped: Bool) -> Text {
   place = "{["Ash", "O'Brien"][@farm]},{["Hill", "Low end"][@field]}"
   row = "{place},{2025 + @year},{["Manure", "Beans"][@source]},{["1", "1.5"][@amount]}"
   if not is_retyped { return "{row}," }
@@ -55,7 +55,7 @@ fn Entry.row(self, is_retyped: Bool) -> Text {
 }
 
 test "every entry of a history counts once, and just its repeats are refused" (
-  typed: List<(Entry, Bool)>,
+  typed: List<(Picks, Bool)>,
 ) {
   fields = ["Ash,Hill", "Ash,Low end", "O'Brien,Hill", "O'Brien,Low end"]
     .map(place => "\n{place},1,Corn,,,")

@@ -177,9 +177,12 @@ fn Plot.advice(self, n: Int) -> Int {
   [160 * unit, phosphate * unit, 70 * unit, 12 * unit, 75 * hundredth][n]
 }
 
+// A row that repeats another is refused, so each spreading is listed once.
+fn Plot.spreadings(self) -> List<Spreading> { Set.of(@history).keys() }
+
 fn Plot.credit(self, n: Int) -> Int {
   beans = if n == 0 { beans_nitrogen[@beans_years_ago] } else { 0 }
-  beans * unit + @history.sum(past => past.tons * manure_per_ton[past.years_ago][n] * 100)
+  beans * unit + @spreadings().sum(past => past.tons * manure_per_ton[past.years_ago][n] * 100)
 }
 
 fn Plot.need(self, n: Int) -> Int { max(@advice(n) - @credit(n), 0) }
@@ -358,7 +361,7 @@ pub fn World.tables(self) -> Map<Text, Text> {
       history.add("\n{name},{@year - plot.beans_years_ago},Beans,1")
     }
 
-    for past in plot.history {
+    for past in plot.spreadings() {
       history.add("\n{name},{@year - past.years_ago},Manure,{hundredths(past.tons)}")
     }
   }
@@ -527,7 +530,7 @@ fn credits_working(plot: Plot, year: Int) -> Text {
     lines.push("Beans, {year - plot.beans_years_ago}{working}")
   }
 
-  for past in plot.history {
+  for past in plot.spreadings() {
     lines.push(
       "Manure, {year - past.years_ago}{if past.years_ago == 3 { ", faded out" } else { "" }}"
     )
