@@ -861,3 +861,31 @@ test "a history row that's pasted twice is refused" with scenarios {
     )
   })
 }
+
+test "tables that only come near those mistakes are accepted" with scenarios {
+  products = "product,for,bag_lb,N,P2O5,K2O,Cl\nCompost,N,50,1,0.46,,\nPotash,K2O,50,,,60,45"
+  advice = "Corn,N,,,160\nCorn,P2O5,,,0\nCorn,K2O,,,75\nCorn,Cl,,,0"
+  credits = "source,unit,years_ago,N,P2O5,K2O,Cl\nManure,ton,0,3,,,"
+  fields = """
+    farm,field,acres,crop,test_date,cap_N,notes
+    Ash,North,10,Corn,2026-10-12,0,"wet, low"
+    Ash,South,10,Corn,2026-10-12,0,"tiled in 2020
+    rented"
+    """
+  history = """
+    farm,field,year,source,amount
+    Ash,North,2027,Manure,12
+    Ash,North,2027,Manure,10
+    Ash,South,2027,Manure,12
+    """
+  with_example(() => {
+    expect run_on(products, advice, fields, credits, history) == CommandResult {
+      stdout: """
+        Ash: 2 sheets
+          North: N is 94 lb/acre short, because of the cap on N.
+          South: N is 124 lb/acre short, because of the cap on N.
+
+        """,
+    }
+  })
+}
