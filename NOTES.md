@@ -1,8 +1,7 @@
 # Notes
 
 ## Open questions about the spec
-- **What if a cap or a limit has no room for a product's minimum?** The ticket says to raise a rate from half the minimum, but rules 1 and 10 come first. Here the product isn't spread, even if its rate before the raise would fit. The same goes for a larger rate that's cut to under the minimum. Both count as a cut to 0, so the shortfall blames the cap or the limit, and a later pass may skip a crumb.
-- **Should a cut stop at a minimum that isn't a whole step?** Here it does, if the minimum fits and no whole step above it does. With steps of 1 lb, a minimum of 25.25 and room for 25.5, the sheet says 25.25, and not nothing.
+- **Should a cell outside the notes be refused if it has swallowed a row?** Ditto marks in the `farm` column of two rows make the first row into the second one's farm name. Here any cell is refused if it has a line break, even at its start or end, and as many commas as a row of its table.
 
 ## Rules that must always hold
 1. No sheet tells me to spread more of a nutrient than my field's cap, counting every product that contains it, in all my passes together.
@@ -30,6 +29,8 @@
 - "Rounded up once" means that a farm's order adds up the exact pounds on its sheets, and then rounds to bags.
 - A rate's step goes by its exact rate, before any rounding or cap. So a product with no minimum, whose exact rate is 300, is cut to 0 if a cap has room for only 0.04 lb of it.
 - A product's `min_rate` holds in each pass, and blank or 0 means none. A rate that's under it, once rounded up, is raised to exactly the minimum if it's at least half of that. Otherwise the product is left out, whatever room the caps and limits have, and that isn't a cut.
+- If a cap or a limit has no room for a product's minimum, the product isn't spread, even if its rate before the raise would fit. The same goes for a larger rate that's cut to under the minimum. Both count as a cut to 0, so the shortfall blames the cap or the limit, and a later pass may skip a crumb.
+- A cut stops at a minimum that isn't a whole step, if the minimum fits and no whole step above it does. With steps of 1 lb, a minimum of 25.25 and room for 25.5, the sheet says 25.25.
 - If several caps and limits have no room for a minimum, the one that allows the fewest steps is blamed, as for any cut.
 - A sheet's arithmetic shows the minimum of each product that has one, even where it changes nothing.
 - Figures on the sheets, the orders and the summary are exact, with as many decimals as they take and no trailing zeros. A sheet says "rounded up" or "rounded down" only where it was.
@@ -44,12 +45,11 @@
 - A pass skips the products for a nutrient if one was cut in an earlier pass, even to 0, and under 1% of that need is left as the pass starts. What its other products supply of that nutrient still counts.
 - A pass skips a crumb only after a cut, and does so even if it makes the trip anyway for another nutrient.
 - A shortfall blames what cut its products in the last pass that tried any, with caps first. It says "too little to spread" only if that pass cut none, and left them all out as under half their minimums. A pass that left a product out tried it, but a pass that skipped a crumb didn't. If no pass has a product for it, it blames the schedule, even if products.csv has none either.
-- The bounds that "too little to spread" names are worded as for a cut: caps first, with nutrients in the order of products.csv's columns. A cut names its own in the order that they cut.
+- "Too little to spread" names caps and then limits, with nutrients in the order of products.csv's columns. It tries each product's minimum alone, and names no limit of another pass.
 - An order shows pounds by pass name if any of the farm's sheets has a schedule. A soil test request isn't a sheet, and shows no schedule. Passes of different schedules whose names match are added together, and fields with no schedule count as a pass named "Any time". The names are spelled and ordered as they first come on the farm's sheets.
 - In passes.csv, an unknown product, a blank schedule or pass, and a pass that's repeated within a schedule are mistakes, even if no field has that schedule. In `products`, a spare semicolon or a repeated product is harmless, but semicolons alone are a mistake. A product whose name has a semicolon can't be listed there.
 - Any mistake in the tables stops the whole run, and the earlier sheets stay. A run lists the mistakes of the first file that has any.
 - An unknown column, crop, source, schedule, farm or field is a mistake, and is never skipped. So is history after the crop year, or in a year that its source's table skips.
-- A cell outside the notes is refused as a swallowed row if it has a line break, even at its start or end, and as many commas as a row of its table. Ditto marks in the `farm` column make such a cell.
 - Every file but passes.csv is required, though credits.csv and history.csv may have only their headings. Two history rows for the same field, year and source both count if their amounts differ. If not, the later is a mistake, whatever its note, and even if its credit is 0 or has faded out. An amount of 1 is the same as 1.00.
 - Names and headings match whatever their case, the number or kind of spaces between their words, and any invisible characters. ‘ and ’ match ', “ and ” match ", and – and — match a hyphen. Only those six marks do, so „ or the minus sign − makes another name. The spelling that's shown is the first one listed.
 - Dates are written as 2026-10-31.

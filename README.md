@@ -17,8 +17,12 @@ That reads the tables in `example/`, writes `sheets/FARM/field-NAME.txt` and `sh
 
 Each run replaces the whole output folder, and refuses one that holds anyone else's files, or a sheet that's been edited, copied or renamed. **Keep your own files elsewhere,** since one that's saved there in a run's last moment is lost. It exits with 1 for mistakes in the tables, which it lists by row, with 2 for a wrong option or a file that can't be read, and with 3 if the output can't be written.
 
+A run makes its files and farm folders afresh, so **it may reset permissions that you set on them,** and a private sheet may become readable again. It may also refuse an output folder that's shared, such as one that belongs to another user or group. Give each adviser an output folder of their own.
+
 ## The tables
 Copy `example/`, **whose figures are made up**, and edit its six files in a spreadsheet. Save them as CSV UTF-8. A seventh, passes.csv, is optional. Any file may also have a `notes` column. A note may hold commas or line breaks, but one with both is refused, since two stray quotes, such as ditto marks, make one note of the rows between them. Nutrient amounts are in pounds per acre.
+
+A table can't be a link to a file outside its folder, and is refused with exit code 2 if it is. Copy a shared table in, or link to the whole folder.
 
 | File | Columns | Rows |
 |-|-|-|
