@@ -177,7 +177,6 @@ pub proof fn why_short(
     spread_before(doses, at, nutrient) <= spread(doses, nutrient)
   }
 
-  prove every dose in doses { is_from(dose, products, passes) }
   prove every at, dose in doses {
     if dose.product.target == nutrient { is_cut_or_left_out(dose) }
   } by {
