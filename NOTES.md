@@ -1,26 +1,19 @@
 # Notes
 
-## Open questions about the spec
-- **Should a cell outside the notes be refused if it has swallowed a row?** Ditto marks in the `farm` column of two rows make the first row into the second one's farm name. Here any cell is refused if it has a line break, even at its start or end, and as many commas as a row of its table.
-
 ## Rules that must always hold
-1. No sheet tells me to spread more of a nutrient than my field's cap, counting every product that contains it, in all my passes together.
-2. If my crop gets less than it needs from all my passes, the sheet says how much less.
-3. If my soil test is missing or outdated, I'm asked for a new one, and get no rate and no order for that field.
-4. My need is the county's advice less my manure and bean credits, and I'm not told to buy for a need that is already met.
-5. My farm's order covers what its sheets add up to, over every pass, with less than one bag of each product left over.
-6. A run never leaves me a mix of old and new sheets, and never deletes a file that it didn't write or that I've edited, apart from a Mac's .DS_Store, empty folders, and a file that's saved in the output folder in the run's last moment, after its last look there.
-7. The style of a quote or a dash never makes another name, in any table.
-8. Rounding up adds less than one step to a rate. A raise to the product's minimum isn't rounding.
-9. The program can change only its output folder, and gets no access to the folder that holds it, where the tables often are.
-10. No pass tells me to spread more of a nutrient than its limit, or a product that it doesn't allow.
-11. No sheet tells me to spread a product at less than its minimum, in any pass.
-12. Whatever a left-out product leaves of my need is shown.
-13. No sheet uses a product that has under 1% of the nutrient that it's for.
-14. No row of my tables vanishes into a note.
-15. If a sheet says "too little to spread", it names every cap and limit that spreading the minimum would break.
-16. No credit is lost because credits.csv has no column for its nutrient.
-17. A history row that's pasted twice never counts twice.
+1. No sheet tells me to spread more of a nutrient than my field's cap in all my passes together, or than a pass's limit in that pass, counting every product that contains it.
+2. No pass tells me to spread a product that it doesn't allow, or at less than that product's minimum.
+3. If my crop gets less than it needs from all my passes, even because a product was left out, the sheet says how much less. If it says "too little to spread", it names every cap and limit that spreading the minimum would break.
+4. If my soil test is missing or outdated, I'm asked for a new one, and get no rate and no order for that field.
+5. My need is the county's advice less my manure and bean credits, and I'm not told to buy for a need that is already met.
+6. No credit is lost because credits.csv has no column for its nutrient, and none counts twice because its history row was pasted twice.
+7. Rounding up adds less than one step to a rate. A raise to the product's minimum isn't rounding.
+8. No sheet uses a product that has under 1% of the nutrient that it's for.
+9. My farm's order covers what its sheets add up to, over every pass, with less than one bag of each product left over.
+10. No row of my tables vanishes into a note or any other cell. A cell outside the notes is refused as having swallowed a row if it has a line break, even at its start or end, and as many commas as a row of its table.
+11. The style of a quote or a dash never makes another name, in any table.
+12. A run never leaves me a mix of old and new sheets, and never deletes a file that it didn't write or that I've edited, apart from a Mac's .DS_Store, empty folders, and a file that's saved in the output folder in the run's last moment, after its last look there.
+13. The program can change only its output folder, and gets no access to the folder that holds it, where the tables often are.
 
 ## Other rules that a user would notice
 - The county states how long a soil test is good, with no default. A test is good through the same day of the month, `test_valid_months` later, or that month's last day if it's shorter.
