@@ -57,7 +57,7 @@ test "the example of passes prints what README.md says" with scenarios {
 
 test "the files that a run saves match the model" (world: World) with scenarios {
   scenarios.run(main, autostart: false, () => {
-    for name, text in world.tables() { write_file("in/{name}.csv", text) }
+    for name, text in world.tables().files() { write_file("in/{name}", text) }
     run = run_command("in out --date {world.date()}")
     expect (run.exit_code, run.stderr) == (0, "")
     world.check(run.stdout, path => text_of("out/{path}"))

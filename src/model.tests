@@ -1,10 +1,7 @@
 // Generates tables as CSV, and checks the printed pages against a slow model of the rules. The
 // model counts up to each rate and number of bags, and calls none of the code. It counts a rate in
 // hundredths of a pound, and other pounds in millionths.
-import ./county
-import ./farms
-import ./report
-import ./samples { day }
+import ./tables { Tables, pages_by_path }
 
 const nutrients: List<Text> = ["N", "P", "K", "S", "Zn"]
 const unit = 1_000_000
@@ -326,8 +323,7 @@ fn cells(most: fn(Int) -> Int?) -> Text {
   [0, 1, 2, 3, 4].map(n => most(n).map(pounds => hundredths(pounds / hundredth)) else "").join(",")
 }
 
-// Returns each table's text by its name.
-pub fn World.tables(self) -> Map<Text, Text> {
+pub fn World.tables(self) -> Tables {
   var products = "product,for,bag_lb,N,P,K,S,Zn,min_rate"
   for product in @products() {
     bag = product.bag
@@ -366,15 +362,8 @@ pub fn World.tables(self) -> Map<Text, Text> {
     }
   }
 
-  Map.of_pairs([
-    ("county", "county,test_valid_months\nPine,{@months}"),
-    ("products", products),
-    ("advice", Text(advice_csv)),
-    ("credits", Text(credits_csv)),
-    ("passes", passes),
-    ("fields", fields),
-    ("history", history),
-  ])
+  county = "county,test_valid_months\nPine,{@months}"
+  Tables { county, products, advice: advice_csv, credits: credits_csv, passes, fields, history }
 }
 
 fn World.excuse(self, test: Test) -> Text {
@@ -753,17 +742,8 @@ pub fn World.check(self, summary: Str, page: fn(Str) -> Text) {
 }
 
 fn check_in_memory(world: World) {
-  csv = world.tables()
-  tables =
-    county.read(csv["county"], csv["products"], csv["advice"], csv["credits"], csv["passes"].bytes)
-  all_farms = farms.read(csv["fields"], csv["history"], tables, world.year)
-  built = report.build(tables, all_farms, day(world.date()))
-
-  var pages = Map<Text, Text>()
-  for folder in built.folders {
-    for file in folder.files { pages["{folder.name}/{file.name}"] = file.text }
-  }
-
+  built = world.tables().report(world.date())
+  pages = pages_by_path(built)
   expect pages.size == world.plots.size + Set.of(world.plots.map(plot => plot.owner)).size
   world.check(built.summary, path => pages[path])
 }

@@ -1,11 +1,25 @@
 // Types names and headings in ways that a person would read as the same.
-import ./county
-import ./farms
-import ./report
-import ./samples { day }
 import ./spreadsheet { Mistakes }
+import ./tables { Tables, pages_by_path }
 
 const example = embed "../example/"
+
+// Splits each file's lines at `separator`, and makes CSV of what `retype` returns for each cell.
+fn retype_cells(files: [(Text, Text)], separator: Str, retype: fn(Str) -> Text) -> Tables {
+  var retyped = Map<Text, Text>()
+  for (name, text) in files {
+    lines = text.lines().map(line => line.split_text(separator).map(retype).join(","))
+    retyped[name] = lines.join("\n")
+  }
+
+  Tables.of_files(retyped)
+}
+
+// Returns the summary, and each page with its path.
+fn pages_of(csv: Tables) -> List<Text> {
+  built = csv.report()
+  [built.summary] + pages_by_path(built).map((path, text) => "{path}:{text}")
+}
 
 // `inside` goes after a cell's first letter, and `end` after its last.
 table Typing      | space: Str   | inside: Str | end: Str {
@@ -29,49 +43,18 @@ fn Style.retype(self, cell: Str) -> Text {
   if @is_upper { typed.upper_ascii() } else { typed }
 }
 
-// Returns each table by its file's name. The cells take the styles in turn.
-fn example_in(styles: Styles) -> Map<Text, Text> {
-  var tables = Map<Text, Text>(), turn = 0
-  for (name, bytes) in example {
-    var lines = List<Text>()
-    for line in bytes.utf8_lossy().lines() {
-      var cells = List<Text>()
-      for cell in line.split(',') {
-        cells.push(styles[turn % styles.size].retype(cell))
-        turn += 1
-      }
-
-      lines.push(cells.join(","))
-    }
-
-    tables[name] = lines.join("\n")
-  }
-
-  tables
-}
-
-// Returns the summary, and each page with its path.
-fn pages_of(csv: Map<Text, Text>) -> List<Text> {
-  tables = county.read(
-    csv["county.csv"],
-    csv["products.csv"],
-    csv["advice.csv"],
-    csv["credits.csv"],
-    csv.get("passes.csv")?.bytes,
-  )
-  all_farms = farms.read(csv["fields.csv"], csv["history.csv"], tables, 2027)
-  built = report.build(tables, all_farms, day("2027-03-15"))
-
-  var texts: List<Text> = [built.summary]
-  for folder in built.folders {
-    for file in folder.files { texts.push("{folder.name}/{file.name}:{file.text}") }
-  }
-
-  texts
+// The cells take the styles in turn.
+fn example_in(styles: Styles) -> Tables {
+  var turn = 0
+  retype_cells(example.map(((name, bytes)) => (Text(name), bytes.utf8_lossy())), ",", cell => {
+    style = styles[turn % styles.size]
+    turn += 1
+    style.retype(cell)
+  })
 }
 
 // Returns the pages as just their letters, digits and marks.
-fn as_read(csv: Map<Text, Text>) -> List<Text> {
+fn as_read(csv: Tables) -> List<Text> {
   pages_of(csv).map(text => text.lower_ascii().bytes.filter(byte => byte is '!'..='~').utf8_lossy())
 }
 
@@ -119,26 +102,14 @@ fn Marks.typed(self) -> Text {
   "{apostrophes[@apostrophe]}s{dashes[@dash]}{quotes[@quote]}a"
 }
 
-// Returns the tables as CSV, by their files' names. The cells take the marks in turn.
-fn marked_in(tables: [(Text, Text)], marks: MarksInTurn) -> Map<Text, Text> {
-  var files = Map<Text, Text>(), turn = 0
-  for (name, text) in tables {
-    var lines = List<Text>()
-    for line in text.lines() {
-      var cells = List<Text>()
-      for cell in line.split('|') {
-        typed = cell.replace("#", marks[turn % marks.size].typed())
-        cells.push("\"{typed.replace("\"", "\"\"")}\"")
-        if cell.has('#') { turn += 1 }
-      }
-
-      lines.push(cells.join(","))
-    }
-
-    files[name] = lines.join("\n")
-  }
-
-  files
+// The cells that have a `#` take the marks in turn.
+fn marked_in(files: [(Text, Text)], marks: MarksInTurn) -> Tables {
+  var turn = 0
+  retype_cells(files, "|", cell => {
+    typed = cell.replace("#", marks[turn % marks.size].typed())
+    if cell.has('#') { turn += 1 }
+    "\"{typed.replace("\"", "\"\"")}\""
+  })
 }
 
 fn straightened(text: Str) -> Text {
