@@ -1,0 +1,220 @@
+// Which tables a run accepts, and what it says of the others.
+import server/scenarios { CommandResult, read_file, remove_file, run_command, write_file }
+import /src/main {
+  edit_table, nitrogen_credit, only_nitrogen, only_north, only_urea, refused, run_advised, run_on,
+  text_of, this_spring, three_products, with_example, with_minimums,
+}
+import /src/tables { no_history }
+
+const swallowed = "has a line break and a comma, so a stray quote may have swallowed a row"
+const beans = "source,unit,years_ago,N,P2O5,K2O\nBeans,crop,1,40,,\nManure,ton,0,3,3,6"
+
+test "a mistake in the tables writes nothing" with scenarios {
+  with_example(() => {
+    edit_table("fields.csv", "Soybeans", "Soy")
+    expect run_command(this_spring) == CommandResult {
+      exit_code: 1,
+      stderr: """
+        fertilizer-sheets: no sheets were written
+        fields.csv, row 4: crop is "Soy", but should be a crop in advice.csv
+        fields.csv, row 5: crop is "Soy", but should be a crop in advice.csv
+
+        """,
+    }
+
+    expect read_file("out/alder-creek/order.txt") is none
+  })
+}
+
+test "a missing history isn't taken for an empty one" with scenarios {
+  with_example(() => {
+    remove_file("in/history.csv")
+    expect run_command(this_spring) == CommandResult {
+      exit_code: 2,
+      stderr: "fertilizer-sheets: in/history.csv: no such file or folder\n",
+    }
+  })
+}
+
+test "a passes.csv that can't be read isn't taken for a missing one" with scenarios {
+  with_example(() => {
+    write_file("in/passes.csv/inside", "")
+    run = run_command(this_spring)
+    expect run.exit_code == 2 and run.stderr.contains("in/passes.csv")
+  })
+}
+
+test "a stray space doesn't split a farm's order or lose a credit" with scenarios {
+  (table, from, to) = each(
+    ("fields.csv", "Alder Creek,Creek Bottom", "Alder  Creek,Creek Bottom"),
+    ("fields.csv", "Alder Creek,Creek Bottom", "Alder\u{a0}Creek,Creek Bottom"),
+    ("fields.csv", "Alder Creek,Creek Bottom", "Alder Creek\u{200b},Creek Bottom"),
+    ("credits.csv", "Dairy manure,ton,2", "Dairy  manure,ton,2"),
+  )
+  with_example(() => {
+    edit_table(table, from, to)
+    expect run_command(this_spring).exit_code == 0
+    expect text_of("out/alder-creek/order.txt").contains("Fields    3")
+    expect nitrogen_credit() == "83.5"
+  })
+}
+
+test "a curly apostrophe doesn't split a farm's order, but a missing one does" with scenarios {
+  fields = """
+    farm,field,acres,crop,test_date
+    O'Brien,Home,10.1,Corn,2026-10-12
+    O’Brien,East,10.1,Corn,2026-10-12
+    O‘BRIEN,West,5,Corn,
+    OBrien,Home,5,Corn,2026-10-12
+    """
+  with_example(() => {
+    expect run_on(only_urea, "Corn,N,,,92", fields) == CommandResult {
+      stdout: """
+        O'Brien: 2 sheets, 1 soil test request
+          West: not in the order, because there is no soil test on file.
+        OBrien: 1 sheet
+
+        """,
+    }
+
+    expect text_of("out/o-brien/order.txt").contains("4,040 lb / 50 lb a bag = 81 bags")
+  })
+}
+
+test "a curly apostrophe or a long dash doesn't lose a credit" with scenarios {
+  fields = "farm,field,acres,crop,test_date,cap_N\nAsh,North - low,10,Corn,2026-10-12,0"
+  credits = "source,unit,years_ago,N\nAnn's manure,ton,0,3\nAnn’s manure,ton,1,1"
+  history = """
+    farm,field,year,source,amount
+    Ash,North – low,2027,Ann's manure,10
+    Ash,North — low,2026,Ann's manure,10
+    """
+  with_example(() => {
+    expect run_on(only_urea, "Corn,N,,,160", fields, credits, history) == CommandResult {
+      stdout: "Ash: 1 sheet\n  North - low: N is 120 lb/acre short, because of the cap on N.\n",
+    }
+  })
+}
+
+test "a field that's listed again with curly quotes is refused" with scenarios {
+  fields = """
+    farm,field,acres,crop,test_date
+    Ash,"The ""Flat""\",10,Corn,2026-10-12
+    Ash,The “Flat”,10,Corn,2026-10-12
+    """
+  with_example(() => {
+    expect run_on(only_urea, "Corn,N,,,92", fields) == CommandResult {
+      exit_code: 1,
+      stderr: """
+        fertilizer-sheets: no sheets were written
+        fields.csv, row 3: Ash has two fields named The “Flat”
+
+        """,
+    }
+  })
+}
+
+test "a percent that's typed as a fraction is refused" with scenarios {
+  products = three_products.replace("Urea,N,50,46", "Urea,N,50,0.46")
+  with_example(() => {
+    expect run_on(products, only_nitrogen, only_north) == refused(
+      "products.csv, row 4: Urea is for N, but has only 0.46% in it. It needs at least 1%, and 46% is typed as 46"
+    )
+  })
+}
+
+test "a minimum has to be a number like the others" with scenarios {
+  cell = each("-5", "50 lb", "0.001", "100000.01")
+  with_example(() => {
+    expect run_advised("{with_minimums}\nPotash,K2O,50,,,60,{cell}", ["North,0,0,75,"])
+      == CommandResult {
+        exit_code: 1,
+        stderr: """
+          fertilizer-sheets: no sheets were written
+          products.csv, row 2: min_rate is "{cell}", but should be a number from 0 to 100000, with up to 2 decimals
+
+          """,
+      }
+  })
+}
+
+test "ditto marks in the notes don't lose a field" with scenarios {
+  fields = """
+    farm,field,acres,crop,test_date,notes
+    Ash,A,10,Corn,2026-10-12,wet
+    Ash,B,10,Corn,2026-10-12,"
+    Ash,C,10,Corn,2026-10-12,"
+    """
+  with_example(() => {
+    expect run_on(three_products, only_nitrogen, fields)
+      == refused("fields.csv, row 3: notes {swallowed}")
+  })
+}
+
+test "ditto marks don't lose a credit, even from a row that holds nothing else" with scenarios {
+  history = "{no_history},notes\n,,,,,\"\nAsh,North,2026,Beans,1,\"\n"
+  with_example(() => {
+    expect run_on(three_products, only_nitrogen, only_north, beans, history)
+      == refused("history.csv, row 2: notes {swallowed}")
+  })
+}
+
+test "ditto marks for the farm don't lose a field" with scenarios {
+  fields = "{only_north}\n\",B,10,Corn,2026-10-12\n\",C,10,Corn,2026-10-12"
+  with_example(() => {
+    expect run_on(three_products, only_nitrogen, fields)
+      == refused("fields.csv, row 3: farm {swallowed}")
+  })
+}
+
+test "a nutrient with no column in the credits is refused" with scenarios {
+  advice = "Corn,N,,,160\nCorn,P2O5,,,0\nCorn,K2O,,,75"
+  credits = "source,unit,years_ago,N,P2O5\nManure,ton,0,3,3"
+  history = "{no_history}\nAsh,North,2027,Manure,12"
+  with_example(() => {
+    expect run_on(three_products, advice, only_north, credits, history)
+      == refused(`credits.csv: there is no "K2O" column. It may be left blank, for no credit`)
+  })
+}
+
+test "a history row that's pasted twice is refused" with scenarios {
+  history = """
+    farm,field,year,source,amount,notes
+    Ash,North,2026,Beans,1,
+    Ash,North,2027,Manure,12,
+    ash,NORTH,2026,beans,1.00,pasted
+    """
+  with_example(() => {
+    expect run_on(three_products, only_nitrogen, only_north, beans, history) == refused(
+      "history.csv, row 4: this repeats row 2. Two equal spreadings go in one row, added up"
+    )
+  })
+}
+
+test "tables that only come near those mistakes are accepted" with scenarios {
+  products = "product,for,bag_lb,N,P2O5,K2O,Cl\nCompost,N,50,1,0.46,,\nPotash,K2O,50,,,60,45"
+  advice = "Corn,N,,,160\nCorn,P2O5,,,0\nCorn,K2O,,,75\nCorn,Cl,,,0"
+  credits = "source,unit,years_ago,N,P2O5,K2O,Cl\nManure,ton,0,3,,,"
+  fields = """
+    farm,field,acres,crop,test_date,cap_N,notes
+    Ash,North,10,Corn,2026-10-12,0,"wet, low"
+    Ash,South,10,Corn,2026-10-12,0,"tiled in 2020
+    rented"
+    """
+  history = """
+    farm,field,year,source,amount
+    Ash,North,2027,Manure,12
+    Ash,North,2027,Manure,10
+    Ash,South,2027,Manure,12
+    """
+  with_example(() => {
+    expect run_on(products, advice, fields, credits, history) == CommandResult {
+      stdout: """
+        Ash: 2 sheets
+          North: N is 94 lb/acre short, because of the cap on N.
+          South: N is 124 lb/acre short, because of the cap on N.
+
+        """,
+    }
+  })
+}
