@@ -2,32 +2,39 @@
 // command/ share these helpers, and have a file for each subject.
 import server/scenarios { CommandResult, move_clock, read_file, run_command, write_file }
 import ./model { World }
-import ./tables { no_credits, no_history }
+import ./tables { Tables }
 
 const example = embed "../example/"
 const example_passes = embed "../example-passes/"
 
 pub const this_spring = "in out --date 2027-03-15"
 
-pub const only_urea = "product,for,bag_lb,N\nUrea,N,50,46"
-
-pub const with_minimums = "product,for,bag_lb,N,P2O5,K2O,min_rate"
-
-pub const three_products = """
-  product,for,bag_lb,N,P2O5,K2O
-  DAP,P2O5,50,18,46,
-  Potash,K2O,50,,,60
-  Urea,N,50,46,,
-  """
-
-pub const only_nitrogen = "Corn,N,,,160\nCorn,P2O5,,,0\nCorn,K2O,,,0"
-pub const only_north = "farm,field,acres,crop,test_date\nAsh,North,10,Corn,2026-10-12"
-
-pub fn with_example(scene: fn()) {
+pub fn with_tables(csv: Tables, scene: fn()) {
   scenarios.run(main, autostart: false, () => {
-    for (name, bytes) in example { write_file("in/{name}", bytes) }
+    for name, text in csv.files() { write_file("in/{name}", text) }
     scene()
   })
+}
+
+fn tables_in(folder: [(Str, [u8])]) -> Tables {
+  Tables.of_files(Map.of(folder, ((name, bytes)) => (Text(name), bytes.utf8_lossy())))
+}
+
+pub fn with_example(scene: fn()) { with_tables(tables_in(example), scene) }
+
+// Runs this spring's command, for a test that doesn't look at the files.
+pub fn run_on(csv: Tables) -> CommandResult {
+  var run = CommandResult {}
+  with_tables(csv, () => { run = run_command(this_spring) })
+  run
+}
+
+// How a run ends when it prints this summary.
+pub fn printed(summary: Str) -> CommandResult { CommandResult { stdout: "{summary}\n" } }
+
+// How a run ends when it finds these mistakes in the tables.
+pub fn refused(mistakes: Str) -> CommandResult {
+  CommandResult { exit_code: 1, stderr: "fertilizer-sheets: no sheets were written\n{mistakes}\n" }
 }
 
 pub fn text_of(path: Str) -> Text { read_file(path) else panic("the file should be there") }
@@ -42,51 +49,15 @@ pub fn nitrogen_credit() -> Text {
   sheet.cut_text("Less credits (2)").1?.words().first() else panic("the sheet has rates")
 }
 
-// Runs this spring's command on these tables, in place of the example's.
-pub fn run_on(
-  products: Str,
-  advice: Str,
-  fields: Str,
-  credits: Str = no_credits,
-  history: Str = no_history,
-) -> CommandResult {
-  write_file("in/products.csv", products)
-  write_file("in/advice.csv", "crop,nutrient,soil,from,rate\n{advice}")
-  write_file("in/credits.csv", credits)
-  write_file("in/fields.csv", fields)
-  write_file("in/history.csv", history)
-  run_command(this_spring)
-}
-
-// Runs on Ash's fields of 10 acres. Each of `fields` is a name, the pounds of N, P2O5 and K2O that
-// it's advised, and a schedule.
-pub fn run_advised(products: Str, fields: [Text], history: Str = no_history) -> CommandResult {
-  var advice = "", rows = "farm,field,acres,crop,test_date,schedule"
-  for field in fields {
-    [name, n, p, k, schedule] = field.split(',').list() else panic("a field has five cells")
-    advice.add("{name},N,,,{n}\n{name},P2O5,,,{p}\n{name},K2O,,,{k}\n")
-    rows.add("\nAsh,{name},10,{name},2026-10-12,{schedule}")
-  }
-
-  run_on(products, advice, rows, "source,unit,years_ago,N,P2O5,K2O\nBeans,crop,1,40,,", history)
-}
-
-pub fn refused(mistake: Str) -> CommandResult {
-  CommandResult { exit_code: 1, stderr: "fertilizer-sheets: no sheets were written\n{mistake}\n" }
-}
-
 test "the example gives a sheet for each field and an order for each farm" with scenarios {
   with_example(() => {
-    expect run_command(this_spring) == CommandResult {
-      stdout: """
-        Alder Creek: 2 sheets, 1 soil test request
-          Creek Bottom: N is 40.28 lb/acre short, because of the cap on N.
-          Back Hill: not in the order, because the soil test of 2021-04-02 is over 36 months old.
-        Novak Brothers: 1 sheet, 1 soil test request
-          Rented East: not in the order, because there is no soil test on file.
-
-        """,
-    }
+    expect run_command(this_spring) == printed("""
+      Alder Creek: 2 sheets, 1 soil test request
+        Creek Bottom: N is 40.28 lb/acre short, because of the cap on N.
+        Back Hill: not in the order, because the soil test of 2021-04-02 is over 36 months old.
+      Novak Brothers: 1 sheet, 1 soil test request
+        Rented East: not in the order, because there is no soil test on file.
+      """)
 
     expect text_of("out/alder-creek/field-north-40.txt")
       .contains("Less credits (2)   83.5     36    72")
@@ -97,17 +68,13 @@ test "the example gives a sheet for each field and an order for each farm" with 
 }
 
 test "the example of passes prints what README.md says" with scenarios {
-  scenarios.run(main, autostart: false, () => {
-    for (name, bytes) in example_passes { write_file("in/{name}", bytes) }
-    expect run_command(this_spring) == CommandResult {
-      stdout: "Ash: 3 sheets\n  North: N is 30.6 lb/acre short, because of the Sidedress limit on N.\n",
-    }
-  })
+  expect run_on(tables_in(example_passes)) == printed(
+    "Ash: 3 sheets\n  North: N is 30.6 lb/acre short, because of the Sidedress limit on N."
+  )
 }
 
 test "the files that a run saves match the model" (world: World) with scenarios {
-  scenarios.run(main, autostart: false, () => {
-    for name, text in world.tables().files() { write_file("in/{name}", text) }
+  with_tables(world.tables(), () => {
     run = run_command("in out --date {world.date()}")
     expect (run.exit_code, run.stderr) == (0, "")
     world.check(run.stdout, path => text_of("out/{path}"))

@@ -3,9 +3,13 @@ import ./county
 import ./farms
 import ./report { Report }
 import ./samples { day }
+import ./units { Figure }
 
 pub const no_credits = "source,unit,years_ago"
 pub const no_history = "farm,field,year,source,amount"
+
+pub const beans_and_manure =
+  "source,unit,years_ago,N,P2O5,K2O\nBeans,crop,1,40,,\nManure,ton,0,3,3,6"
 
 // Each field is the text of the file with its name.
 pub data Tables {
@@ -16,6 +20,45 @@ pub data Tables {
   passes: Text? = none,
   fields: Text,
   history: Text = no_history,
+}
+
+// One field of the farm Ash. `advised` and `caps` are in pounds per acre, by nutrient. A nutrient
+// that isn't listed is advised 0, and has no cap.
+pub data AshField {
+  name: Text,
+  acres: Figure = 10,
+  test_date: Text = "2026-10-12",
+  advised: List<(Text, Figure)>,
+  caps: List<(Text, Figure)> = [],
+  schedule: Text = "",
+}
+
+// Writes fields.csv, and an advice.csv that gives each field a crop of its own.
+pub fn Tables.for_ash(
+  products: Str,
+  ash_fields: [AshField],
+  passes: Str? = none,
+  credits: Str = no_credits,
+  history: Str = no_history,
+) -> Tables {
+  nutrients = products.lines()[0]
+    .split(',')
+    .filter(heading => heading.lower_ascii() is not "product" | "for" | "bag_lb" | "min_rate")
+  var advice = "crop,nutrient,soil,from,rate", fields = "farm,field,acres,crop,test_date,schedule"
+
+  // The caps' columns go backwards, since their order shouldn't show on any page.
+  for nutrient in reverse nutrients { fields.add(",cap_{nutrient}") }
+  for at, field in ash_fields {
+    (advised, caps) = (Map.of_pairs(field.advised), Map.of_pairs(field.caps))
+    expect (advised.keys() + caps.keys()).all(nutrient => nutrients.has(nutrient))
+    fields.add("\nAsh,{field.name},{field.acres},Crop {at},{field.test_date},{field.schedule}")
+    for nutrient in reverse nutrients {
+      fields.add(",{caps.get(nutrient).map(cap => "{cap}") else ""}")
+      advice.add("\nCrop {at},{nutrient},,,{advised.get(nutrient) else 0}")
+    }
+  }
+
+  Tables { products, advice, credits, passes, fields, history }
 }
 
 pub fn Tables.of_files(files: Map<Text, Text>) -> Tables {

@@ -1,7 +1,7 @@
 // How a run splits a field's fertilizer into passes.
-import server/scenarios { CommandResult, read_file, write_file }
-import /src/main { run_on, text_of, with_example }
-import /src/tables { no_history }
+import server/scenarios { read_file, run_command }
+import /src/main { printed, refused, run_on, text_of, this_spring, with_tables }
+import /src/tables { AshField, Tables, beans_and_manure, no_history }
 
 const five_products = """
   product,for,bag_lb,N,P2O5,K2O
@@ -18,44 +18,28 @@ const split_passes = """
   Split,Sidedress,UAN,100
   """
 
-const corn_needs = [160, 60, 75]
-
-// Runs on Ash's fields of corn, which needs these pounds of N, P2O5 and K2O. Each of `fields` is a
-// name, acres, a test date, caps on N and P2O5, and a schedule.
-fn run_in_passes(
-  passes: Str?,
-  needs: [Int; 3],
-  fields: [Text],
-  history: Str = no_history,
-) -> CommandResult {
-  if passes is some(text) { write_file("in/passes.csv", text) }
-  run_on(
-    five_products,
-    "Corn,N,,,{needs[0]}\nCorn,P2O5,,,{needs[1]}\nCorn,K2O,,,{needs[2]}",
-    "farm,crop,field,acres,test_date,cap_N,cap_P2O5,schedule\n"
-      + fields.map(field => "Ash,Corn,{field}").join("\n"),
-    "source,unit,years_ago,N,P2O5,K2O\nBeans,crop,1,40,,",
-    history,
-  )
+const north = AshField {
+  name: "North",
+  acres: 40,
+  advised: [("N", 160), ("P2O5", 60), ("K2O", 75)],
+  schedule: "Split",
 }
 
 test "a field's schedule splits its fertilizer into passes" with scenarios {
-  fields: List<Text> = [
-    "North,40,2026-10-12,,,Split",
-    "Beans last,20,2026-10-12,,,Split",
-    "Plain,10,2026-10-12,,,",
-    "Untested,10,,,,Split",
+  fields = [
+    north,
+    AshField { ..north, name: "Beans last", acres: 20 },
+    AshField { ..north, name: "Plain", acres: 10, schedule: "" },
+    AshField { ..north, name: "Untested", acres: 10, test_date: "" },
   ]
   history = "{no_history}\nAsh,Beans last,2026,Beans,1"
-  with_example(() => {
-    expect run_in_passes(split_passes, corn_needs, fields, history) == CommandResult {
-      stdout: """
-        Ash: 3 sheets, 1 soil test request
-          North: N is 30.6 lb/acre short, because of the Sidedress limit on N.
-          Untested: not in the order, because there is no soil test on file.
-
-        """,
-    }
+  csv = Tables.for_ash(five_products, fields, split_passes, beans_and_manure, history)
+  with_tables(csv, () => {
+    expect run_command(this_spring) == printed("""
+      Ash: 3 sheets, 1 soil test request
+        North: N is 30.6 lb/acre short, because of the Sidedress limit on N.
+        Untested: not in the order, because there is no soil test on file.
+      """)
 
     expect text_of("out/ash/order.txt")
       .contains("Sidedress\n  Product  lb needed\n  UAN         18,140\n")
@@ -63,67 +47,58 @@ test "a field's schedule splits its fertilizer into passes" with scenarios {
 }
 
 test "the cap is blamed when it allows the same steps as the limit" with scenarios {
-  fields: List<Text> = [
-    "Low,40,2026-10-12,120,,Split",
-    "Tie,40,2026-10-12,129.56,,Split",
-    "High,40,2026-10-12,130,,Split",
+  fields = [
+    AshField { ..north, name: "Low", caps: [("N", 120)] },
+    AshField { ..north, name: "Tie", caps: [("N", 129.56)] },
+    AshField { ..north, name: "High", caps: [("N", 130)] },
   ]
-  with_example(() => {
-    expect run_in_passes(split_passes, corn_needs, fields) == CommandResult {
-      stdout: """
-        Ash: 3 sheets
-          Low: N is 40.2 lb/acre short, because of the cap on N.
-          Tie: N is 30.6 lb/acre short, because of the cap on N.
-          High: N is 30.6 lb/acre short, because of the Sidedress limit on N.
-
-        """,
-    }
-  })
+  expect run_on(Tables.for_ash(five_products, fields, split_passes)) == printed("""
+    Ash: 3 sheets
+      Low: N is 40.2 lb/acre short, because of the cap on N.
+      Tie: N is 30.6 lb/acre short, because of the cap on N.
+      High: N is 30.6 lb/acre short, because of the Sidedress limit on N.
+    """)
 }
 
 test "a limit on one nutrient can leave another short" with scenarios {
   passes = "schedule,pass,products,limit_N\nDAP only,Fall,DAP,9\nAny,Fall,,9"
-  fields: List<Text> = [
-    "One,40,2026-10-12,,,DAP only",
-    "Two,40,2026-10-12,,,Any",
-    "Three,40,2026-10-12,,60,Any",
+  fields = [
+    AshField { name: "One", advised: [("P2O5", 90)], schedule: "DAP only" },
+    AshField { name: "Two", advised: [("P2O5", 90)], schedule: "Any" },
+    AshField { name: "Three", advised: [("P2O5", 90)], caps: [("P2O5", 60)], schedule: "Any" },
   ]
-  with_example(() => {
-    expect run_in_passes(passes, [0, 90, 0], fields) == CommandResult {
-      stdout: """
-        Ash: 3 sheets
-          One: P2O5 is 67 lb/acre short, because of the Fall limit on N.
-          Three: P2O5 is 30.2 lb/acre short, because of the cap on P2O5 and the Fall limit on N.
-
-        """,
-    }
-  })
+  expect run_on(Tables.for_ash(five_products, fields, passes)) == printed("""
+    Ash: 3 sheets
+      One: P2O5 is 67 lb/acre short, because of the Fall limit on N.
+      Three: P2O5 is 30.2 lb/acre short, because of the cap on P2O5 and the Fall limit on N.
+    """)
 }
 
 test "a crumb is shown as a shortfall, and a little more gets its trip" with scenarios {
   passes =
     "schedule,pass,products,limit_N\nA,Early,UAN,99.2\nB,Early,UAN,99\nA,Late,Urea,\nB,Late,Urea,"
-  fields: List<Text> = ["Crumb,40,2026-10-12,,,A", "Topped,40,2026-10-12,,,B"]
-  with_example(() => {
-    expect run_in_passes(passes, [100, 0, 0], fields) == CommandResult {
-      stdout: "Ash: 2 sheets\n  Crumb: N is 0.8 lb/acre short, because of the Early limit on N.\n",
-    }
-  })
+  fields = [
+    AshField { name: "Crumb", advised: [("N", 100)], schedule: "A" },
+    AshField { name: "Topped", advised: [("N", 100)], schedule: "B" },
+  ]
+  expect run_on(Tables.for_ash(five_products, fields, passes))
+    == printed("Ash: 2 sheets\n  Crumb: N is 0.8 lb/acre short, because of the Early limit on N.")
 }
 
 test "the sliver under a cap is left alone across passes, however they're typed" with scenarios {
   passes = "schedule,pass,products\nTwo trips,Early,urea\nTWO  TRIPS,Late, uan ; UREA"
-  with_example(() => {
-    expect run_in_passes(passes, [160, 0, 75], ["Sliver,40,2026-10-12,100.18,,two trips"])
-      == CommandResult {
-        stdout: """
-          Ash: 1 sheet
-            Sliver: N is 60.18 lb/acre short, because of the cap on N.
-            Sliver: K2O is 75 lb/acre short, because its schedule has no product for it.
+  field = AshField {
+    name: "Sliver",
+    advised: [("N", 160), ("K2O", 75)],
+    caps: [("N", 100.18)],
+    schedule: "two trips",
+  }
 
-          """,
-      }
-  })
+  expect run_on(Tables.for_ash(five_products, [field], passes)) == printed("""
+    Ash: 1 sheet
+      Sliver: N is 60.18 lb/acre short, because of the cap on N.
+      Sliver: K2O is 75 lb/acre short, because its schedule has no product for it.
+    """)
 }
 
 test "a mistake in a schedule writes nothing" with scenarios {
@@ -150,13 +125,8 @@ test "a mistake in a schedule writes nothing" with scenarios {
     ),
   ]
   (passes, schedule, mistake) = cases[each(0..cases.size)]
-  with_example(() => {
-    expect run_in_passes(passes, corn_needs, ["North,40,2026-10-12,,,{schedule}"])
-      == CommandResult {
-        exit_code: 1,
-        stderr: "fertilizer-sheets: no sheets were written\n{mistake}\n",
-      }
-
+  with_tables(Tables.for_ash(five_products, [AshField { ..north, schedule }], passes), () => {
+    expect run_command(this_spring) == refused(mistake)
     expect read_file("out/ash/order.txt") is none
   })
 }
