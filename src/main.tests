@@ -1,6 +1,8 @@
 // Runs the real main on a simulated machine, with the tables in the folder in. The tests in
 // command/ share these helpers, and have a file for each subject.
-import server/scenarios { CommandResult, move_clock, read_file, run_command, write_file }
+import server/scenarios {
+  CommandResult, count_files_containing, move_clock, read_file, run_command, write_file,
+}
 import ./model { World }
 import ./tables { Tables }
 
@@ -8,6 +10,14 @@ const example = embed "../example/"
 const example_passes = embed "../example-passes/"
 
 pub const this_spring = "in out --date 2027-03-15"
+
+// The advice for corn goes by the soil's organic matter, and its bands are out of order.
+const by_organic_matter = Tables {
+  products: "product,for,bag_lb,N\nUrea,N,50,46",
+  advice: "crop,nutrient,soil,from,rate\nCorn,N,OM,3,120\nCorn,N,OM,0,160",
+  credits: "source,unit,years_ago,N\nManure,ton,0,3\nManure,ton,1,1.25\nBeans,crop,1,40",
+  fields: "farm,field,acres,crop,test_date,soil_OM\nAsh,North,10,Corn,2026-10-12,2",
+}
 
 pub fn with_tables(csv: Tables, scene: fn()) {
   scenarios.run(main, autostart: false, () => {
@@ -93,6 +103,63 @@ test "the county decides how long a soil test lasts" with scenarios {
     expect run_command(this_spring).exit_code == 0
     expect text_of("out/alder-creek/field-{field}.txt").starts_with(title)
   })
+}
+
+test "a day later, one soil test has run out and another has become good" with scenarios {
+  fields = """
+    farm,field,acres,crop,test_date,soil_OM
+    Ash,Last day,10,Corn,2024-03-15,2
+    Ash,Day late,10,Corn,2024-03-14,2
+    Ash,Today,10,Corn,2027-03-15,2
+    Ash,Tomorrow,10,Corn,2027-03-16,2
+    Ash,No date,10,Corn,,2
+    Ash,No reading,10,Corn,2026-10-12,
+    """
+  with_tables(Tables { ..by_organic_matter, fields }, () => {
+    expect run_command(this_spring) == printed("""
+      Ash: 2 sheets, 4 soil test requests
+        Day late: not in the order, because the soil test of 2024-03-14 is over 36 months old.
+        Tomorrow: not in the order, because the soil test is dated 2027-03-16, which is after 2027-03-15.
+        No date: not in the order, because the soil test has no date.
+        No reading: not in the order, because the soil test has no reading for OM.
+      """)
+    expect run_command("in out --date 2027-03-16") == printed("""
+      Ash: 2 sheets, 4 soil test requests
+        Last day: not in the order, because the soil test of 2024-03-15 is over 36 months old.
+        Day late: not in the order, because the soil test of 2024-03-14 is over 36 months old.
+        No date: not in the order, because the soil test has no date.
+        No reading: not in the order, because the soil test has no reading for OM.
+      """)
+
+    // All six sheets and the order are the second run's.
+    expect count_files_containing("2027-03-16, from the tables") == 7
+    expect count_files_containing("2027-03-15, from the tables") == 0
+  })
+}
+
+test "a need is the advice for the soil's band, less the credits that haven't faded"
+    with scenarios {
+  // A cap of 0 turns each field's whole need into a shortfall, which the summary shows.
+  fields = """
+    farm,field,acres,crop,test_date,soil_OM,cap_N
+    Ash,Under,10,Corn,2026-10-12,2.99,0
+    Ash,On the edge,10,Corn,2026-10-12,3,0
+    Ash,Fading,10,Corn,2026-10-12,2,0
+    Ash,Covered,10,Corn,2026-10-12,3,0
+    """
+  history = """
+    farm,field,year,source,amount
+    Ash,Fading,2026,Manure,12.5
+    Ash,Fading,2025,Manure,10
+    Ash,Covered,2027,Manure,30
+    Ash,Covered,2026,Beans,1
+    """
+  expect run_on(Tables { ..by_organic_matter, fields, history }) == printed("""
+    Ash: 4 sheets
+      Under: N is 160 lb/acre short, because of the cap on N.
+      On the edge: N is 120 lb/acre short, because of the cap on N.
+      Fading: N is 144.375 lb/acre short, because of the cap on N.
+    """)
 }
 
 test "credits fade as the years pass" with scenarios {

@@ -81,6 +81,24 @@ test "a rate is raised to a minimum that isn't a whole step, and 0 is no minimum
   )
 }
 
+test "a cap or a limit cuts to a whole step, to the minimum or to nothing" with scenarios {
+  products = "product,for,bag_lb,K2O,min_rate\nPotash,K2O,50,60,25.25"
+  passes = "schedule,pass,products,limit_K2O\nTight,Planting,,15"
+  fields = [
+    AshField { name: "Whole step", advised: [("K2O", 90)], caps: [("K2O", 15.6)] },
+    AshField { name: "Minimum", advised: [("K2O", 90)], caps: [("K2O", 15.59)] },
+    AshField { name: "No room", advised: [("K2O", 90)], caps: [("K2O", 15.14)] },
+    AshField { name: "No raise", advised: [("K2O", 9)], schedule: "Tight" },
+  ]
+  expect run_on(Tables.for_ash(products, fields, passes)) == printed("""
+    Ash: 4 sheets
+      Whole step: K2O is 74.4 lb/acre short, because of the cap on K2O.
+      Minimum: K2O is 74.85 lb/acre short, because of the cap on K2O.
+      No room: K2O is 90 lb/acre short, because of the cap on K2O.
+      No raise: K2O is 9 lb/acre short, because of the Planting limit on K2O.
+    """)
+}
+
 test "later passes try again for what's left out, and deliveries have the raised rates"
     with scenarios {
   products = "{with_minimums}\nDAP,P2O5,50,18,46,,100\nUAN,N,50,32,,,60\nFoliar,N,50,10,,,"

@@ -1,8 +1,8 @@
 // What a run does to the output folder, and to what it finds there.
 import sim
 import server/scenarios {
-  CommandResult, check_all_or_nothing, check_concurrent, count_files_containing, read_file,
-  run_command, write_file,
+  CommandResult, check_all_or_nothing, check_concurrent, count_files_containing, main_host,
+  read_file, run_command, write_file,
 }
 import /src/main { edit_table, text_of, this_spring, with_example }
 
@@ -30,6 +30,17 @@ test "someone else's file is never replaced" with scenarios {
     }
 
     expect text_of("out/{name}") == "mine"
+  })
+}
+
+test "a first run adds nothing to a folder that holds someone's file" with scenarios {
+  with_example(() => {
+    write_file("out/letter.txt", "Ask about lime.\n")
+    run = run_command(this_spring)
+    expect (run.exit_code, run.stdout) == (3, "") and run.stderr.contains("letter.txt")
+    expect text_of("out/letter.txt") == "Ask about lime.\n"
+    expect main_host().edit_disk(disk => disk.files.keys().filter(path => path.contains("out")))
+      == ["out/letter.txt"]
   })
 }
 

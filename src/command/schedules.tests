@@ -74,6 +74,19 @@ test "a limit on one nutrient can leave another short" with scenarios {
     """)
 }
 
+test "early urea can fill the cap on N, and keep out a later DAP" with scenarios {
+  products = "product,for,bag_lb,N,P2O5\nUrea,N,50,46,\nDAP,P2O5,50,18,46"
+  passes = "schedule,pass,products\nUrea first,Early,Urea\nUrea first,Late,DAP"
+  at_once = AshField { name: "At once", advised: [("N", 160), ("P2O5", 60)], caps: [("N", 150)] }
+  in_passes = AshField { ..at_once, name: "In passes", schedule: "Urea first" }
+  expect run_on(Tables.for_ash(products, [in_passes, at_once], passes)) == printed("""
+    Ash: 2 sheets
+      In passes: N is 10.04 lb/acre short, because of the cap on N.
+      In passes: P2O5 is 60 lb/acre short, because of the cap on N.
+      At once: N is 10.38 lb/acre short, because of the cap on N.
+    """)
+}
+
 test "a crumb is shown as a shortfall, and a little more gets its trip" with scenarios {
   passes =
     "schedule,pass,products,limit_N\nA,Early,UAN,99.2\nB,Early,UAN,99\nA,Late,Urea,\nB,Late,Urea,"
