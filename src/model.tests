@@ -3,23 +3,29 @@
 // hundredths of a pound, and other pounds in millionths.
 import ./tables { Tables, pages_by_path }
 
-const nutrients: List<Text> = ["N", "P", "K", "S", "Zn"]
 const unit = 1_000_000
 const hundredth = 10_000
-const top_advice = [16_000, 9000, 7000, 1200, 75]  // Corn's, in hundredths of a pound.
 
-// `percents` and `target` follow the order of `nutrients`.
-table Bag | target: Int | percents: [Int; 5] | pounds: Int {
-  urea    | 0           | [46, 0, 0, 0, 0]   | 50
-  nitrate | 0           | [13, 0, 44, 0, 0]  | 55
-  dap     | 1           | [18, 46, 0, 0, 0]  | 50
-  map     | 1           | [11, 52, 0, 0, 0]  | 40
-  tsp     | 1           | [0, 45, 0, 0, 0]   | 50
-  starter | 2           | [6, 24, 24, 0, 0]  | 25
-  potash  | 2           | [0, 0, 60, 0, 0]   | 2000
-  ams     | 3           | [21, 0, 0, 24, 0]  | 51
-  gypsum  | 3           | [0, 0, 0, 17, 0]   | 40
-  zinc    | 4           | [0, 0, 0, 1, 35]   | 10
+// `top_advice` is corn's, in hundredths of a pound. Each array of five is in this order.
+table Nutrient | symbol: Str | top_advice: Int {
+  nitrogen     | "N"         | 16_000
+  phosphate    | "P"         | 9000
+  potash       | "K"         | 7000
+  sulfur       | "S"         | 1200
+  zinc         | "Zn"        | 75
+}
+
+table Bag | target: Nutrient | percents: [Int; 5] | pounds: Int {
+  urea    | :nitrogen        | [46, 0, 0, 0, 0]   | 50
+  nitrate | :nitrogen        | [13, 0, 44, 0, 0]  | 55
+  dap     | :phosphate       | [18, 46, 0, 0, 0]  | 50
+  map     | :phosphate       | [11, 52, 0, 0, 0]  | 40
+  tsp     | :phosphate       | [0, 45, 0, 0, 0]   | 50
+  starter | :potash          | [6, 24, 24, 0, 0]  | 25
+  potash  | :potash          | [0, 0, 60, 0, 0]   | 2000
+  ams     | :sulfur          | [21, 0, 0, 24, 0]  | 51
+  gypsum  | :sulfur          | [0, 0, 0, 17, 0]   | 40
+  zinc    | :zinc            | [0, 0, 0, 1, 35]   | 10
 }
 
 // A test was taken so many halves of the county's limit ago, and then so many days later.
@@ -35,7 +41,6 @@ table Test   | halves: Int | days: Int | is_usable: Bool {
   incomplete | 0           | 0         | false
 }
 
-type Nutrient = Int where 0 <= it <= 4
 type Share = Int where 1 <= it <= 10_000
 type Age = Int where 0 <= it <= 3
 type Hundredths = Int where 1 <= it <= 4000
@@ -118,7 +123,7 @@ const credits_csv = """
   Beans,crop,1,40,,,,
   """
 
-// These are by years ago. Manure's are in hundredths of a pound, in the order of `nutrients`.
+// These are by years ago. Manure's are in hundredths of a pound, by nutrient.
 const beans_nitrogen = [0, 40, 10, 0]
 
 const manure_per_ton = [
@@ -128,8 +133,13 @@ const manure_per_ton = [
   [0, 0, 0, 0, 0],
 ]
 
-fn Listing.share(self, n: Int) -> Int {
-  share = if @change is some((changed, to)) and changed == n { to } else { @bag.percents[n] * 100 }
+fn Listing.share(self, n: Nutrient) -> Int {
+  share = if @change is some((changed, to)) and changed == n {
+    to
+  } else {
+    @bag.percents[Int(n)] * 100
+  }
+
   if n == @bag.target { max(share, 100) } else { share }
 }
 
@@ -138,7 +148,7 @@ fn Listing.least(self) -> Int {
   match minimum {
     :plain(whole, part) => whole * 100 + part
     :small(rate) => rate
-    :near(under) => top_advice[@bag.target] * (1000 - under) / (10 * @bag.percents[@bag.target])
+    :near(under) => @bag.target.top_advice * (1000 - under) / (10 * @bag.percents[Int(@bag.target)])
   }
 }
 
@@ -148,9 +158,10 @@ fn World.trips(self, schedule: Int) -> List<Trip> {
   Map.of(@schedules[schedule], trip => (trip.stage, trip)).values()
 }
 
-// Returns none for a field with no schedule.
-fn World.trips_for(self, plot: Plot) -> List<Trip>? {
-  plot.schedule.map(schedule => @trips(schedule))
+// A field with no schedule gets everything in one trip.
+fn World.trips_for(self, plot: Plot) -> List<Trip> {
+  schedule = plot.schedule else return [Trip { stage: :fall, barred: [], limits: [none; 5] }]
+  @trips(schedule)
 }
 
 fn Trip.products(self, listed: [Listing]) -> List<Listing> {
@@ -158,34 +169,34 @@ fn Trip.products(self, listed: [Listing]) -> List<Listing> {
   if allowed.is_empty() { copy listed } else { allowed }
 }
 
-fn Trip.limit(self, n: Int) -> Int? {
-  match try @limits[n] {
+fn Trip.limit(self, n: Nutrient) -> Int? {
+  match try @limits[Int(n)] {
     :plain(whole, part) => whole * unit + part * hundredth
-    :near(under) => top_advice[n] * (1000 - under) / 1000 * hundredth
+    :near(under) => n.top_advice * (1000 - under) / 1000 * hundredth
   }
 }
 
-fn Plot.advice(self, n: Int) -> Int {
+fn Plot.advice(self, n: Nutrient) -> Int {
   if @is_oats {
-    return [if @level <= 20 { 6050 * hundredth } else { 40 * unit }, 30 * unit, 0, 0, 0][n]
+    return [if @level <= 20 { 6050 * hundredth } else { 40 * unit }, 30 * unit, 0, 0, 0][Int(n)]
   }
 
   phosphate = if @level < 16 { 90 } else if @level < 31 { 45 } else { 0 }
-  [160 * unit, phosphate * unit, 70 * unit, 12 * unit, 75 * hundredth][n]
+  [160 * unit, phosphate * unit, 70 * unit, 12 * unit, 75 * hundredth][Int(n)]
 }
 
 // A row that repeats another is refused, so each spreading is listed once.
 fn Plot.spreadings(self) -> List<Spreading> { Set.of(@history).keys() }
 
-fn Plot.credit(self, n: Int) -> Int {
-  beans = if n == 0 { beans_nitrogen[@beans_years_ago] } else { 0 }
-  beans * unit + @spreadings().sum(past => past.tons * manure_per_ton[past.years_ago][n] * 100)
+fn Plot.credit(self, n: Nutrient) -> Int {
+  beans = if n is :nitrogen { beans_nitrogen[@beans_years_ago] } else { 0 }
+  beans * unit + @spreadings().sum(past => past.tons * manure_per_ton[past.years_ago][Int(n)] * 100)
 }
 
-fn Plot.need(self, n: Int) -> Int { max(@advice(n) - @credit(n), 0) }
+fn Plot.need(self, n: Nutrient) -> Int { max(@advice(n) - @credit(n), 0) }
 
-fn Plot.cap(self, n: Int) -> Int? {
-  @caps[n].map(((whole, part)) => whole * unit + part * hundredth)
+fn Plot.cap(self, n: Nutrient) -> Int? {
+  @caps[Int(n)].map(((whole, part)) => whole * unit + part * hundredth)
 }
 
 // Returns the largest number that passes, of those that pass up to a point.
@@ -208,28 +219,30 @@ fn step_for(lacking: Int, share: Int) -> Int {
   }
 }
 
-// A cap on nutrient `n`, or the limit on it in one pass.
-data Stop { n: Int, pass: Int? }
+type Stop = cap(Nutrient) | limit(Nutrient, pass: Int)
 
-// If the rate is cut, `stopped_by` is the first cap that's broken by the next rate above the most
-// that fits, or else the first such limit.
-data Turn { product: Listing, pass: Int, rate: Int, stopped_by: Stop? }
+// `rounded` is the rate that covers `lacking`, before any raise or cut. If the rate is cut,
+// `stopped_by` is the first cap that's broken by the next rate above the most that fits, or else
+// the first such limit.
+data Turn { product: Listing, pass: Int, lacking: Int, rounded: Int, rate: Int, stopped_by: Stop? }
 
-fn supply(turns: [Turn], n: Int) -> Int { turns.sum(turn => turn.rate * turn.product.share(n)) }
+fn supply(turns: [Turn], n: Nutrient) -> Int {
+  turns.sum(turn => turn.rate * turn.product.share(n))
+}
 
 fn in_pass(turns: [Turn], pass: Int) -> List<Turn> { turns.filter(turn => turn.pass == pass) }
 
 fn broken(plot: Plot, trip: Trip, pass: Int, turns: [Turn], product: Listing, rate: Int) -> Stop? {
-  for n in 0..5 {
+  for n in Nutrient.all {
     if plot.cap(n) is some(cap) and supply(turns, n) + rate * product.share(n) > cap {
-      return Stop { n, pass: none }
+      return :cap(n)
     }
   }
 
   this_pass = in_pass(turns, pass)
-  for n in 0..5 {
+  for n in Nutrient.all {
     if trip.limit(n) is some(limit) and supply(this_pass, n) + rate * product.share(n) > limit {
-      return Stop { n, pass }
+      return :limit(n, pass)
     }
   }
 
@@ -237,8 +250,8 @@ fn broken(plot: Plot, trip: Trip, pass: Int, turns: [Turn], product: Listing, ra
 }
 
 // Returns the nutrients whose products a pass skips, after these turns.
-fn crumbs(plot: Plot, earlier: [Turn]) -> List<Int> {
-  [0, 1, 2, 3, 4].filter(n => {
+fn crumbs(plot: Plot, earlier: [Turn]) -> List<Nutrient> {
+  Nutrient.all.filter(n => {
     left = plot.need(n) - supply(earlier, n)
     earlier.any(turn => turn.product.bag.target == n and turn.stopped_by is not none)
       and 0 < left < plot.need(n).ceil_div(100)
@@ -248,14 +261,13 @@ fn crumbs(plot: Plot, earlier: [Turn]) -> List<Int> {
 fn waits_for_blends(products: [Listing], at: Int) -> Bool {
   products[..at + 1].any(product => {
     product.bag.target == products[at].bag.target
-      and [0, 1, 2, 3, 4].count(n => product.share(n) > 0) == 1
+      and Nutrient.all.count(n => product.share(n) > 0) == 1
   })
 }
 
-fn turns_for(plot: Plot, listed: [Listing], trips: List<Trip>?) -> List<Turn> {
-  all_at_once = Trip { stage: :fall, barred: [], limits: [none; 5] }
+fn turns_for(plot: Plot, listed: [Listing], trips: [Trip]) -> List<Turn> {
   var turns = List<Turn>()
-  for pass, trip in trips else [all_at_once] {
+  for pass, trip in trips {
     products = trip.products(listed)
     skipped = crumbs(plot, turns)
     for is_topping_up in [false, true] {
@@ -279,11 +291,13 @@ fn turn_of(product: Listing, plot: Plot, trip: Trip, pass: Int, turns: [Turn]) -
   step = step_for(lacking, product.share(target))
   least = product.least()
   rounded = step * count_up(steps => (steps - 1) * step * product.share(target) < lacking)
-  if rounded < least.ceil_div(2) { return Turn { product, pass, rate: 0, stopped_by: none } }
+  if rounded < least.ceil_div(2) {
+    return Turn { product, pass, lacking, rounded, rate: 0, stopped_by: none }
+  }
 
   wanted = if rounded < least { least } else { rounded }
   if broken(plot, trip, pass, turns, product, wanted) is none {
-    return Turn { product, pass, rate: wanted, stopped_by: none }
+    return Turn { product, pass, lacking, rounded, rate: wanted, stopped_by: none }
   }
 
   // A cut stops at a whole step or at the minimum.
@@ -296,7 +310,7 @@ fn turn_of(product: Listing, plot: Plot, trip: Trip, pass: Int, turns: [Turn]) -
     turn => turn.product.bag.target == target and turn.rate > 0 and turn.stopped_by == stopped_by
   )
   if is_fallback and rate * product.share(target) < unit { rate = 0 }
-  Turn { product, pass, rate, stopped_by }
+  Turn { product, pass, lacking, rounded, rate, stopped_by }
 }
 
 fn hundredths(n: Int) -> Text { "{n / 100}.{(n % 100).zero_pad(2)}" }
@@ -319,16 +333,16 @@ fn World.sampled(self, test: Test) -> Text {
   if test is :undated { "" } else { @date_of(@months * test.halves / 2, test.days) }
 }
 
-fn cells(most: fn(Int) -> Int?) -> Text {
-  [0, 1, 2, 3, 4].map(n => most(n).map(pounds => hundredths(pounds / hundredth)) else "").join(",")
+fn cells(most: fn(Nutrient) -> Int?) -> Text {
+  Nutrient.all.map(n => most(n).map(pounds => hundredths(pounds / hundredth)) else "").join(",")
 }
 
 pub fn World.tables(self) -> Tables {
   var products = "product,for,bag_lb,N,P,K,S,Zn,min_rate"
   for product in @products() {
     bag = product.bag
-    percents = [0, 1, 2, 3, 4].map(n => hundredths(product.share(n))).join(",")
-    products.add("\n{bag.name},{nutrients[bag.target]},{bag.pounds},{percents},")
+    percents = Nutrient.all.map(n => hundredths(product.share(n))).join(",")
+    products.add("\n{bag.name},{bag.target.symbol},{bag.pounds},{percents},")
     if product.minimum is not none { products.add(hundredths(product.least())) }
   }
 
@@ -375,28 +389,33 @@ fn World.excuse(self, test: Test) -> Text {
   }
 }
 
-fn stops_in_words(stops: [Stop], trips: List<Trip>?, pass: Int) -> Text {
-  caps = stops.filter(stop => stop.pass is none).map(stop => nutrients[stop.n]).join(" and ")
-  limits = stops.filter(stop => stop.pass is not none).map(stop => nutrients[stop.n]).join(" and ")
-  if limits.is_empty() { return "the cap on {caps}" }
-  stage = (trips else panic("only a schedule has limits"))[pass].stage
-  "{if caps.is_empty() { "" } else { "the cap on {caps} and " }}the {stage.name} limit on {limits}"
+// Any limits are those of the trip.
+fn stops_in_words(stops: [Stop], trip: Trip) -> Text {
+  var caps = List<Text>(), limits = List<Text>()
+  for stop in stops {
+    match stop {
+      :cap(n) => caps.push(n.symbol)
+      :limit(n, _) => limits.push(n.symbol)
+    }
+  }
+
+  on_caps = "the cap on {caps.join(" and ")}"
+  on_limits = "the {trip.stage.name} limit on {limits.join(" and ")}"
+  if limits.is_empty() { return on_caps }
+  if caps.is_empty() { on_limits } else { "{on_caps} and {on_limits}" }
 }
 
 // Pens each product in at its minimum, one at a time, and returns all that any of them breaks.
-fn broken_by_pen(plot: Plot, trips: List<Trip>?, turns: [Turn], left_out: [Turn]) -> List<Stop> {
+fn broken_by_pen(plot: Plot, trips: [Trip], turns: [Turn], left_out: [Turn]) -> List<Stop> {
   var stops = List<Stop>()
-  for n in 0..5 {
+  for n in Nutrient.all {
     for turn in left_out {
       penned = turns + [Turn { ..turn, rate: turn.product.least() }]
-      if plot.cap(n) is some(cap) and supply(penned, n) > cap {
-        _ = stops.push_unique(Stop { n, pass: none })
-      }
+      if plot.cap(n) is some(cap) and supply(penned, n) > cap { _ = stops.push_unique(:cap(n)) }
 
-      if trips is some(passes)
-          and passes[turn.pass].limit(n) is some(limit)
+      if trips[turn.pass].limit(n) is some(limit)
           and supply(in_pass(penned, turn.pass), n) > limit {
-        _ = stops.push_unique(Stop { n, pass: turn.pass })
+        _ = stops.push_unique(:limit(n, turn.pass))
       }
     }
   }
@@ -404,26 +423,26 @@ fn broken_by_pen(plot: Plot, trips: List<Trip>?, turns: [Turn], left_out: [Turn]
   stops
 }
 
-fn cause_of(n: Int, plot: Plot, trips: List<Trip>?, turns: [Turn]) -> Text {
+fn cause_of(n: Nutrient, plot: Plot, trips: [Trip], turns: [Turn]) -> Text {
   tried = turns.filter(turn => turn.product.bag.target == n)
   last = tried.last()
-    else return if trips is none {
+    else return if plot.schedule is none {
       "no product is listed for it"
     } else {
       "its schedule has no product for it"
     }
 
   stops = Set.of(in_pass(tried, last.pass).filter_map(turn => turn.stopped_by)).keys()
-  if not stops.is_empty() { return "of {stops_in_words(stops, trips, last.pass)}" }
+  if not stops.is_empty() { return "of {stops_in_words(stops, trips[last.pass])}" }
   hidden = broken_by_pen(plot, trips, turns, in_pass(tried, last.pass))
   if hidden.is_empty() { return "that is too little to spread" }
-  "that is too little to spread, and the minimum would break {stops_in_words(hidden, trips, last.pass)}"
+  "that is too little to spread, and the minimum would break {stops_in_words(hidden, trips[last.pass])}"
 }
 
-fn shortfalls_of(plot: Plot, trips: List<Trip>?, turns: [Turn]) -> List<Text> {
-  [0, 1, 2, 3, 4].filter(n => plot.need(n) > supply(turns, n)).map(n => {
+fn shortfalls_of(plot: Plot, trips: [Trip], turns: [Turn]) -> List<Text> {
+  Nutrient.all.filter(n => plot.need(n) > supply(turns, n)).map(n => {
     cause = cause_of(n, plot, trips, turns)
-    "{nutrients[n]} is {shown(plot.need(n) - supply(turns, n))} lb/acre short, because {cause}."
+    "{n.symbol} is {shown(plot.need(n) - supply(turns, n))} lb/acre short, because {cause}."
   })
 }
 
@@ -433,8 +452,10 @@ fn section(page: Str, heading: Str) -> Text {
   rest.cut_text("\n\n").0.words().list().join(" ")
 }
 
-fn by_nutrient(label: Str, amount: fn(Int) -> Int?) -> Text {
-  "{label} {[0, 1, 2, 3, 4].map(n => amount(n).map(pounds => shown(pounds)) else "none").join(" ")}"
+fn nutrient_headings() -> Text { Nutrient.all.map(n => Text(n.symbol)).join(" ") }
+
+fn by_nutrient(label: Str, amount: fn(Nutrient) -> Int?) -> Text {
+  "{label} {Nutrient.all.map(n => amount(n).map(pounds => shown(pounds)) else "none").join(" ")}"
 }
 
 fn rates_table(plot: Plot, turns: [Turn]) -> Text {
@@ -446,10 +467,10 @@ fn rates_table(plot: Plot, turns: [Turn]) -> Text {
 }
 
 fn check_passes(sheet: Str, plot: Plot, listed: [Listing], trips: [Trip], turns: [Turn]) {
-  var table = nutrients.join(" ")
+  var table = nutrient_headings()
   for pass, trip in trips {
     (name, own) = (trip.stage.name, in_pass(turns, pass))
-    expect [0, 1, 2, 3, 4].all(n => trip.limit(n).map(limit => supply(own, n) <= limit) else true)
+    expect Nutrient.all.all(n => trip.limit(n).map(limit => supply(own, n) <= limit) else true)
     expect section(sheet, "WHAT TO SPREAD, PASS {pass + 1}: {name}") == rates_table(plot, own)
     expect section(sheet, "3. PRODUCTS, PASS {pass + 1}: {name}")
       == skips_working(plot, trip.products(listed), turns.filter(turn => turn.pass < pass))
@@ -462,23 +483,23 @@ fn check_passes(sheet: Str, plot: Plot, listed: [Listing], trips: [Trip], turns:
   expect sheet.count("WHAT TO SPREAD") == trips.size
 }
 
-fn check_sheet(sheet: Str, plot: Plot, listed: [Listing], trips: List<Trip>?, turns: [Turn]) {
-  expect [0, 1, 2, 3, 4].all(n => plot.cap(n).map(cap => supply(turns, n) <= cap) else true)
+fn check_sheet(sheet: Str, plot: Plot, listed: [Listing], trips: [Trip], turns: [Turn]) {
+  expect Nutrient.all.all(n => plot.cap(n).map(cap => supply(turns, n) <= cap) else true)
   expect turns.all(turn => turn.rate == 0 or turn.rate >= turn.product.least())
 
-  if trips is some(passes) and plot.schedule is some(schedule) {
+  if plot.schedule is some(schedule) {
     expect sheet.contains("\nSchedule   s{schedule}\n")
-    check_passes(sheet, plot, listed, passes, turns)
+    check_passes(sheet, plot, listed, trips, turns)
   } else {
     expect not sheet.contains("Schedule") and not sheet.contains("PASS")
     expect section(sheet, "WHAT TO SPREAD") == rates_table(plot, turns)
-    expect section(sheet, "3. PRODUCTS") == products_working(plot, [], turns, 0)
+    expect section(sheet, "3. PRODUCTS") == products_working(plot, trips, turns, 0)
   }
 
   expect section(sheet, "SHORTFALL") == shortfalls_of(plot, trips, turns).join(" ")
   expect section(sheet, "NUTRIENTS, IN LB/ACRE")
     == [
-      nutrients.join(" "),
+      nutrient_headings(),
       by_nutrient("County advice (1)", n => plot.advice(n)),
       by_nutrient("Less credits (2)", n => plot.credit(n)),
       by_nutrient("Need", n => plot.need(n)),
@@ -497,11 +518,11 @@ fn advice_working(plot: Plot) -> Text {
     if level < 16 { "0 to under 16" } else if level < 31 { "16 to under 31" } else { "31 and up" }
   }
 
-  by_soil = if plot.is_oats { 0 } else { 1 }
-  [0, 1, 2, 3, 4]
+  by_soil: Nutrient = if plot.is_oats { :nitrogen } else { :phosphate }
+  Nutrient.all
     .map(n => {
       soil = if n == by_soil { "for soil P of {level}, in the band {band}" } else { "on any soil" }
-      "{nutrients[n]}: {shown(plot.advice(n))} lb/acre {soil}"
+      "{n.symbol}: {shown(plot.advice(n))} lb/acre {soil}"
     })
     .join(" ")
 }
@@ -523,10 +544,11 @@ fn credits_working(plot: Plot, year: Int) -> Text {
     lines.push(
       "Manure, {year - past.years_ago}{if past.years_ago == 3 { ", faded out" } else { "" }}"
     )
-    for n, per_ton in manure_per_ton[past.years_ago] {
+    for n in Nutrient.all {
+      per_ton = manure_per_ton[past.years_ago][Int(n)]
       factors = "{shown(past.tons * hundredth)} ton x {shown(per_ton * hundredth)} lb"
       if per_ton > 0 {
-        lines.push("{nutrients[n]}: {factors} = {shown(past.tons * per_ton * 100)} lb/acre")
+        lines.push("{n.symbol}: {factors} = {shown(past.tons * per_ton * 100)} lb/acre")
       }
     }
   }
@@ -544,7 +566,7 @@ fn skips_working(plot: Plot, products: [Listing], earlier: [Turn]) -> Text {
   for n in crumbs(plot, earlier) {
     if not products.any(product => product.bag.target == n) { continue }
     (need, used) = (plot.need(n), supply(earlier, n))
-    working.add("Products for {nutrients[n]} are skipped, because one was cut in an earlier pass ")
+    working.add("Products for {n.symbol} are skipped, because one was cut in an earlier pass ")
     working.add(
       "Left: {shown(need)} - {shown(used)} already supplied = {shown(need - used)} lb/acre "
     )
@@ -554,8 +576,8 @@ fn skips_working(plot: Plot, products: [Listing], earlier: [Turn]) -> Text {
   working
 }
 
-fn minimum_working(turn: Turn, rounded: Int) -> Text {
-  least = turn.product.least()
+fn minimum_working(turn: Turn) -> Text {
+  (rounded, least) = (turn.rounded, turn.product.least())
   (from, to) = (shown(rounded * hundredth), shown(least * hundredth))
   outcome = if rounded >= least {
     ""
@@ -570,7 +592,7 @@ fn minimum_working(turn: Turn, rounded: Int) -> Text {
   "Minimum: {to} lb/acre{outcome}"
 }
 
-fn cut_working(turn: Turn, n: Int, room: Int) -> Text {
+fn cut_working(turn: Turn, n: Nutrient, room: Int) -> Text {
   (least, share) = (turn.product.least(), turn.product.share(n))
   takes =
     "{shown(least * hundredth)} x {shown(share * hundredth)}% = {shown(least * share)} lb/acre"
@@ -583,38 +605,36 @@ fn cut_working(turn: Turn, n: Int, room: Int) -> Text {
 fn products_working(plot: Plot, trips: [Trip], turns: [Turn], pass: Int) -> Text {
   var lines = List<Text>()
   for at, turn in turns {
-    product = turn.product
-    target = product.bag.target
-    lacking = plot.need(target) - supply(turns[..at], target)
     if turn.pass != pass { continue }
-    step = step_for(lacking, product.share(target))
-    full_rate = step * count_up(steps => (steps - 1) * step * product.share(target) < lacking)
+    (product, lacking) = (turn.product, turn.lacking)
+    target = product.bag.target
     lines.push(
-      "{product.bag.name}, for the {shown(lacking)} lb/acre of {nutrients[target]} still needed"
+      "{product.bag.name}, for the {shown(lacking)} lb/acre of {target.symbol} still needed"
     )
-    lines.push("Rate: {division(lacking, product.share(target), full_rate, "up")}")
-    if product.least() > 0 { lines.push(minimum_working(turn, full_rate)) }
+    lines.push("Rate: {division(lacking, product.share(target), turn.rounded, "up")}")
+    if product.least() > 0 { lines.push(minimum_working(turn)) }
     if turn.stopped_by is some(stop) {
-      n = stop.n
-      (kind, bound, used) = if stop.pass is none {
-        ("cap", plot.cap(n), supply(turns[..at], n))
-      } else {
-        ("limit", trips[pass].limit(n), supply(in_pass(turns[..at], pass), n))
+      (n, kind, bound, used) = match stop {
+        :cap(capped) => (capped, "cap", plot.cap(capped), supply(turns[..at], capped))
+        :limit(limited, _) => (
+          limited,
+          "limit",
+          trips[pass].limit(limited),
+          supply(in_pass(turns[..at], pass), limited),
+        )
       }
 
       most = bound else panic("it stopped the product")
-      lines.push(
-        "Room under the {nutrients[n]} {kind}: {shown(most)} - {shown(used)} already supplied"
-      )
+      lines.push("Room under the {n.symbol} {kind}: {shown(most)} - {shown(used)} already supplied")
       lines.push("= {shown(most - used)} lb/acre")
       lines.push(cut_working(turn, n, most - used))
     }
 
-    for n, name in nutrients {
+    for n in Nutrient.all {
       factors = "{shown(turn.rate * hundredth)} x {shown(product.share(n) * hundredth)}%"
       given = turn.rate * product.share(n)
       if given > 0 {
-        lines.push("Supplies {name}: {factors} = {shown(given)} lb/acre")
+        lines.push("Supplies {n.symbol}: {factors} = {shown(given)} lb/acre")
       }
     }
   }
@@ -703,8 +723,12 @@ pub fn World.check(self, summary: Str, page: fn(Str) -> Text) {
 
       trips = @trips_for(plot)
       turns = turns_for(plot, @products(), trips)
-      pass_names: List<Text> =
-        trips.map(each => each.map(trip => Text(trip.stage.name))) else ["Any time"]
+      pass_names: List<Text> = if plot.schedule is none {
+        ["Any time"]
+      } else {
+        trips.map(trip => Text(trip.stage.name))
+      }
+
       passes.extend(pass_names)
       check_sheet(sheet, plot, @products(), trips, turns)
       expect section(sheet, "1. COUNTY ADVICE") == advice_working(plot)
