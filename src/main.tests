@@ -3,7 +3,9 @@
 import server/scenarios {
   CommandResult, count_files_containing, move_clock, read_file, run_command, write_file,
 }
-import ./model { World }
+import ./model { check_run }
+import ./model/csv { tables_of }
+import ./model/world { World }
 import ./tables { Tables }
 
 const example = embed "../example/"
@@ -84,10 +86,10 @@ test "the example of passes prints what README.md says" with scenarios {
 }
 
 test "the files that a run saves match the model" (world: World) with scenarios {
-  with_tables(world.tables(), () => {
+  with_tables(tables_of(world), () => {
     run = run_command("in out --date {world.date()}")
     expect (run.exit_code, run.stderr) == (0, "")
-    world.check(run.stdout, path => text_of("out/{path}"))
+    check_run(world, run.stdout, path => text_of("out/{path}"))
   })
 }
 
