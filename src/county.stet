@@ -2,9 +2,9 @@
 import unicode
 import ./advice { Advice, Band, Bands, Crop, Rule }
 import ./credits { Source }
-import ./mix { Product, Products }
 import ./names { name_key }
 import ./passes { Pass, Schedule }
+import ./products { Product, Products }
 import ./soil { Months }
 import ./spreadsheet { Invalid, Row, Table, find_name, is_one_line, prefixed }
 import ./units { Figure, Percent, show }

@@ -2,93 +2,17 @@
 // limits.
 part mix_lemmas
 
+import ./doses { Dose, spread, spread_before, spread_in, supplied, supplied_in }
 import ./passes { Pass }
-import ./units { Figure, Need, Percent, PositiveFigure, Pounds, Rate, pounds }
+import ./products { Product, Products, label_units }
+import ./units { Figure, Need, Pounds, Rate, pounds }
 
 // The claims count a nutrient in millionths of a pound, and a product in hundredths.
 const one_pound = 1_000_000
 
-pub data Product {
-  name: Text,
-  target: Text,                  // The nutrient that the product is chosen for.
-  contents: Map<Text, Percent>,  // By nutrient.
-  bag_pounds: PositiveFigure,
-  min_rate: Figure = 0,  // The least that can be spread in one pass, in pounds per acre.
-} where contents.get(target) is some(percent) and percent > 0
-
-// The adviser's products, in order of preference. An order tells them apart by name.
-pub type Products = List<Product>
-  where every at, product in it {
-    every earlier in it[..at] { earlier.name != product.name }
-  }
-
 // What can cut a rate: the limit on a nutrient in the pass at this position, or else the field's
 // cap on it, which covers all passes.
 pub data Bound { nutrient: Text, pass: Size? }
-
-// How one product's rate was worked out.
-pub data Dose {
-  product: Product,
-  pass: Size,       // The position of its pass in the field's schedule.
-  lacking: Need,    // What was still needed of the product's target nutrient.
-  full_rate: Rate,  // The rate that covers `lacking`.
-  rate: Rate,       // The rate to spread, after any raise or cut. It's 0 if the product isn't used.
-  cut_by: Bound?,
-}
-
-// Returns the pounds of a nutrient that the product gives at this rate.
-pub fn Product.supplies(self, nutrient: Str, rate: Rate) -> Pounds {
-  claim result.units == rate.units * label_units(self, nutrient)
-
-  percent = @contents.get(nutrient) else return 0
-  Pounds.units(rate.units * percent.units)
-}
-
-// Returns the rate to spread in place of this one, where no cap or limit is in the way.
-pub fn Product.spreadable(self, rate: Rate) -> Rate {
-  if rate * 2 < @min_rate { 0 } else { max(rate, @min_rate) }
-}
-
-pub fn Dose.supplies(self, nutrient: Str) -> Pounds { @product.supplies(nutrient, @rate) }
-
-pub fn supplied(doses: [Dose], nutrient: Str) -> Pounds {
-  claim result.units == spread(doses, nutrient)
-
-  doses.sum(dose => dose.supplies(nutrient))
-}
-
-pub fn supplied_in(doses: [Dose], pass: Size, nutrient: Str) -> Pounds {
-  claim result.units == spread_in(doses, pass, nutrient)
-
-  doses.sum(dose => if dose.pass == pass { dose.supplies(nutrient) } else { 0 })
-}
-
-// What the doses put on an acre, in millionths of a pound, straight from the products' labels.
-pub spec fn spread(doses: [Dose], nutrient: Str) -> Int {
-  doses.sum(dose => dose.rate.units * label_units(dose.product, nutrient))
-}
-
-// The same, from just one pass.
-pub spec fn spread_in(doses: [Dose], pass: Int, nutrient: Str) -> Int {
-  doses.sum(dose => if dose.pass == pass {
-    dose.rate.units * label_units(dose.product, nutrient)
-  } else {
-    0
-  })
-}
-
-// The same, from just the passes before this one.
-pub spec fn spread_before(doses: [Dose], pass: Int, nutrient: Str) -> Int {
-  doses.sum(dose => if dose.pass < pass {
-    dose.rate.units * label_units(dose.product, nutrient)
-  } else {
-    0
-  })
-}
-
-pub spec fn label_units(product: Product, nutrient: Str) -> Int {
-  if product.contents.get(nutrient) is some(percent) { percent.units } else { 0 }
-}
 
 pub spec fn is_within_caps(doses: [Dose], caps: Map<Text, Figure>) -> Bool {
   every nutrient, cap in caps { spread(doses, nutrient) <= cap.units * 10_000 }

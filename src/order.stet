@@ -1,6 +1,6 @@
 // Combines a farm's field plans into one order of whole bags.
-import ./mix { Product }
 import ./plan { Plan, planned_rate }
+import ./products { Product }
 import ./units { TotalWeight, Weight }
 
 // The most ten-thousandths of a pound whose bags can be counted, if each holds 0.01 lb.

@@ -2,11 +2,13 @@
 import time { Date }
 import ./advice { Advice, Crop, Lookup, is_advised }
 import ./credits { Credit, credited, left_in_soil }
+import ./doses { Dose, spread, supplied }
 import ./mix {
-  Dose, Product, Products, is_blamed_bound_full, is_chosen_for, is_cut_or_left_out, is_left_out,
-  is_raised, is_within_caps, is_within_limits, label_units, room_under, spread, supplied,
+  is_blamed_bound_full, is_chosen_for, is_cut_or_left_out, is_left_out, is_raised, is_within_caps,
+  is_within_limits, room_under,
 }
 import ./passes { Pass, Schedule, any_time }
+import ./products { Product, Products, label_units }
 import ./soil { Months, SoilTest, TestProblem, is_current }
 import ./units { Figure, Hundredths, Need, PositiveFigure, Pounds, Rate, Weight, pounds }
 

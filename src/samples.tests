@@ -2,9 +2,9 @@
 import time { Date }
 import ./advice { Advice, Band, Crop }
 import ./credits { Source }
-import ./mix { Product }
 import ./passes { Pass, Schedule }
 import ./plan { Field, Season }
+import ./products { Product }
 import ./soil { SoilTest }
 import ./units { Figure, Percent }
 

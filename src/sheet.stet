@@ -1,9 +1,11 @@
 // Writes one field's sheet: first what to do, and then the arithmetic behind it.
 import ./advice { Lookup }
 import ./credits { Credit }
-import ./mix { Bound, Dose, Product, crumb_left, supplied, supplied_in }
+import ./doses { Dose, supplied, supplied_in }
+import ./mix { Bound, crumb_left }
 import ./page { Page }
 import ./plan { Balance, Field, Plan, Season }
+import ./products { Product }
 import ./shortfalls
 import ./soil { SoilTest, TestProblem }
 import ./units { Figure, Pounds, Rate, pounds, show }

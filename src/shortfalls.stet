@@ -1,6 +1,8 @@
 // Finds what a field's plan leaves its crop short of, and why.
-import ./mix { Bound, Dose, is_left_out, label_units, room_under, supplied, supplied_in }
+import ./doses { Dose, supplied, supplied_in }
+import ./mix { Bound, is_left_out, room_under }
 import ./plan { Balance, Field, Plan, is_cut_short, shortfalls_are_cut }
+import ./products { label_units }
 import ./units { Pounds, pounds, show }
 
 // `pass` is the name of the last pass that tried a product for the nutrient.

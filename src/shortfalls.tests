@@ -1,5 +1,5 @@
-import ./mix { Products }
 import ./plan { Field, Season }
+import ./products { Products }
 import ./samples { at_least, dap, north, pass, product, split, spring, tsp, urea }
 import ./units { Figure }
 
