@@ -1,5 +1,5 @@
 // A dose is one product in one pass over a field. This adds up what doses supply.
-import ./mix { Bound }
+import ./bounds { Bound }
 import ./products { Product, label_units }
 import ./units { Need, Pounds, Rate }
 

@@ -2,46 +2,17 @@
 // limits.
 part mix_lemmas
 
-import ./doses { Dose, spread, spread_before, spread_in, supplied, supplied_in }
+import ./bounds {
+  Bound, are_caps_first, bounds_for, has_room_for, is_in_force, is_within_caps, is_within_limits,
+  room_under,
+}
+import ./doses { Dose, spread, spread_before, spread_in, supplied }
 import ./passes { Pass }
 import ./products { Product, Products, label_units }
-import ./units { Figure, Need, Pounds, Rate, pounds }
+import ./units { Figure, Need, Pounds, Rate }
 
 // The claims count a nutrient in millionths of a pound, and a product in hundredths.
 const one_pound = 1_000_000
-
-// What can cut a rate: the limit on a nutrient in the pass at this position, or else the field's
-// cap on it, which covers all passes.
-pub data Bound { nutrient: Text, pass: Size? }
-
-pub spec fn is_within_caps(doses: [Dose], caps: Map<Text, Figure>) -> Bool {
-  every nutrient, cap in caps { spread(doses, nutrient) <= cap.units * 10_000 }
-}
-
-pub spec fn is_within_limits(doses: [Dose], passes: [Pass]) -> Bool {
-  every at, pass in passes {
-    every nutrient, limit in pass.limits { spread_in(doses, at, nutrient) <= limit.units * 10_000 }
-  }
-}
-
-// What the doses leave under a bound. It's none unless that's one of the field's caps, or one of
-// this pass's limits.
-pub spec fn room_under(
-  bound: Bound,
-  pass: Size,
-  doses: [Dose],
-  passes: [Pass],
-  caps: Map<Text, Figure>,
-) -> Int? {
-  if bound.pass is none {
-    cap = caps.get(bound.nutrient) else return none
-    return cap.units * 10_000 - spread(doses, bound.nutrient)
-  }
-
-  if bound.pass != pass or pass >= passes.size { return none }
-  limit = passes[pass].limits.get(bound.nutrient) else return none
-  limit.units * 10_000 - spread_in(doses, pass, bound.nutrient)
-}
 
 // The dose's step in hundredths of a pound. It goes by the exact rate, before any rounding or cap.
 spec fn step_units(dose: Dose) -> Int {
@@ -113,17 +84,16 @@ pub spec fn is_called_for(dose: Dose, earlier: [Dose], needs: Map<Text, Need>) -
 
 // The dose covers what was lacking, or is left out, or else names a bound that its rate would have
 // broken if it weren't cut.
-pub spec fn is_cut_only_by_bound(
-  dose: Dose,
-  earlier: [Dose],
-  passes: [Pass],
-  caps: Map<Text, Figure>,
-) -> Bool {
+pub spec fn is_cut_only_by_bound(dose: Dose, earlier: [Dose]) -> Bool {
   bound = dose.cut_by
     else return is_left_out(dose)
       or dose.rate.units * label_units(dose.product, dose.product.target) >= dose.lacking.units
-  room = room_under(bound, dose.pass, earlier, passes, caps) else return false
-  wanted_units(dose) * label_units(dose.product, bound.nutrient) > room
+  not has_room_for(bound, wanted_units(dose), dose.product, earlier)
+}
+
+// Only one of the field's caps, or of its own pass's limits, is blamed for a cut.
+pub spec fn is_blamed_bound_in_force(dose: Dose, passes: [Pass], caps: Map<Text, Figure>) -> Bool {
+  if dose.cut_by is some(bound) { is_in_force(bound, dose.pass, passes, caps) } else { true }
 }
 
 // What cut the dose also cut an earlier one for its nutrient, which is being spread.
@@ -137,14 +107,8 @@ spec fn is_second(dose: Dose, earlier: [Dose]) -> Bool {
 // the minimum for a product that has one and isn't used. But if the same bound cut an earlier dose
 // for the nutrient and this one isn't used, it's the first rate that gives 1 lb/acre of the
 // nutrient.
-pub spec fn is_cut_no_deeper(
-  dose: Dose,
-  earlier: [Dose],
-  passes: [Pass],
-  caps: Map<Text, Figure>,
-) -> Bool {
+pub spec fn is_cut_no_deeper(dose: Dose, earlier: [Dose]) -> Bool {
   bound = dose.cut_by else return dose.rate.units == wanted_units(dose)
-  room = room_under(bound, dose.pass, earlier, passes, caps) else return false
   target = dose.product.target
   least = dose.product.min_rate.units
   next_rate = if is_second(dose, earlier)
@@ -157,35 +121,37 @@ pub spec fn is_cut_no_deeper(
     next_above(dose.rate.units, step_units(dose), dose.product)
   }
 
-  next_rate * label_units(dose.product, bound.nutrient) > room
+  not has_room_for(bound, next_rate, dose.product, earlier)
 }
 
-// A limit is blamed only if every cap has room for the next step, or a minimum that comes first.
-spec fn is_cap_blamed_first(dose: Dose, earlier: [Dose], caps: Map<Text, Figure>) -> Bool {
-  if dose.cut_by is some(bound) and bound.pass is not none {
-    every nutrient, cap in caps {
-      spread(earlier, nutrient)
-          + next_above(dose.rate.units, step_units(dose), dose.product) * label_units(
-            dose.product, nutrient,
-          )
-        <= cap.units * 10_000
-    }
+// The dose's cut is blamed on a limit only if this bound isn't a cap, or has room for the next step
+// or a minimum that comes first.
+spec fn is_blamed_first_if_cap(bound: Bound, dose: Dose, earlier: [Dose]) -> Bool {
+  if bound.kind is :cap and dose.cut_by is some(blamed) and blamed.kind is :limit(_) {
+    has_room_for(
+      bound,
+      next_above(dose.rate.units, step_units(dose), dose.product),
+      dose.product,
+      earlier,
+    )
   } else {
     true
+  }
+}
+
+// A limit is blamed only if every cap has room for more.
+spec fn is_cap_blamed_first(dose: Dose, earlier: [Dose], caps: Map<Text, Figure>) -> Bool {
+  every nutrient, most in caps {
+    is_blamed_first_if_cap(Bound { kind: :cap, nutrient, most }, dose, earlier)
   }
 }
 
 // A bound that's blamed for a cut is full: it has no room for one more step of that product, or of
 // one that's being spread under it for the same nutrient. Or else the product isn't used, and
 // there's no room for its minimum.
-pub spec fn is_blamed_bound_full(
-  dose: Dose,
-  doses: [Dose],
-  passes: [Pass],
-  caps: Map<Text, Figure>,
-) -> Bool {
+pub spec fn is_blamed_bound_full(dose: Dose, doses: [Dose]) -> Bool {
   bound = dose.cut_by else return true
-  room = room_under(bound, dose.pass, doses, passes, caps) else return false
+  room = room_under(bound, doses)
   if dose.rate == 0
       and room < dose.product.min_rate.units * label_units(dose.product, bound.nutrient) {
     return true
@@ -328,8 +294,9 @@ pub spec fn is_sized_for(
     and is_in_turn(dose, earlier, products, passes[dose.pass], needs)
     and is_preferred(dose, earlier, products, passes[dose.pass])
     and is_called_for(dose, earlier, needs)
-    and is_cut_only_by_bound(dose, earlier, passes, caps)
-    and is_cut_no_deeper(dose, earlier, passes, caps)
+    and is_blamed_bound_in_force(dose, passes, caps)
+    and is_cut_only_by_bound(dose, earlier)
+    and is_cut_no_deeper(dose, earlier)
     and is_cap_blamed_first(dose, earlier, caps)
 }
 
@@ -344,7 +311,7 @@ pub spec fn are_sized_for(
   is_within_caps(doses, caps)
     and is_within_limits(doses, passes)
     and are_by_pass(doses)
-    and (every dose in doses { is_blamed_bound_full(dose, doses, passes, caps) })
+    and (every dose in doses { is_blamed_bound_full(dose, doses) })
     and every at, dose in doses {
       is_sized_for(dose, doses[..at], products, passes, needs, caps)
     }
@@ -401,6 +368,7 @@ fn add_pass(
   claim are_sized_for(doses, products, passes, needs, caps)
   claim are_passes_done(at + 1, doses, products, passes, needs)
 
+  bounds = bounds_for(at, passes, caps)
   ordered = sizing_order(products, passes[at])
   for turn, position in ordered {
     invariant are_sized_for(doses, products, passes, needs, caps)
@@ -417,12 +385,12 @@ fn add_pass(
     need = needs.get(product.target) else continue
     lacking = need - supplied(doses, product.target)
     if lacking > 0 and crumb_left(product.target, need, at, doses) is none {
-      dose = size_dose(product, at, lacking, doses, passes, caps)
+      dose = size_dose(product, at, lacking, bounds, doses)
+      proof stay_within(doses, dose, bounds, passes, caps)
       prove is_called_for(dose, doses, needs)
       prove is_in_turn(dose, doses, products, passes[at], needs)
       prove is_preferred(dose, doses, products, passes[at])
       prove is_sized_for(dose, doses, products, passes, needs, caps)
-      prove is_within_caps(doses + [dose], caps)
       proof stay_sized(doses, dose, products, passes, needs, caps)
       prove every tried in ordered[..turn] {
         has_had_turn(products[tried], at, doses + [dose], needs)
@@ -500,104 +468,115 @@ fn sizing_order(products: [Product], pass: Pass) -> List<Size> {
 }
 
 // A need rounds the rate up to a whole step, the product's minimum may raise it or leave it out,
-// and then a cap or a limit rounds it down.
+// and then a bound rounds it down.
 fn size_dose(
   product: Product,
   pass: Size,
   lacking: Need,
+  bounds: [Bound],
   earlier: [Dose],
-  passes: [Pass],
-  caps: Map<Text, Figure>,
 ) -> Dose {
-  proved require lacking > 0 and pass < passes.size
-  proved require is_within_caps(earlier, caps) and is_within_limits(earlier, passes)
+  proved require lacking > 0 and are_caps_first(bounds)
+  proved require every bound in bounds { room_under(bound, earlier) >= 0 }
   claim identical(result.product, product) and result.pass == pass and result.lacking == lacking
   claim is_in_steps(result) and (result.rate <= result.full_rate or is_raised(result))
-  claim is_cut_only_by_bound(result, earlier, passes, caps)
-  claim is_cut_no_deeper(result, earlier, passes, caps)
-  claim is_cap_blamed_first(result, earlier, caps)
-  claim every nutrient, cap in caps {
-    spread(earlier, nutrient) + result.rate.units * label_units(product, nutrient)
-      <= cap.units * 10_000
-  }
-
-  claim every nutrient, limit in passes[pass].limits {
-    spread_in(earlier, pass, nutrient) + result.rate.units * label_units(product, nutrient)
-      <= limit.units * 10_000
-  }
+  claim if result.cut_by is some(bound) { bounds.has(bound) }
+  claim is_cut_only_by_bound(result, earlier)
+  claim is_cut_no_deeper(result, earlier)
+  claim every bound in bounds { is_blamed_first_if_cap(bound, result, earlier) }
+  claim every bound in bounds { has_room_for(bound, result.rate.units, product, earlier) }
 
   step = step_for(product, lacking)
   full_rate = step * lacking.units.ceil_div(product.supplies(product.target, step).units)
-  wanted = product.spreadable(full_rate)
-  var rate = wanted, cut_by: Bound? = none
-  for nutrient, cap in caps {
-    invariant rate <= wanted and (cut_by is none) == (rate == wanted)
-    invariant rate.units % step.units == 0 or rate == product.min_rate
-    invariant if cut_by is some(bound) {
-      bound.pass is none
-        and room_under(bound, pass, earlier, passes, caps) is some(left)
-        and wanted.units * label_units(product, bound.nutrient) > left
-        and next_above(rate.units, step.units, product) * label_units(product, bound.nutrient)
-          > left
-    }
-
-    invariant every name, most in caps {
-      _rest.has(name)
-        or spread(earlier, name) + rate.units * label_units(product, name) <= most.units * 10_000
-    }
-
-    room = pounds(cap) - supplied(earlier, nutrient)
-    if product.supplies(nutrient, rate) > room {
-      rate = most_that_fits(product, step, nutrient, room)
-      cut_by = Bound { nutrient, pass: none }
-    }
+  (fitting, cut_by) = cut_to_fit(product, product.spreadable(full_rate), step, bounds, earlier)
+  is_dropped = cut_by is some(bound)
+    and (fitting < product.min_rate or is_sliver(product, fitting, bound, earlier))
+  dose = Dose {
+    product,
+    pass,
+    lacking,
+    full_rate,
+    rate: if is_dropped { 0 } else { fitting },
+    cut_by,
   }
 
-  // The limits go second, so that one takes the blame only if it allows fewer steps than the caps.
-  limits = passes[pass].limits
-  spec under_caps = rate
-  for nutrient, limit in limits {
-    invariant rate <= under_caps and (cut_by is none) == (rate == wanted)
-    invariant rate.units % step.units == 0 or rate == product.min_rate
-    invariant if cut_by is some(bound) {
-      (bound.pass is none or next_above(rate.units, step.units, product) <= under_caps.units)
-        and room_under(bound, pass, earlier, passes, caps) is some(left)
-        and wanted.units * label_units(product, bound.nutrient) > left
-        and next_above(rate.units, step.units, product) * label_units(product, bound.nutrient)
-          > left
-    }
-
-    invariant every name, most in limits {
-      _rest.has(name)
-        or spread_in(earlier, pass, name) + rate.units * label_units(product, name)
-          <= most.units * 10_000
-    }
-
-    room = pounds(limit) - supplied_in(earlier, pass, nutrient)
-    if product.supplies(nutrient, rate) > room {
-      rate = most_that_fits(product, step, nutrient, room)
-      cut_by = Bound { nutrient, pass }
-    }
-  }
-
-  spec fitting = rate
-  if cut_by is some(bound)
-      and (rate < product.min_rate or is_sliver(product, rate, bound, earlier)) {
-    rate = 0
-  }
-
-  dose = Dose { product, pass, lacking, full_rate, rate, cut_by }
   prove step_units(dose) == step.units
-  proof cut_is_no_deeper(dose, fitting, earlier, passes, caps)
-  proof cap_is_blamed_first(dose, fitting, under_caps, earlier, caps)
+  proof cut_is_no_deeper(dose, fitting, earlier)
+  proof cap_is_blamed_first(dose, fitting, bounds, earlier)
   dose
+}
+
+// Returns the most of the wanted rate that fits under every bound, and the bound that cut it, if
+// one did. A later bound takes the blame only if it allows less, so a cap wins a tie with a limit.
+fn cut_to_fit(
+  product: Product,
+  wanted: Rate,
+  step: Rate,
+  bounds: [Bound],
+  earlier: [Dose],
+) -> (Rate, Bound?) {
+  proved require is_step(step) and is_stop(wanted, step, product) and are_caps_first(bounds)
+  proved require every bound in bounds { room_under(bound, earlier) >= 0 }
+  claim is_fitted(result.0, result.1, product, wanted, step, bounds, earlier)
+
+  var rate = wanted, cut_by: Bound? = none
+  for at, bound in bounds {
+    invariant is_fitted(rate, cut_by, product, wanted, step, bounds[..at], earlier)
+
+    takes = product.supplies(bound.nutrient, rate)
+    if takes == 0 { continue }  // This only saves adding up the earlier doses.
+    room = bound.room_after(earlier)
+    if takes > room {
+      rate = most_that_fits(product, step, bound.nutrient, room)
+      cut_by = bound
+    }
+  }
+
+  (rate, cut_by)
+}
+
+spec fn is_step(step: Rate) -> Bool { step.units == 1 or step.units == 10 or step.units == 100 }
+
+// A cut can stop at this rate, which is whole steps or the product's minimum.
+spec fn is_stop(rate: Rate, step: Rate, product: Product) -> Bool {
+  rate.units % step.units == 0 or rate == product.min_rate
+}
+
+// The rate fits under all the bounds. It's the wanted one, or else `cut_by` has no room for the
+// next above it, and is a limit only if every cap does have room.
+spec fn is_fitted(
+  rate: Rate,
+  cut_by: Bound?,
+  product: Product,
+  wanted: Rate,
+  step: Rate,
+  bounds: [Bound],
+  earlier: [Dose],
+) -> Bool {
+  next = next_above(rate.units, step.units, product)
+  is_step(step)
+    and is_stop(rate, step, product)
+    and (every bound in bounds { has_room_for(bound, rate.units, product, earlier) })
+    and if cut_by is some(blamed) {
+      rate < wanted
+        and bounds.has(blamed)
+        and not has_room_for(blamed, wanted.units, product, earlier)
+        and not has_room_for(blamed, next, product, earlier)
+        and every bound in bounds {
+          if bound.kind is :cap and blamed.kind is :limit(_) {
+            has_room_for(bound, next, product, earlier)
+          }
+        }
+    } else {
+      rate == wanted
+    }
 }
 
 // Rounds down to a whole step, but not past a minimum that fits.
 fn most_that_fits(product: Product, step: Rate, nutrient: Str, room: Pounds) -> Rate {
   proved require room >= 0 and label_units(product, nutrient) > 0
-  proved require step.units == 1 or step.units == 10 or step.units == 100
-  claim result.units % step.units == 0 or result == product.min_rate
+  proved require is_step(step)
+  claim is_stop(result, step, product)
   claim result.units * label_units(product, nutrient) <= room.units
   claim next_above(result.units, step.units, product) * label_units(product, nutrient) > room.units
 

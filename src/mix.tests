@@ -18,7 +18,7 @@ fn rates(
 fn described(dose: Dose) -> Text {
   sized = "{dose.product.name} {show(dose.rate)}"
   bound = dose.cut_by else return sized
-  "{sized} ({if bound.pass is none { "cap" } else { "limit" }} {bound.nutrient})"
+  "{sized} ({bound.kind.word()} {bound.nutrient})"
 }
 
 test "a rate of 100 or more is rounded up to a whole pound" {

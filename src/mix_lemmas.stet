@@ -12,25 +12,24 @@ proof fn turn_is_kept(
   claim has_had_turn(product, pass, doses + [next], needs)
 }
 
-proof fn bound_stays_full(
-  dose: Dose,
-  doses: [Dose],
-  next: Dose,
-  passes: [Pass],
-  caps: Map<Text, Figure>,
-) {
-  require is_blamed_bound_full(dose, doses, passes, caps)
-  claim is_blamed_bound_full(dose, doses + [next], passes, caps)
+proof fn bound_stays_full(dose: Dose, doses: [Dose], next: Dose) {
+  require is_blamed_bound_full(dose, doses)
+  claim is_blamed_bound_full(dose, doses + [next])
 
   if dose.cut_by is some(bound) {
     prove spread(doses + [next], bound.nutrient) >= spread(doses, bound.nutrient)
   }
 }
 
-proof fn cut_fills_bound(doses: [Dose], next: Dose, passes: [Pass], caps: Map<Text, Figure>) {
-  require every dose in doses { is_blamed_bound_full(dose, doses, passes, caps) }
-  require is_cut_no_deeper(next, doses, passes, caps)
-  claim is_blamed_bound_full(next, doses + [next], passes, caps)
+// Any limit that cut the dose is of its own pass.
+spec fn counts_against_its_bound(dose: Dose) -> Bool {
+  if dose.cut_by is some(bound) and bound.kind is :limit(pass) { pass == dose.pass } else { true }
+}
+
+proof fn cut_fills_bound(doses: [Dose], next: Dose) {
+  require every dose in doses { is_blamed_bound_full(dose, doses) }
+  require is_cut_no_deeper(next, doses), counts_against_its_bound(next)
+  claim is_blamed_bound_full(next, doses + [next])
 
   if next.cut_by is some(bound) {
     spec given = next.rate.units * label_units(next.product, bound.nutrient)
@@ -41,16 +40,11 @@ proof fn cut_fills_bound(doses: [Dose], next: Dose, passes: [Pass], caps: Map<Te
 }
 
 // A cut dose that's spread leaves its bound with less room than one of its steps takes.
-pub proof fn cut_leaves_under_a_step(
-  at: Int,
-  doses: [Dose],
-  passes: [Pass],
-  caps: Map<Text, Figure>,
-) {
-  require 0 <= at < doses.size, is_cut_no_deeper(doses[at], doses[..at], passes, caps)
+pub proof fn cut_leaves_under_a_step(at: Int, doses: [Dose]) {
+  require 0 <= at < doses.size, is_cut_no_deeper(doses[at], doses[..at])
+  require counts_against_its_bound(doses[at])
   claim if doses[at].rate > 0 and doses[at].cut_by is some(bound) {
-    room_under(bound, doses[at].pass, doses, passes, caps) is some(room)
-      and room < step_gives(doses[at], bound.nutrient)
+    room_under(bound, doses) < step_gives(doses[at], bound.nutrient)
   }
 
   spec dose = doses[at]
@@ -67,18 +61,14 @@ pub proof fn cut_leaves_under_a_step(
 
 // `fitting` is the most that the dose's bound has room for. It's spread, unless it's under the
 // minimum or a sliver.
-proof fn cut_is_no_deeper(
-  dose: Dose,
-  fitting: Rate,
-  earlier: [Dose],
-  passes: [Pass],
-  caps: Map<Text, Figure>,
-) {
+proof fn cut_is_no_deeper(dose: Dose, fitting: Rate, earlier: [Dose]) {
   require if dose.cut_by is some(bound) {
-    room_under(bound, dose.pass, earlier, passes, caps) is some(room)
-      and next_above(fitting.units, step_units(dose), dose.product)
-          * label_units(dose.product, bound.nutrient)
-        > room
+    not has_room_for(
+      bound,
+      next_above(fitting.units, step_units(dose), dose.product),
+      dose.product,
+      earlier,
+    )
   } else {
     dose.rate.units == wanted_units(dose)
   }
@@ -88,7 +78,7 @@ proof fn cut_is_no_deeper(
       and (fitting < dose.product.min_rate
         or (is_second(dose, earlier)
           and fitting.units * label_units(dose.product, dose.product.target) < one_pound)))
-  claim is_cut_no_deeper(dose, earlier, passes, caps)
+  claim is_cut_no_deeper(dose, earlier)
 
   spec next = next_above(fitting.units, step_units(dose), dose.product)
   spec target = dose.product.target
@@ -99,25 +89,41 @@ proof fn cut_is_no_deeper(
   }
 }
 
-// `under_caps` is the rate that the caps left, before a limit cut it to `fitting`.
-proof fn cap_is_blamed_first(
-  dose: Dose,
-  fitting: Rate,
-  under_caps: Rate,
-  earlier: [Dose],
+// `fitting` is the most that the bounds have room for, of which the dose may spread less.
+proof fn cap_is_blamed_first(dose: Dose, fitting: Rate, bounds: [Bound], earlier: [Dose]) {
+  require dose.rate <= fitting
+  require every bound in bounds {
+    is_blamed_first_if_cap(bound, Dose { ..dose, rate: fitting }, earlier)
+  }
+
+  claim every bound in bounds { is_blamed_first_if_cap(bound, dose, earlier) }
+}
+
+// What holds of each bound in force holds of the field's caps and the pass's limits.
+proof fn stay_within(
+  doses: [Dose],
+  next: Dose,
+  bounds: [Bound],
+  passes: [Pass],
   caps: Map<Text, Figure>,
 ) {
-  require dose.rate <= fitting
-  require if dose.cut_by is some(bound) and bound.pass is not none {
-    next_above(fitting.units, step_units(dose), dose.product) <= under_caps.units
+  require next.pass < passes.size, is_within_limits(doses, passes)
+  require every bound: Bound {
+    bounds.has(bound) == is_in_force(bound, next.pass, passes, caps)
   }
 
-  require every nutrient, cap in caps {
-    spread(earlier, nutrient) + under_caps.units * label_units(dose.product, nutrient)
-      <= cap.units * 10_000
+  require every bound in bounds {
+    has_room_for(bound, next.rate.units, next.product, doses)
+      and is_blamed_first_if_cap(bound, next, doses)
   }
 
-  claim is_cap_blamed_first(dose, earlier, caps)
+  claim is_within_caps(doses + [next], caps) and is_within_limits(doses + [next], passes)
+  claim is_cap_blamed_first(next, doses, caps)
+
+  prove every nutrient, most in caps { bounds.has(Bound { kind: :cap, nutrient, most }) }
+  prove every nutrient, most in passes[next.pass].limits {
+    bounds.has(Bound { kind: :limit(next.pass), nutrient, most })
+  }
 }
 
 proof fn stay_sized(
@@ -138,9 +144,9 @@ proof fn stay_sized(
   claim are_sized_for(doses + [next], products, passes, needs, caps)
 
   spec all = doses + [next]
-  cut_fills_bound(doses, next, passes, caps)
-  prove every dose in doses { is_blamed_bound_full(dose, all, passes, caps) } by {
-    bound_stays_full(dose, doses, next, passes, caps)
+  cut_fills_bound(doses, next)
+  prove every dose in doses { is_blamed_bound_full(dose, all) } by {
+    bound_stays_full(dose, doses, next)
   }
 }
 

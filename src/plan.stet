@@ -1,11 +1,12 @@
 // Works out one field's recommendation: advice, less credits, met by products under its caps.
 import time { Date }
 import ./advice { Advice, Crop, Lookup, is_advised }
+import ./bounds { is_in_force, is_within_caps, is_within_limits, room_under }
 import ./credits { Credit, credited, left_in_soil }
 import ./doses { Dose, spread, supplied }
 import ./mix {
-  is_blamed_bound_full, is_chosen_for, is_cut_or_left_out, is_left_out, is_raised, is_within_caps,
-  is_within_limits, room_under,
+  is_blamed_bound_full, is_blamed_bound_in_force, is_chosen_for, is_cut_or_left_out, is_left_out,
+  is_raised,
 }
 import ./passes { Pass, Schedule, any_time }
 import ./products { Product, Products, label_units }
@@ -202,8 +203,8 @@ pub proof fn plan_does_no_harm(plan: Plan) {
   claim if plan.outcome is :rates(_, doses) {
     every dose in doses {
       if dose.rate > 0 and dose.cut_by is some(bound) and bound.nutrient == dose.product.target {
-        room_under(bound, dose.pass, doses, plan.field.passes(), plan.field.caps) is some(room)
-          and is_slight(room, dose)
+        is_in_force(bound, dose.pass, plan.field.passes(), plan.field.caps)
+          and is_slight(room_under(bound, doses), dose)
       }
     }
   }
@@ -211,7 +212,8 @@ pub proof fn plan_does_no_harm(plan: Plan) {
   // No product is held back for a cap or a limit that still has room.
   claim if plan.outcome is :rates(_, doses) {
     every dose in doses {
-      is_blamed_bound_full(dose, doses, plan.field.passes(), plan.field.caps)
+      is_blamed_bound_in_force(dose, plan.field.passes(), plan.field.caps)
+        and is_blamed_bound_full(dose, doses)
     }
   }
 
@@ -250,7 +252,7 @@ pub proof fn plan_does_no_harm(plan: Plan) {
         if balance.shortfall > 0 and product.target == balance.nutrient {
           any dose in doses {
             identical(dose.product, product)
-              and (is_left_out(dose) or (dose.cut_by is some(bound) and bound.pass is none))
+              and (is_left_out(dose) or (dose.cut_by is some(bound) and bound.kind is :cap))
           }
         }
       }
@@ -262,11 +264,11 @@ pub proof fn plan_does_no_harm(plan: Plan) {
     shortfalls_are_cut(plan)
     prove every at, dose in doses {
       if dose.rate > 0 and dose.cut_by is some(bound) and bound.nutrient == dose.product.target {
-        room_under(bound, dose.pass, doses, plan.field.passes(), plan.field.caps) is some(room)
-          and is_slight(room, dose)
+        is_in_force(bound, dose.pass, plan.field.passes(), plan.field.caps)
+          and is_slight(room_under(bound, doses), dose)
       }
     } by {
-      mix.cut_leaves_under_a_step(at, doses, plan.field.passes(), plan.field.caps)
+      mix.cut_leaves_under_a_step(at, doses)
     }
   }
 }
@@ -277,7 +279,8 @@ proof fn doses_are_sized(plan: Plan) {
     mix.are_by_pass(doses) and every at, dose in doses {
       mix.is_from(dose, plan.season.products, plan.field.passes())
         and mix.is_in_steps(dose)
-        and mix.is_cut_no_deeper(dose, doses[..at], plan.field.passes(), plan.field.caps)
+        and is_blamed_bound_in_force(dose, plan.field.passes(), plan.field.caps)
+        and mix.is_cut_no_deeper(dose, doses[..at])
     }
   }
 }

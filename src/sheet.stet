@@ -1,8 +1,9 @@
 // Writes one field's sheet: first what to do, and then the arithmetic behind it.
 import ./advice { Lookup }
+import ./bounds { Bound }
 import ./credits { Credit }
-import ./doses { Dose, supplied, supplied_in }
-import ./mix { Bound, crumb_left }
+import ./doses { Dose, supplied_in }
+import ./mix { crumb_left }
 import ./page { Page }
 import ./plan { Balance, Field, Plan, Season }
 import ./products { Product }
@@ -40,7 +41,7 @@ pub fn write(plan: Plan, farm: Str, county: Str, season: Season) -> Text {
       for pass in 0..field.passes().size {
         sheet.heading(for_pass("3. PRODUCTS", field, pass))
         add_skips(edit sheet, field, pass, balances, doses, season.products)
-        add_doses(edit sheet, field, pass, doses)
+        add_doses(edit sheet, pass, doses)
       }
     }
   }
@@ -197,7 +198,7 @@ fn add_skips(
   }
 }
 
-fn add_doses(edit sheet: Page, field: Field, pass: Size, doses: [Dose]) {
+fn add_doses(edit sheet: Page, pass: Size, doses: [Dose]) {
   if not doses.any(dose => dose.pass == pass) { sheet.say("None chosen.") }
   for at, dose in doses {
     if dose.pass != pass { continue }
@@ -207,7 +208,7 @@ fn add_doses(edit sheet: Page, field: Field, pass: Size, doses: [Dose]) {
     )
     sheet.say("Rate: {division(dose.lacking, dose, product.target, dose.full_rate)}", indent: 4)
     if product.min_rate > 0 { add_minimum(edit sheet, dose) }
-    if dose.cut_by is some(bound) { add_cut(edit sheet, field, dose, bound, doses[..at]) }
+    if dose.cut_by is some(bound) { add_cut(edit sheet, dose, bound, doses[..at]) }
 
     for nutrient, _ in product.contents {
       if dose.supplies(nutrient) == 0 { continue }
@@ -231,17 +232,11 @@ fn add_minimum(edit sheet: Page, dose: Dose) {
   }
 }
 
-fn add_cut(edit sheet: Page, field: Field, dose: Dose, bound: Bound, earlier: [Dose]) {
-  nutrient = bound.nutrient
-  (kind, most, used) = if bound.pass is some(at) {
-    ("limit", field.passes()[at].limits[nutrient], supplied_in(earlier, at, nutrient))
-  } else {
-    ("cap", field.caps[nutrient], supplied(earlier, nutrient))
-  }
-
-  room = pounds(most) - used
+fn add_cut(edit sheet: Page, dose: Dose, bound: Bound, earlier: [Dose]) {
+  (nutrient, room) = (bound.nutrient, bound.room_after(earlier))
+  used = pounds(bound.most) - room
   sheet.say(
-    "Room under the {nutrient} {kind}: {show(most)} - {show(used)} already supplied = {show(room)} lb/acre",
+    "Room under the {nutrient} {bound.kind.word()}: {show(bound.most)} - {show(used)} already supplied = {show(room)} lb/acre",
     indent: 4,
   )
   product = dose.product

@@ -1,9 +1,9 @@
 // Finds what a field's plan leaves its crop short of, and why.
-import ./doses { Dose, supplied, supplied_in }
-import ./mix { Bound, is_left_out, room_under }
+import ./bounds { Bound, bounds_for, has_room_for, is_in_force }
+import ./doses { Dose }
+import ./mix { is_left_out }
 import ./plan { Balance, Field, Plan, is_cut_short, shortfalls_are_cut }
-import ./products { label_units }
-import ./units { Pounds, pounds, show }
+import ./units { Pounds, show }
 
 // `pass` is the name of the last pass that tried a product for the nutrient.
 pub type Cause =
@@ -32,11 +32,10 @@ spec fn are_to_blame(bounds: [Bound], nutrient: Str, pass: Int, doses: [Dose]) -
 // Adding the minimum of one of this pass's products for the nutrient to the finished sheet would
 // break the bound, which is one of the field's caps or of that pass's limits.
 spec fn would_break(bound: Bound, nutrient: Str, pass: Size, doses: [Dose], field: Field) -> Bool {
-  room = room_under(bound, pass, doses, field.passes(), field.caps) else return false
-  any dose in doses {
+  is_in_force(bound, pass, field.passes(), field.caps) and any dose in doses {
     dose.product.target == nutrient
       and dose.pass == pass
-      and dose.product.min_rate.units * label_units(dose.product, bound.nutrient) > room
+      and not has_room_for(bound, dose.product.min_rate.units, dose.product, doses)
   }
 }
 
@@ -124,45 +123,17 @@ fn bounds_that_cut(nutrient: Str, pass: Size, doses: [Dose]) -> List<Bound> {
 }
 
 // Returns the caps, and then the pass's limits, that have no room left for the minimum of one of
-// its products for the nutrient. Both were read in the order of products.csv's columns.
+// its products for the nutrient.
 fn bounds_without_room(nutrient: Str, pass: Size, doses: [Dose], field: Field) -> List<Bound> {
   claim every bound: Bound {
     result.has(bound) == would_break(bound, nutrient, pass, doses, field)
   }
 
   tried = doses.filter(dose => dose.product.target == nutrient and dose.pass == pass)
-  var bounds = List<Bound>()
-  for name, cap in field.caps {
-    invariant every bound: Bound {
-      bounds.has(bound)
-        == (bound.pass is none
-          and not _rest.has(bound.nutrient)
-          and would_break(bound, nutrient, pass, doses, field))
-    }
-
-    if minimum_takes_more(tried, name, pounds(cap) - supplied(doses, name)) {
-      bounds.push(Bound { nutrient: name, pass: none })
-    }
-  }
-
-  limits = field.passes()[pass].limits
-  for name, limit in limits {
-    invariant every bound: Bound {
-      bounds.has(bound)
-        == ((bound.pass is none or not _rest.has(bound.nutrient))
-          and would_break(bound, nutrient, pass, doses, field))
-    }
-
-    if minimum_takes_more(tried, name, pounds(limit) - supplied_in(doses, pass, name)) {
-      bounds.push(Bound { nutrient: name, pass })
-    }
-  }
-
-  bounds
-}
-
-fn minimum_takes_more(tried: [Dose], nutrient: Str, room: Pounds) -> Bool {
-  tried.any(dose => dose.product.supplies(nutrient, dose.product.min_rate) > room)
+  bounds_for(pass, field.passes(), field.caps).filter(bound => {
+    room = bound.room_after(doses)
+    tried.any(dose => dose.product.supplies(bound.nutrient, dose.product.min_rate) > room)
+  })
 }
 
 pub fn Shortfall.describe(self) -> Text {
@@ -179,8 +150,8 @@ pub fn Shortfall.describe(self) -> Text {
 }
 
 fn describe_bounds(pass: Str, bounds: [Bound]) -> Text {
-  caps = bounds.filter(bound => bound.pass is none).map(bound => bound.nutrient)
-  limits = bounds.filter(bound => bound.pass is not none).map(bound => bound.nutrient)
+  caps = bounds.filter(bound => bound.kind is :cap).map(bound => bound.nutrient)
+  limits = bounds.filter(bound => bound.kind is :limit(_)).map(bound => bound.nutrient)
   var parts = List<Text>()
   if not caps.is_empty() { parts.push("the cap on {caps.join(" and ")}") }
   if not limits.is_empty() { parts.push("the {pass} limit on {limits.join(" and ")}") }
