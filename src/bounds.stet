@@ -2,7 +2,7 @@
 import ./doses { Dose, spread, spread_in, supplied, supplied_in }
 import ./passes { Pass }
 import ./products { Product, label_units }
-import ./units { Figure, Pounds, pounds }
+import ./units { Figure, Pounds, millionths, pounds }
 
 // A cap counts all of a field's passes, and a limit just the one at this position.
 pub type BoundKind = cap | limit(pass: Size)
@@ -58,8 +58,8 @@ pub spec fn are_caps_first(bounds: [Bound]) -> Bool {
 // What the doses leave under the bound, in millionths of a pound.
 pub spec fn room_under(bound: Bound, doses: [Dose]) -> Int {
   match bound.kind {
-    :cap => bound.most.units * 10_000 - spread(doses, bound.nutrient)
-    :limit(pass) => bound.most.units * 10_000 - spread_in(doses, pass, bound.nutrient)
+    :cap => millionths(bound.most) - spread(doses, bound.nutrient)
+    :limit(pass) => millionths(bound.most) - spread_in(doses, pass, bound.nutrient)
   }
 }
 
@@ -69,11 +69,11 @@ pub spec fn has_room_for(bound: Bound, rate: Int, product: Product, doses: [Dose
 }
 
 pub spec fn is_within_caps(doses: [Dose], caps: Map<Text, Figure>) -> Bool {
-  every nutrient, cap in caps { spread(doses, nutrient) <= cap.units * 10_000 }
+  every nutrient, cap in caps { spread(doses, nutrient) <= millionths(cap) }
 }
 
 pub spec fn is_within_limits(doses: [Dose], passes: [Pass]) -> Bool {
   every at, pass in passes {
-    every nutrient, limit in pass.limits { spread_in(doses, at, nutrient) <= limit.units * 10_000 }
+    every nutrient, limit in pass.limits { spread_in(doses, at, nutrient) <= millionths(limit) }
   }
 }

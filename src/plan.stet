@@ -14,7 +14,9 @@ import ./mix {
 import ./passes { Pass, Schedule, any_time }
 import ./products { Product, Products, label_units }
 import ./soil { Months, SoilTest, TestProblem, is_current }
-import ./units { Figure, Hundredths, Need, PositiveFigure, Pounds, Rate, Weight, pounds }
+import ./units {
+  Figure, Hundredths, Need, PositiveFigure, Pounds, Rate, Weight, millionths, pounds,
+}
 
 pub data Field {
   name: Text,

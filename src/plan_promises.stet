@@ -28,7 +28,7 @@ spec fn is_need_right(balance: Balance, advice: Advice, field: Field) -> Bool {
   balance.nutrient == advice.nutrient
     and is_advised(advice.rule, field.soil.readings, balance.advice.rate)
     and balance.credit.units == left_in_soil(field.credits, balance.nutrient)
-    and balance.need.units == max(balance.advice.rate.units * 10_000 - balance.credit.units, 0)
+    and balance.need.units == max(millionths(balance.advice.rate) - balance.credit.units, 0)
 }
 
 spec fn is_shortfall_right(balance: Balance, doses: [Dose]) -> Bool {

@@ -24,6 +24,10 @@ pub data TotalWeight { units: i128 } where units >= 0
 
 pub fn pounds(figure: Figure) -> Need { Pounds.units(figure.units * 10_000) }
 
+// The claims count a nutrient in millionths of a pound, and a figure's units are hundredths. They
+// don't call `pounds` for that, so that they'd catch a slip in it.
+pub spec fn millionths(figure: Figure) -> Int { figure.units * 10_000 }
+
 // Writes a number for people to read, as in 1,234.5.
 pub fn show<D: Decimal>(number: D) -> Text { number.text().without_trailing_zeros().with_commas() }
 
