@@ -61,7 +61,7 @@ test "a cap rounds the rate down" {
   expect rates([urea()], [("N", 150)], [("N", 0)]) == "Urea 0 (cap N)"
 }
 
-test "a product is left out if its cap has no room for one step" {
+test "a product is cut to 0 if its cap has no room for one step" {
   expect rates([urea()], [("N", 138)], [("N", 0.02)]) == "Urea 0 (cap N)"
   expect rates([urea()], [("N", 1.38)], [("N", 0.02)]) == "Urea 0.04 (cap N)"
 }

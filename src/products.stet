@@ -23,7 +23,8 @@ pub fn Product.supplies(self, nutrient: Str, rate: Rate) -> Pounds {
   Pounds.units(rate.units * percent.units)
 }
 
-// Returns the rate to spread in place of this one, where no cap or limit is in the way.
+// Returns the rate to spread in place of this one, where no cap or limit is in the way. Under half
+// its minimum, the product is left out. From half up to the minimum, it's raised.
 pub fn Product.spreadable(self, rate: Rate) -> Rate {
   if rate * 2 < @min_rate { 0 } else { max(rate, @min_rate) }
 }

@@ -27,10 +27,12 @@ pub fn write(plans: [Plan], farm: Str, county: Str, season: Season) -> Text {
   list.finish()
 }
 
-// Returns a sentence for each field that's left out of the order, and for each shortfall.
+// Returns a sentence for each field that needs a soil test, and for each shortfall.
 pub fn warnings(plans: [Plan], season: Season) -> List<Text> {
   claim every plan in plans {
-    if plan.outcome is :needs_test(problem) { result.has(left_out_warning(plan, problem, season)) }
+    if plan.outcome is :needs_test(problem) {
+      result.has(needs_test_warning(plan, problem, season))
+    }
   }
 
   claim every plan in plans {
@@ -40,7 +42,7 @@ pub fn warnings(plans: [Plan], season: Season) -> List<Text> {
   var sentences = List<Text>()
   for plan in plans {
     if plan.outcome is :needs_test(problem) {
-      sentences.push(left_out_warning(plan, problem, season))
+      sentences.push(needs_test_warning(plan, problem, season))
     }
 
     for shortfall in shortfalls.of(plan) { sentences.push(shortfall_warning(plan, shortfall)) }
@@ -49,7 +51,7 @@ pub fn warnings(plans: [Plan], season: Season) -> List<Text> {
   sentences
 }
 
-fn left_out_warning(plan: Plan, problem: TestProblem, season: Season) -> Text {
+fn needs_test_warning(plan: Plan, problem: TestProblem, season: Season) -> Text {
   "{plan.field.name}: not in the order, because {sheet.describe_problem(problem, season)}."
 }
 

@@ -10,7 +10,7 @@ fn untested() -> Field {
   Field { ..north(), name: "New", soil: SoilTest { sampled: none, readings: Map() } }
 }
 
-test "an order shows how it adds up, and what it leaves out" {
+test "an order shows how it adds up, and warns of shortfalls and fields that need a test" {
   creek = Field { ..north(), name: "Creek", acres: 2.5, caps: Map.of_pairs([("N", 18)]) }
   expect list_for([north(), creek, untested()]) == """
     FERTILIZER ORDER: Ash Farm

@@ -78,7 +78,7 @@ test "a file that's saved while the new pages are being written is kept" with sc
       },
     )
 
-    if operation == 80 { expect was_writing == false }  // So no operation was left out.
+    if operation == 80 { expect was_writing == false }  // So every operation was tried.
     if was_writing == true {
       expect run.exit_code == 3 and text_of("out/{name}") == mine
       expect count_files_containing("2031-03-15, from") == 0
