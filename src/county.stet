@@ -21,7 +21,8 @@ pub data County {
   schedules: Map<Text, Schedule>,  // By `name_key`.
 }
 
-// It takes no more than 100 lb of the product to give a pound of what it's for.
+// It takes no more than 100 lb of the product to give a pound of what it's for, so it has at least
+// 1%. That's stricter than Product's own rule, to catch 46% that's typed as 0.46.
 spec fn is_strong_enough(product: Product) -> Bool { product.supplies(product.target, 100) >= 1 }
 
 // `passes` is none if the county has no such file.

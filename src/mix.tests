@@ -118,9 +118,9 @@ test "a small rate of the only product is kept" {
   expect rates([boron], [("B", 1)], [("B", 0.5)]) == "Borate 2.5 (cap B)"
 }
 
-test "the largest need fits, with the weakest product" {
-  weakest = product("Trace", [("P", 0.01), ("N", 100)])
-  expect rates([weakest, urea()], [("P", 100_000), ("N", 100_000)]) == "Trace 1,000,000,000"
+test "the largest need fits, even at 0.01%, which a Product allows but the tables refuse" {
+  faint = product("Trace", [("P", 0.01), ("N", 100)])
+  expect rates([faint, urea()], [("P", 100_000), ("N", 100_000)]) == "Trace 1,000,000,000"
 }
 
 test "each pass uses its own products, for what the earlier ones left" {

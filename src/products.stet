@@ -1,6 +1,9 @@
 // The fertilizers that the adviser lists, and what a rate of one supplies.
 import ./units { Figure, Percent, PositiveFigure, Pounds, Rate }
 
+// Sizing a rate divides by the percent of the target, so that can't be 0. The arithmetic and its
+// proofs need no more than that. Reading the tables asks for 1%, but only to catch a slip in
+// typing.
 pub data Product {
   name: Text,
   target: Text,                  // The nutrient that the product is chosen for.

@@ -13,7 +13,8 @@ pub type Percent = Hundredths where 0 <= it <= 100
 pub type Pounds = Decimal(6)
 pub type Need = Pounds where 0 <= it <= 100_000
 
-// Pounds of a product per acre, up to what the largest need takes of the weakest product.
+// Pounds of a product per acre. The top is what the largest need takes at 0.01%, which is the least
+// that a Product can hold of its target. The tables need 1%, so a run stays far below that.
 pub type Rate = Hundredths where 0 <= it <= 1_000_000_000
 
 // Pounds of a product. Four places hold a rate times an acreage exactly.
