@@ -15,8 +15,18 @@ pub data Mistakes { messages: List<Text> }
 pub type Table { file: Text, pub readonly columns: List<Text>, rows: List<Row> }
 
 // `number` is the one that a spreadsheet shows beside the row. Blank cells aren't kept.
-// `swallowed_in` is the column of a cell that may have swallowed the next row.
-pub type Row { pub readonly number: Int, cells: Map<Text, Text>, swallowed_in: Text? }
+pub type Row { pub readonly number: Int, cells: Map<Text, Text>, flaw: Flaw? }
+
+// Why a row is refused in any table. In both cases, reading it could lose something that was typed.
+type Flaw = cell_without_heading | swallowed_row(column: Text)
+
+fn Flaw.message(self) -> Text {
+  match self {
+    :cell_without_heading => "a cell is in a column that has no heading"
+    :swallowed_row(column) =>
+      "{column} has a line break and a comma, so a stray quote may have swallowed a row"
+  }
+}
 
 pub fn Table.parse(file: Str, bytes: [u8], required: [Text]) -> Table {
   text = bytes.utf8() else fail Mistakes { messages: ["{file}: save this file as CSV UTF-8"] }
@@ -35,20 +45,29 @@ fn read_rows(file: Str, text: Str) -> Table {
 
   var rows = List<Row>()
   while reader.next() {
-    var cells = Map<Text, Text>(), swallowed_in: Text? = none
-    for at, cell in reader.row {
-      column = reader.names[at]
-      if may_hold_a_row(cell, column, reader.names.size) { swallowed_in = column }
-      value = unicode.trim(cell)
-      if not value.is_empty() and column != "notes" { cells[column] = value }
-    }
-
-    if not cells.is_empty() or swallowed_in is not none {
-      rows.push(Row { number: reader.row_number, cells, swallowed_in })
-    }
+    row = current_row(reader)
+    if not row.cells.is_empty() or row.flaw is not none { rows.push(row) }
   }
 
   Table { file, columns, rows }
+}
+
+// A spreadsheet may save spare columns with no heading, which are harmless while they're blank. If
+// a row has both flaws, the cell without a heading is the one that's reported.
+fn current_row(reader: csv.Reader) -> Row {
+  var cells = Map<Text, Text>(), flaw: Flaw? = none
+  for at, cell in reader.row {
+    column = reader.names[at]
+    if flaw != :cell_without_heading and may_hold_a_row(cell, column, reader.names.size) {
+      flaw = :swallowed_row(column)
+    }
+
+    value = unicode.trim(cell)
+    if value.is_empty() or column == "notes" { continue }
+    if column.is_empty() { flaw = :cell_without_heading } else { cells[column] = value }
+  }
+
+  Row { number: reader.row_number, cells, flaw }
 }
 
 // Two stray quotes, such as ditto marks, make one cell of all that's between them. Its line break
@@ -91,19 +110,12 @@ pub fn Table.allow_only(self, known: [Text]) {
 pub fn Table.each_row(self, read_row: fn(Row) fails Invalid) {
   var messages = List<Text>()
   for row in @rows {
-    if row.has("") {
-      messages.push("{@file}, row {row.number}: a cell is in a column that has no heading")
-      continue
+    {
+      if row.flaw is some(flaw) { fail Invalid { message: flaw.message() } }
+      read_row(row)
+    } catch e {
+      messages.push("{@file}, row {row.number}: {e.message}")
     }
-
-    if row.swallowed_in is some(column) {
-      messages.push(
-        "{@file}, row {row.number}: {column} has a line break and a comma, so a stray quote may have swallowed a row"
-      )
-      continue
-    }
-
-    read_row(row) catch e { messages.push("{@file}, row {row.number}: {e.message}") }
   }
 
   if not messages.is_empty() { fail Mistakes { messages } }

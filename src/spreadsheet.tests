@@ -53,6 +53,11 @@ test "a spreadsheet may leave several empty columns at the end" {
     == ["f.csv, row 2: a cell is in a column that has no heading"]
 }
 
+test "a cell without a heading is reported ahead of a swallowed row, whichever comes first" {
+  text = each("name,acres,,notes\nLow,2,7,\"a,\nb\"", "name,acres,notes,\nLow,2,\"a,\nb\",7")
+  expect read_acres(text) == ["f.csv, row 2: a cell is in a column that has no heading"]
+}
+
 type Place = Int where 0 <= it <= 2
 type Stray = alone | before | after
 data Quote { row: Place, column: Place, stray: Stray }
