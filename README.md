@@ -1,11 +1,18 @@
 # Field Fertilizer Sheets
 
-Turns soil tests and a county's own advice tables into a plain-text sheet for each field, with all of its arithmetic, and one order of whole bags for each farm.
+This is a command for county crop advisers, who write hundreds of nearly identical fertilizer recommendations every spring. It reads each field's soil test and the county's own advice tables. It then writes a plain-text sheet for each field, which says what to spread and shows all of the arithmetic, and one order of whole bags for each farm.
+
+A field may have a **cap** on a nutrient, which is the most pounds per acre of that nutrient that all of its fertilizer together may supply. A sheet never goes over a cap. If the crop then gets less than it needs, the sheet shows the difference as a **shortfall**. A field whose soil test is missing or outdated gets a request for a new one, and no rates.
+
+Those rules are proved for the figures that the program works out. Printing the figures is only tested, and so is part of reading the tables. [What's proved and what's tested](#whats-proved-and-whats-tested) has the full list.
+
+## An example
+From the top of this project, build the program and run it on the tables in `example/`:
 
     stet release -o out/fertilizer-sheets
     out/fertilizer-sheets example sheets --date 2027-03-15
 
-That reads the tables in `example/`, writes `sheets/FARM/field-NAME.txt` and `sheets/FARM/order.txt`, and prints what needs attention:
+It writes a folder for each farm in `sheets/`, and prints what needs attention:
 
     Alder Creek: 2 sheets, 1 soil test request
       Creek Bottom: N is 40.28 lb/acre short, because of the cap on N.
@@ -13,11 +20,67 @@ That reads the tables in `example/`, writes `sheets/FARM/field-NAME.txt` and `sh
     Novak Brothers: 1 sheet, 1 soil test request
       Rented East: not in the order, because there is no soil test on file.
 
-`--date` is the day to plan for, and is today if you leave it out. Its year is the crop year, so to work ahead in the fall, give next spring's date.
+Creek Bottom's corn needs 160 lb of nitrogen (N) an acre, but the field has a cap of 120. This is its sheet, `sheets/alder-creek/field-creek-bottom.txt`, without the footer:
 
-Each run replaces the whole output folder, and refuses one that holds anyone else's files, or a sheet that's been edited, copied or renamed. **Keep your own files elsewhere,** since one that's saved there in a run's last moment is lost. It exits with 1 for mistakes in the tables, which it lists by row, with 2 for a wrong option or a file that can't be read, and with 3 if the output can't be written.
+    FERTILIZER SHEET: Creek Bottom
+    ============================================================================
+    Farm       Alder Creek
+    Acres      22
+    Crop       Corn, 2027
+    Soil test  2026-10-12 (OM 2.4, P 20, K 95)
+    Prepared   2027-03-15, from the tables of Example County
 
-A run makes its files and farm folders afresh, so **it may reset permissions that you set on them,** and a private sheet may become readable again. It may also refuse an output folder that's shared, such as one that belongs to another user or group. Give each adviser an output folder of their own.
+    WHAT TO SPREAD
+      Product        lb/acre  lb for the field
+      DAP 18-46-0        131             2,882
+      Potash 0-0-60      200             4,400
+      Urea 46-0-0        209             4,598
+
+    SHORTFALL
+      N is 40.28 lb/acre short, because of the cap on N.
+
+    NUTRIENTS, IN LB/ACRE
+                              N   P2O5   K2O
+      County advice (1)     160     60   120
+      Less credits (2)        0      0     0
+      Need                  160     60   120
+      Cap on fertilizer     120   none  none
+      Supplied (3)       119.72  60.26   120
+      Shortfall           40.28      0     0
+      Above the need          0   0.26     0
+
+    1. COUNTY ADVICE
+      N: 160 lb/acre for soil OM of 2.4, in the band 2 to under 10
+      P2O5: 60 lb/acre for soil P of 20, in the band 16 to under 31
+      K2O: 120 lb/acre for soil K of 95, in the band 0 to under 101
+
+    2. CREDITS
+      None on file.
+
+    3. PRODUCTS
+      DAP 18-46-0, for the 60 lb/acre of P2O5 still needed
+        Rate: 60 / 46% = 131 lb/acre, rounded up
+        Supplies N: 131 x 18% = 23.58 lb/acre
+        Supplies P2O5: 131 x 46% = 60.26 lb/acre
+      Potash 0-0-60, for the 120 lb/acre of K2O still needed
+        Rate: 120 / 60% = 200 lb/acre
+        Supplies K2O: 200 x 60% = 120 lb/acre
+      Urea 46-0-0, for the 136.42 lb/acre of N still needed
+        Rate: 136.42 / 46% = 297 lb/acre, rounded up
+        Room under the N cap: 120 - 23.58 already supplied = 96.42 lb/acre
+        Cut to: 96.42 / 46% = 209 lb/acre, rounded down
+        Supplies N: 209 x 46% = 96.14 lb/acre
+
+The farm's order, `sheets/alder-creek/order.txt`, lists the bags for all of its fields, and goes on to show how they add up:
+
+    WHAT TO BUY
+      Product        Bags  lb a bag  lb needed  lb left over
+      DAP 18-46-0     149        50      7,425            25
+      Potash 0-0-60    92        50    4,592.5           7.5
+      Urea 46-0-0     186        50    9,256.5          43.5
+      Spread only the rates on each field's sheet, and keep what is left over.
+
+`--date` is the day to plan for, and is today if you don't give it. Its year is the crop year, so to work ahead in the fall, give next spring's date. Each run replaces the whole [output folder](#the-output-folder), so keep your own files elsewhere.
 
 ## The tables
 Copy `example/`, **whose figures are made up**, and edit its six files in a spreadsheet. Save them as CSV UTF-8. A seventh, passes.csv, is optional. Any file may also have a `notes` column. A note may hold commas or line breaks, but one with both is refused, since two stray quotes, such as ditto marks, make one note of the rows between them. Nutrient amounts are in pounds per acre.
@@ -41,7 +104,7 @@ List a phosphate blend, such as DAP, ahead of a blend that's chosen for N, such 
 Names and headings match whatever their case, their spacing, or the style of their quotes and dashes. **Any other misspelling makes a new farm, source or schedule.** If a row of fields.csv has OBrien for O'Brien, that field gets an order of its own, so check the farms in the summary. If a row of credits.csv misspells its source, that year is missing from the real one, and may read as faded out. If a row of passes.csv misspells its schedule, that pass is missing from the real one.
 
 ## How a sheet is worked out
-1. A soil test that's missing, undated, too old, dated in the future or without a reading that the crop needs gets a request for a new one, and no rates.
+1. A soil test that's missing, undated, too old, dated in the future or without a reading that the crop needs gets a request for a new one, and no rates, not even flat ones.
 2. The need is the county's advice less the credits, and never below 0.
 3. Products are taken in your order, each at the rate that covers what's still needed of its nutrient, rounded up to its step. The step is 1 lb if the exact rate is 100 lb/acre or more, 0.1 lb from 10 to under 100, and 0.01 lb under 10. A rate that's then under the product's [minimum](#minimum-rates) is raised, or the product is left out. Everything else in a product counts too. Products with one nutrient, such as urea, are sized last, so that they only top up the blends.
 4. If that rate would break any cap, it's cut to the most of those steps that fit, and the next product for that nutrient is tried. What remains is shown as a shortfall. A cap limits the fertilizer alone, and credits don't count against it.
@@ -68,13 +131,13 @@ It goes on to name each cap, and each limit of that pass, that you'd break by ad
 **Caps and limits come first.** If one has no room for the minimum, the product is cut to 0, and a shortfall blames that cap or limit. So with a cap of 20 lb of K2O, a field gets none of this potash. If the minimum fits but no whole step above it does, a cut stops at the minimum.
 
 ## Schedules
-A schedule splits a field's fertilizer into passes. This passes.csv says "up to 30 lb of N at planting, and up to 100 more as sidedress":
+A schedule splits a field's fertilizer into passes, each of which is one trip over the field. This passes.csv says "up to 30 lb of N at planting, and up to 100 more as sidedress":
 
     schedule,pass,products,limit_N
     Split,Planting,DAP;Potash;Urea,30
     Split,Sidedress,UAN,100
 
-A schedule's passes go in the order of their rows. `products` lists those that the pass may use, between semicolons, and blank means all. A limit is the most lb/acre of that nutrient from all of the pass's products together, and blank means no limit. So for "the rest as sidedress", leave the last limit blank.
+A schedule's passes go in the order of their rows. `products` lists those that the pass may use, between semicolons, and blank means all. A limit is the most lb/acre of that nutrient from all of the pass's products together, and blank means no limit. Credits don't count against it. For "the rest as sidedress", leave the last limit blank.
 
 To use a schedule, put its name in the field's `schedule` column. `example-passes/` does that for two of its three fields:
 
@@ -92,6 +155,14 @@ North's sheet says what to spread in each pass, and shows each pass's limits, wh
 3. A second product for a nutrient isn't used if what cut the first cuts it to under 1 lb/acre of that nutrient. That holds for a limit within its pass, and for a cap across passes, even for the same product.
 4. Nobody makes a trip for a crumb. A pass skips the products for a nutrient if one was cut in an earlier pass, and under 1% of that need is left. That's shown as a shortfall.
 5. A shortfall blames what cut its products in the last pass that tried any, or their minimums if nothing did.
+
+## The output folder
+Each run replaces the whole output folder, and refuses one that holds anyone else's files, or a sheet that's been edited, copied or renamed. **Keep your own files elsewhere,** since one that's saved there in a run's last moment is lost.
+
+A run makes its files and farm folders afresh, so **it may reset permissions that you set on them,** and a private sheet may become readable again. It may also refuse an output folder that's shared, such as one that belongs to another user or group. Give each adviser an output folder of their own.
+
+## When a run fails
+The program exits with 1 for mistakes in the tables, which it lists by row. It exits with 2 for a wrong option or a file that can't be read, and with 3 if the output can't be written.
 
 ## What's proved and what's tested
 The proofs are about the figures that the program works out, in runs that finish. **Putting those figures on the pages and in the summary is only tested,** and so is [part of reading the tables](#reading-and-saving).
@@ -137,7 +208,7 @@ These are proved:
 - The plans use the products and `test_valid_months` that were read, and the day that you gave. Each credit comes from its source's row for that many years before the crop year.
 - Only the save changes any file, and only after its check of the output folder has passed.
 
-These are only tested:
+These jobs are only tested:
 - Reading county.csv, advice.csv and credits.csv, and each product's `for`. So the advice and credits that a need starts from aren't proved to be the ones that you typed.
 - Splitting a file into rows and cells, splitting a cell at its semicolons, matching names and headings, and refusing a misspelled column, a missing column of credits, a repeated row of history or a cell that may have swallowed a row.
 - Accepting every good row, and putting it with the right farm, field or schedule.
@@ -152,3 +223,14 @@ That no two products share a name, and that no crop has two rules for a nutrient
 - Reading is tested with generated labels, notes, columns of credits and histories, and with two stray quotes in any cells.
 - Saving is tested with generated copies and edits of the sheets, simulated crashes, disk failures, two runs at once, and a file that's saved in the output folder while the pages are being written. One that's saved there in the last moment, as the new pages are flushed to the disk, is lost.
 - `test/run.sh` runs the built program on 5,000 fields, with passes and without, and with a minimum. `test/too_large.sh` runs it on an order that's too large to add up.
+
+## Finding your way in the code
+Run `stet test` as you work. A change is finished when `stet prove --thorough` and `stet test --thorough --scripts` pass. NOTES.md has the rules that must always hold, and the small ones that this page doesn't give.
+
+The code is in `src/`, and main.stet takes a run through these stages:
+1. county.stet and farms.stet read the tables, with the help of spreadsheet.stet.
+2. plan.stet works out each field's needs, and mix.stet chooses its products and rates. The code calls a cap or a limit a bound, and one product in one pass a dose. To see what's promised of the figures, read plan_promises.stet and mix_promises.stet.
+3. report.stet gathers the pages that sheet.stet and shopping_list.stet write.
+4. output.stet saves them.
+
+Each module's tests are beside it. The tests of the whole command are in main.tests and `command/`, and the slow model is in `model/`.

@@ -10,6 +10,7 @@ import ./tables { Tables }
 
 const example = embed "../example/"
 const example_passes = embed "../example-passes/"
+const readme: [u8] = embed "../README.md"
 
 pub const this_spring = "in out --date 2027-03-15"
 
@@ -61,6 +62,12 @@ pub fn nitrogen_credit() -> Text {
   sheet.cut_text("Less credits (2)").1?.words().first() else panic("the sheet has rates")
 }
 
+// README.md indents what it quotes by four spaces.
+fn is_in_readme(text: Str) -> Bool {
+  quoted = text.lines().map(line => Text("    {line}".trim_end())).join("\n")
+  readme.contains("\n\n{quoted}\n\n")
+}
+
 test "the example gives a sheet for each field and an order for each farm" with scenarios {
   with_example(() => {
     expect run_command(this_spring) == printed("""
@@ -76,6 +83,19 @@ test "the example gives a sheet for each field and an order for each farm" with 
     expect text_of("out/alder-creek/field-back-hill.txt").starts_with("SOIL TEST REQUEST")
     expect text_of("out/alder-creek/order.txt").contains("9,256.5 lb / 50 lb a bag = 186 bags")
     expect text_of("out/novak-brothers/order.txt").contains("7,686 lb / 50 lb a bag = 154 bags")
+  })
+}
+
+test "the example's summary, sheet and bags are as README.md shows them" with scenarios {
+  with_example(() => {
+    expect is_in_readme(run_command(this_spring).stdout)
+
+    sheet = text_of("out/alder-creek/field-creek-bottom.txt")
+    expect is_in_readme(sheet.cut_text("\n\n-----").0)
+
+    order = text_of("out/alder-creek/order.txt")
+    bags = order.split_text("\n\n").get(1) else panic("the order has its bags after its heading")
+    expect is_in_readme(bags)
   })
 }
 
