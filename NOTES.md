@@ -17,36 +17,27 @@
 
 ## Other rules that a user would notice
 - The county states how long a soil test is good, with no default. A test is good through the same day of the month, `test_valid_months` later, or that month's last day if it's shorter.
-- A field with no usable test gets no flat rates either.
-- A cap limits the fertilizer alone, and credits don't count against it.
 - "Rounded up once" means that a farm's order adds up the exact pounds on its sheets, and then rounds to bags.
-- A rate's step goes by its exact rate, before any rounding or cap. So a product with no minimum, whose exact rate is 300, is cut to 0 if a cap has room for only 0.04 lb of it.
-- A product's `min_rate` holds in each pass, and blank or 0 means none. A rate that's under it, once rounded up, is raised to exactly the minimum if it's at least half of that. Otherwise the product is left out, whatever room the caps and limits have, and that isn't a cut.
-- If a cap or a limit has no room for a product's minimum, the product isn't spread, even if its rate before the raise would fit. The same goes for a larger rate that's cut to under the minimum. Both count as a cut to 0, so the shortfall blames the cap or the limit, and a later pass may skip a crumb.
-- A cut stops at a minimum that isn't a whole step, if the minimum fits and no whole step above it does. With steps of 1 lb, a minimum of 25.25 and room for 25.5, the sheet says 25.25.
+- A product that's under half its minimum is left out, and not cut, even if a cap or a limit has no room for it.
 - If several caps and limits have no room for a minimum, the one that allows the fewest steps is blamed, as for any cut.
 - A sheet's arithmetic shows the minimum of each product that has one, even where it changes nothing.
 - Figures on the sheets, the orders and the summary are exact, with as many decimals as they take and no trailing zeros. A sheet says "rounded up" or "rounded down" only where it was.
 - Rounding down can leave a shortfall of less than one step gives, even when the cap equals the need. It's shown like any other.
-- The sliver rule: a second product for a nutrient isn't used if the same cap or limit that cut the first one cuts it to under 1 lb/acre of that nutrient. That holds for a limit within its pass, and for a cap across passes, even for the same product. It doesn't skip a product that fits uncut.
-- Products are sized in the adviser's order, with the one-nutrient ones after the blends. An earlier blend doesn't make room under a cap for a later one.
 - A blend that's listed after a one-nutrient product for the same nutrient is sized after that product.
 - An earlier blend isn't cut back when a later one supplies its nutrient too. The sheet shows the excess as "Above the need".
 - A product is only chosen for its `for` nutrient. A need that no product is for becomes a shortfall, less what blends happen to supply.
-- Passes are sized in turn, each for what the earlier ones left, as if products.csv held only its products. So the order within a `products` cell doesn't matter. An earlier pass doesn't make room for a later one.
-- A limit cuts a rate as a cap does, and credits don't count against it. If both allow the same steps, the cap is the one that cut it, for the sliver rule too.
-- A pass skips the products for a nutrient if one was cut in an earlier pass, even to 0, and under 1% of that need is left as the pass starts. What its other products supply of that nutrient still counts.
-- A pass skips a crumb only after a cut, and does so even if it makes the trip anyway for another nutrient.
-- A shortfall blames what cut its products in the last pass that tried any, with caps first. It says "too little to spread" only if that pass cut none, and left them all out as under half their minimums. A pass that left a product out tried it, but a pass that skipped a crumb didn't. If no pass has a product for it, it blames the schedule, even if products.csv has none either.
-- "Too little to spread" names caps and then limits, with nutrients in the order of products.csv's columns. It tries each product's minimum alone, and names no limit of another pass.
-- An order shows pounds by pass name if any of the farm's sheets has a schedule. A soil test request isn't a sheet, and shows no schedule. Passes of different schedules whose names match are added together, and fields with no schedule count as a pass named "Any time". The names are spelled and ordered as they first come on the farm's sheets.
+- A pass skips a crumb even if it makes the trip anyway for another nutrient. What its other products supply of the skipped nutrient still counts.
+- For a shortfall's blame, a pass that left a product out tried it, but a pass that skipped a crumb didn't. If no pass has a product for the nutrient, the schedule is blamed, even if products.csv has none either.
+- A shortfall names caps before limits. After "too little to spread", their nutrients go in the order of products.csv's columns.
+- An order shows pounds by pass name if any of the farm's sheets has a schedule. A soil test request isn't a sheet, and shows no schedule. Passes of different schedules whose names match are added together, as is a pass named "Any time" with the fields that have no schedule. The names are spelled and ordered as they first come on the farm's sheets.
 - In passes.csv, an unknown product, a blank schedule or pass, and a pass that's repeated within a schedule are mistakes, even if no field has that schedule. In `products`, a spare semicolon or a repeated product is harmless, but semicolons alone are a mistake. A product whose name has a semicolon can't be listed there.
 - Any mistake in the tables stops the whole run, and the earlier sheets stay. A run lists the mistakes of the first file that has any.
 - An unknown column, crop, source, schedule, farm or field is a mistake, and is never skipped. So is history after the crop year, or in a year that its source's table skips.
-- Every file but passes.csv is required, though credits.csv and history.csv may have only their headings. Two history rows for the same field, year and source both count if their amounts differ. If not, the later is a mistake, whatever its note, and even if its credit is 0 or has faded out. An amount of 1 is the same as 1.00.
-- Names and headings match whatever their case, the number or kind of spaces between their words, and any invisible characters. ‘ and ’ match ', “ and ” match ", and – and — match a hyphen. Only those six marks do, so „ or the minus sign − makes another name. The spelling that's shown is the first one listed.
+- credits.csv and history.csv may have only their headings.
+- Two history rows for the same field, year and source both count if their amounts differ. If not, the later is refused whatever its note, and even if its credit is 0 or has faded out. An amount of 1 is the same as 1.00.
+- Invisible characters don't count in a name or a heading. ‘ and ’ match ', “ and ” match ", and – and — match a hyphen. Only those six marks do, so „ or the minus sign − makes another name. The spelling that's shown is the first one listed.
 - Dates are written as 2026-10-31.
 - Numbers in the tables have up to two decimals and are at most 100,000, and so is one history row's credit in lb/acre. They're refused, and never rounded. `test_valid_months` is from 1 to 1,200.
 - File names keep a name's letters and the digits 0 to 9, in lower case, up to 100 bytes. If two come out the same, the later gets `-2`, and so on.
-- Each file ends with a check code of its text and its place in the output folder. A run refuses a folder in which any file's code is missing or doesn't match, as on a sheet that's been edited, copied or renamed. The whole folder may be moved or copied.
-- The output folder's parent has to exist, and the folder can't be a link or `.`. If two runs write it at once, one may refuse as busy. Each run makes the files and folders afresh, so permissions that were set on them may be lost, such as a group's right to write.
+- Each file ends with a check code of its text and its place in the output folder, which is how a later run knows its own files. The whole folder may be moved or copied.
+- The output folder's parent has to exist, and the folder can't be a link or `.`. If two runs write it at once, one may refuse as busy.
