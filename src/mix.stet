@@ -72,7 +72,6 @@ fn add_pass(
       prove is_called_for(dose, doses, needs)
       prove is_in_turn(dose, doses, products, passes[at], needs)
       prove is_preferred(dose, doses, products, passes[at])
-      prove is_sized_for(dose, doses, products, passes, needs, caps)
       proof stay_sized(doses, dose, products, passes, needs, caps)
       prove every tried in ordered[..turn] {
         has_had_turn(products[tried], at, doses + [dose], needs)
@@ -177,7 +176,6 @@ fn size_dose(
   rate: Rate = if is_cut_to_nothing { 0 } else { fitting }
   dose = Dose { product, pass, lacking, full_rate, rate, cut_by }
 
-  prove step_units(dose) == step.units
   proof cut_is_no_deeper(dose, fitting, earlier)
   proof cap_is_blamed_first(dose, fitting, bounds, earlier)
   dose

@@ -33,7 +33,6 @@ proof fn cut_fills_bound(doses: [Dose], next: Dose) {
 
   if next.cut_by is some(bound) {
     spec given = next.rate.units * label_units(next.product, bound.nutrient)
-    prove spread(doses + [next], bound.nutrient) == spread(doses, bound.nutrient) + given
     prove spread_in(doses + [next], next.pass, bound.nutrient)
       == spread_in(doses, next.pass, bound.nutrient) + given
   }
@@ -80,12 +79,9 @@ proof fn cut_is_no_deeper(dose: Dose, fitting: Rate, earlier: [Dose]) {
           and fitting.units * label_units(dose.product, dose.product.target) < one_pound)))
   claim is_cut_no_deeper(dose, earlier)
 
-  spec next = next_above(fitting.units, step_units(dose), dose.product)
   spec target = dose.product.target
-  prove if fitting < dose.product.min_rate { next <= dose.product.min_rate.units }
   if fitting.units * label_units(dose.product, target) < one_pound {
     prove fitting.units / step_units(dose) < one_pound.ceil_div(step_gives(dose, target))
-    prove next <= step_units(dose) * one_pound.ceil_div(step_gives(dose, target))
   }
 }
 
